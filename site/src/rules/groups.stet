@@ -1,0 +1,53 @@
+// A group describes packages by the facets that they have or lack. The list is narrowed to a group,
+// and a group is what's set aside.
+import json { Json }
+import ./facets { Facet }
+import ./packages { Package }
+
+pub data Condition { key facet: Facet, is_present: Bool = true }
+pub Condition is Json
+
+// With no conditions, a group has every package.
+pub data Group { conditions: List<Condition> = [] }
+pub Group is Json
+
+pub fn Condition.label(self) -> Text {
+  if @is_present { "{@facet.label}" } else { "no {@facet.label}" }
+}
+
+pub fn Group.having(facets: [Facet]) -> Group {
+  Group { conditions: facets.map(facet => Condition { facet }) }
+}
+
+pub fn Group.is_everything(self) -> Bool { @conditions.is_empty() }
+
+pub fn Group.label(self) -> Text {
+  if @is_everything() { return "every package" }
+  @conditions.map(condition => condition.label()).join(" + ")
+}
+
+pub fn Group.has(self, package: Package) -> Bool {
+  @conditions.all(condition => package.facets.has(condition.facet) == condition.is_present)
+}
+
+pub fn Group.members(self, packages: [Package]) -> List<Package> {
+  packages.filter(package => @has(package))
+}
+
+// A new condition replaces any on the same facet, so that a group can't contradict itself.
+pub fn Group.add(edit self, condition: Condition) {
+  @conditions.retain(other => other.facet != condition.facet)
+  @conditions.push(condition)
+}
+
+pub fn Group.narrowed_by(self, conditions: [Condition]) -> Group {
+  var narrowed = self
+  for condition in conditions { narrowed.add(condition) }
+  narrowed
+}
+
+// The order in which the conditions were chosen doesn't matter.
+pub fn Group.is_same_as(self, other: Group) -> Bool {
+  @conditions.all(condition => other.conditions.has(condition))
+    and other.conditions.all(condition => @conditions.has(condition))
+}

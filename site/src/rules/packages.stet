@@ -1,0 +1,17 @@
+import ./facets { Facet }
+
+// What happened when a package was built twice. It fails if the two builds differ.
+pub type Outcome = failing | passing | untested
+
+// A file that came out differently, as it was in each build.
+pub data Difference { path: Text, first: Text, second: Text }
+
+pub data Package {
+  key name: Text,
+  facets: List<Facet>,
+  outcome: Outcome,
+  lines: Size,
+  differences: List<Difference> = [],
+}
+
+pub fn Package.is_failing(self) -> Bool { @outcome == :failing }
