@@ -1,0 +1,82 @@
+// The facets and pairs that stand out, each on a card with its evidence.
+import ../browsing
+import ../rules/counts { Counts, Tally }
+import ../rules/leads { Lead }
+import ../rules/scores
+import ./tags { GroupTags }
+import ./wording { percent, points, share }
+
+const cards_at_a_time = 4
+
+pub view Leads() {
+  var card_count = cards_at_a_time
+  live hidden_count = browsing.top_leads.size - @card_count
+
+  <section class="stack" id="leads" tabindex="-1" aria-labelledby="leads-heading">
+    <hgroup>
+      <h2 id="leads-heading">"What stands out"</h2>
+      <p>"The facets and pairs that are most overrepresented among this list’s failures."</p>
+    </hgroup>
+    <ol class="leads">
+      for at, lead in browsing.top_leads if at < @card_count { <LeadCard lead={lead}/> }
+    </ol>
+    <div class="row">
+      if @hidden_count > 0 {
+        <button class="link" on.click={@card_count += cards_at_a_time}>"Show more leads"</button>
+        <span class="muted">"{@hidden_count} not shown"</span>
+      }
+      if @card_count > cards_at_a_time {
+        <button class="link end" on.click={@card_count = cards_at_a_time}>
+          "Show fewer leads"
+        </button>
+      }
+    </div>
+  </section>
+}
+
+view LeadCard(lead: Lead) {
+  size = scores.evidence(lead.counts)
+  kept = percent(size, size + scores.half_trust_size)
+
+  <li class="lead">
+    <header>
+      <div>
+        <h3><GroupTags group={lead.group()}/></h3>
+        <p class="working">"{points(scores.gap(lead.counts))}-point gap × {kept} for size"</p>
+      </div>
+      <p class="score"><strong>{points(lead.score)}</strong><small>"score"</small></p>
+    </header>
+    <CountsTable counts={lead.counts}/>
+  </li>
+}
+
+view CountsTable(counts: Counts) {
+  <table>
+    <thead>
+      <tr>
+        <td></td>
+        <th scope="col">"Failing"</th>
+        <th scope="col">"Passing"</th>
+        <th scope="col">"Failure rate"</th>
+      </tr>
+    </thead>
+    <tbody>
+      <TallyRow label="With" tally={counts.having}/>
+      <TallyRow label="Without" tally={counts.lacking}/>
+    </tbody>
+  </table>
+}
+
+view TallyRow(label: Str, tally: Tally) {
+  <tr>
+    <th scope="row">{label}</th>
+    <td class="count failing">{tally.failing.with_commas()}</td>
+    <td class="count passing">{tally.passing.with_commas()}</td>
+    <td class="rate">
+      <div>
+        <span class="bar"><span style.width="{share(tally.failing, tally.tested())}%"></span></span>
+        {percent(tally.failing, tally.tested())}
+      </div>
+    </td>
+  </tr>
+}

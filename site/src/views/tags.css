@@ -1,0 +1,10 @@
+.tag { white-space: nowrap }
+
+.tag :global(svg) {
+  display: inline-block;
+  width: 0.9em;
+  height: 0.9em;
+  margin-inline-end: 0.3em;
+  vertical-align: -0.1em;
+  color: var(--muted-foreground);
+}

@@ -1,0 +1,25 @@
+// The small labels that name a facet or a group.
+import icons { Icon }
+import ../rules/facets { Kind }
+import ../rules/groups { Condition, Group }
+
+pub view KindIcon(kind: Kind) {
+  match kind {
+    :tool => <Icon name={icons.hammer}/>
+    :helper => <Icon name={icons.puzzle}/>
+    :symptom => <Icon name={icons.stethoscope}/>
+  }
+}
+
+pub view Tag(condition: Condition) {
+  <span class="tag"><KindIcon kind={condition.facet.kind}/>{condition.label()}</span>
+}
+
+pub view GroupTags(group: Group) {
+  <span class="group">
+    for at, condition in group.conditions {
+      if at > 0 { <span class="muted">" + "</span> }
+      <Tag condition={condition}/>
+    }
+  </span>
+}

@@ -1,0 +1,26 @@
+// How numbers are written on the page.
+import ../rules/scores { point }
+
+// Rounds to a whole percentage, but only says 0% for none and 100% for all.
+pub fn percent(part: Int, total: Int) -> Text {
+  if total == 0 { return "–" }
+  rounded = (200 * part + total) / (2 * total)
+  if rounded == 0 and part > 0 { return "<1%" }
+  if rounded == 100 and part < total { return ">99%" }
+  "{rounded}%"
+}
+
+// Writes a gap or a score to the nearest point.
+pub fn points(amount: Int) -> Text {
+  rounded = (amount.abs() + point / 2) / point
+  if amount < 0 and rounded > 0 { "−{rounded}" } else { "{rounded}" }
+}
+
+// The width of a bar, as a percentage.
+pub fn share(part: Int, total: Int) -> F64 {
+  if total == 0 { 0.0 } else { 100.0 * F64(part) / F64(total) }
+}
+
+expect [percent(0, 0), percent(0, 9), percent(2, 3), percent(9, 9)] == ["–", "0%", "67%", "100%"]
+expect [percent(1, 1000), percent(999, 1000)] == ["<1%", ">99%"]
+expect [points(1249), points(1250), points(-1250), points(-49)] == ["12", "13", "−13", "0"]
