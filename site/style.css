@@ -27,3 +27,18 @@ h2 { font-size: 1.35rem }
 section[tabindex="-1"] { outline: none }
 
 .page { max-width: 92rem; margin-inline: auto; padding: 1.25rem 1.5rem 3rem }
+.explore { display: grid; grid-template-columns: 14rem minmax(0, 1fr); gap: 0.75rem 1.75rem }
+.findings { --gap: 1.25rem; align-content: start }
+.findings > * { --gap: 0.6rem }
+
+.nothing {
+  margin: 0;
+  padding: 1rem;
+  border: 1px dashed var(--input);
+  border-radius: 10px;
+  color: var(--muted-foreground);
+}
+
+@media (width < 75rem) {
+  .explore { grid-template-columns: minmax(0, 1fr) }
+}

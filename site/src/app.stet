@@ -1,3 +1,6 @@
+import widgets/tooltips { Tooltips }
+import ./views/facet_list { FacetList }
+import ./views/filter_bar { FilterBar }
 import ./views/lead_cards { Leads }
 
 view Page() {
@@ -11,6 +14,17 @@ view Page() {
         </p>
       </hgroup>
     </header>
-    <main><Leads/></main>
+    <main><Explore/></main>
+    <Tooltips/>
+  </div>
+}
+
+view Explore() {
+  <div class="explore">
+    <FacetList/>
+    <div class="stack findings">
+      <FilterBar/>
+      <Leads/>
+    </div>
   </div>
 }

@@ -51,3 +51,22 @@ pub fn Group.is_same_as(self, other: Group) -> Bool {
   @conditions.all(condition => other.conditions.has(condition))
     and other.conditions.all(condition => @conditions.has(condition))
 }
+
+// How it's written in an address, as in "no-gzip".
+pub fn Condition.slug(self) -> Text {
+  if @is_present { "{@facet.name}" } else { "no-{@facet.name}" }
+}
+
+pub fn Group.slug(self) -> Text { @conditions.map(condition => condition.slug()).join(".") }
+
+// Anyone can edit an address, so a word that names no facet is skipped.
+pub fn Group.from_slug(slug: Str) -> Group {
+  var group = Group {}
+  for word in slug.split('.') {
+    excluded = word.strip_prefix("no-")
+    facet = Facet.from_name(excluded else word) else continue
+    group.add(Condition { facet, is_present: excluded is none })
+  }
+
+  group
+}

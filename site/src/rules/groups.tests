@@ -22,3 +22,10 @@ test "groups are the same whatever the order of their conditions" {
   expect not Group.having([:make, :gzip]).is_same_as(Group.having([:make]))
   expect not Group.having([:make]).is_same_as(Group.having([:make, :gzip]))
 }
+
+test "a group reads back from its slug" (conditions: List<Condition>) {
+  group = Group {}.narrowed_by(conditions)
+  expect Group.from_slug(group.slug()) == group
+}
+
+expect Group.from_slug("make..nonsense.no-gzip.no-").label() == "Make + no gzip"

@@ -1,6 +1,8 @@
 // The facets and pairs that stand out, each on a card with its evidence.
+import icons { Icon }
 import ../browsing
 import ../rules/counts { Counts, Tally }
+import ../rules/groups { Group }
 import ../rules/leads { Lead }
 import ../rules/scores
 import ./tags { GroupTags }
@@ -17,6 +19,9 @@ pub view Leads() {
       <h2 id="leads-heading">"What stands out"</h2>
       <p>"The facets and pairs that are most overrepresented among this list’s failures."</p>
     </hgroup>
+    if browsing.top_leads.is_empty() {
+      <p class="nothing">{why_no_leads(browsing.listed_tally)}</p>
+    }
     <ol class="leads">
       for at, lead in browsing.top_leads if at < @card_count { <LeadCard lead={lead}/> }
     </ol>
@@ -34,6 +39,15 @@ pub view Leads() {
   </section>
 }
 
+fn why_no_leads(tally: Tally) -> Str {
+  if tally.failing == 0 { return "Nothing in this list fails." }
+  if tally.passing == 0 {
+    return "Nothing in this list passes, so there’s nothing to compare with."
+  }
+
+  "No facet or pair stands out among these failures. Try reading the smallest ones."
+}
+
 view LeadCard(lead: Lead) {
   size = scores.evidence(lead.counts)
   kept = percent(size, size + scores.half_trust_size)
@@ -47,7 +61,21 @@ view LeadCard(lead: Lead) {
       <p class="score"><strong>{points(lead.score)}</strong><small>"score"</small></p>
     </header>
     <CountsTable counts={lead.counts}/>
+    <LeadButtons group={lead.group()}/>
   </li>
+}
+
+view LeadButtons(group: Group) {
+  // The cards change after a click, so the second click of a double one would land on another lead.
+  <footer class="row">
+    <button
+      class="small"
+      aria-label="Narrow to {group.label()}"
+      on.click={if event.click_count <= 1 { browsing.narrow(group.conditions) }}
+    >
+      <Icon name={icons.funnel}/>"Narrow"
+    </button>
+  </footer>
 }
 
 view CountsTable(counts: Counts) {

@@ -1,0 +1,64 @@
+import test_tabs { css, open_tab }
+import ./rules/facets { Facet }
+import ./rules/packages { Package }
+
+with test_tabs
+
+const whole_archive = "4,000 packages: 929 failing, 2,706 passing, 365 untested"
+
+// Counts in the plainest way, with none of the code that the page uses.
+fn fail_and_pass(packages: [Package]) -> Text {
+  failing = packages.count(package => package.outcome == :failing)
+  passing = packages.count(package => package.outcome == :passing)
+  "{failing.with_commas()} fail {passing.with_commas()} pass"
+}
+
+test "narrowing to a tool promotes what fails with it, and Back undoes that" {
+  tab = open_tab("/")
+  expect tab.texts(css(".totals")) == [whole_archive]
+  expect tab.texts(css(".kind-tool .include"))[..3] == ["Maven", "Jam", "setuptools"]
+  tab.click("All 10")
+  tab.click("Only with CMake")
+  expect tab.address() == "/?list=cmake"
+  expect tab.texts(css(".lead h3")).first() == "build path"
+  expect tab.texts(css(".lead:first-child .count"))[..2] == ["162", "27"]
+  tab.back()
+  expect tab.texts(css(".totals")) == [whole_archive]
+}
+
+test "every facet shows its exact counts within the narrowed list" {
+  tab = open_tab("/?list=no-gzip.date_stamp")
+  for kind in ["tool", "helper", "symptom"] { tab.click(css(".kind-{kind} header button")) }
+  packages =
+    archive.made_up_packages().filter(it => it.facets.has(:date_stamp) and not it.facets.has(:gzip))
+  (labels, lines) = (tab.texts(css(".facet .include")), tab.texts(css(".facet .tally")))
+  expect labels.size > 30
+  for at, label in labels {
+    facet = Facet.all.first_where(it => it.label == label) else panic("no such facet")
+    expect lines[2 * at] == "with {fail_and_pass(packages.filter(it => it.facets.has(facet)))}"
+    expect lines[2 * at + 1]
+      == "without {fail_and_pass(packages.filter(it => not it.facets.has(facet)))}"
+  }
+}
+
+test "a facet can be left out, typed in, swapped for its opposite and cleared" {
+  tab = open_tab("/")
+  tab.click("Only without Sphinx")
+  expect tab.texts(css(".lead h3")).first() == "CMake + build path"
+  tab.type("Narrow the list", "sphi")
+  tab.click(css("[role=option]", text: "Sphinx"))
+  expect tab.address() == "/?list=sphinx"
+  tab.click("Clear")
+  expect tab.texts(css(".totals")) == [whole_archive]
+}
+
+test "narrowing to a pair adds both halves to the filter" {
+  tab = open_tab("/?list=no-sphinx")
+  tab.click("Narrow to CMake + build path")
+  expect tab.address() == "/?list=no-sphinx.cmake.build_path"
+}
+
+test "a list with no leads says why" {
+  expect open_tab("/?list=go.make").is_visible("Nothing in this list fails.")
+  expect open_tab("/?list=jam").has_text(css("#leads"), "Nothing in this list passes")
+}

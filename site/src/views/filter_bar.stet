@@ -1,0 +1,51 @@
+// Says what the list is narrowed to, and how many packages that leaves.
+import text_search
+import widgets/combobox { MultiSelect, Option }
+import ../browsing
+import ../rules/facets { Facet }
+import ../rules/groups { Condition, Group }
+
+fn option_for(condition: Condition) -> Option {
+  Option { value: condition.slug(), label: condition.label() }
+}
+
+fn options_matching(search: Str) -> List<Option> {
+  [true, false]
+    .flat_map(is_present => Facet.all.map(facet => option_for(Condition { facet, is_present })))
+    .filter(option => text_search.contains(option.label, search))
+}
+
+pub view FilterBar() {
+  var search = ""
+
+  <section class="stack filter-bar" aria-label="This list">
+    <div class="controls">
+      <MultiSelect
+        aria-label="Narrow the list"
+        placeholder="Narrow by a tool, helper or symptom…"
+        chosen={browsing.filter.conditions.map(option_for)}
+        options={options_matching(@search)}
+        on.search={@search = value}
+        on.change={browsing.show(Group.from_slug(value.map(option => option.value).join(".")))}
+      />
+      if not browsing.filter.is_everything() {
+        <button class="ghost" on.click={browsing.show(Group {})}>"Clear"</button>
+      }
+    </div>
+    <div class="row"><ListTotals/></div>
+  </section>
+}
+
+view ListTotals() {
+  tally = browsing.listed_tally
+
+  <p class="totals">
+    <strong>{browsing.listed.size.with_noun("package", "packages")}</strong>
+    ": "
+    <span class="failing">"{tally.failing.with_commas()} failing"</span>
+    ", "
+    <span class="passing">"{tally.passing.with_commas()} passing"</span>
+    ", "
+    <span class="muted">"{(browsing.listed.size - tally.tested()).with_commas()} untested"</span>
+  </p>
+}
