@@ -1,0 +1,23 @@
+const sphinx = Group.having([:sphinx])
+const gzip = Group.having([:gzip])
+
+test "a name that's typed again finds the same cause, which keeps each group once" {
+  var notebook = Notebook {}
+  notebook.set_aside(sphinx, " Dates ")
+  notebook.set_aside(gzip, "DATES")
+  notebook.set_aside(sphinx, "dates ")
+  expect notebook.causes == [Cause { name: "Dates", color: 0, groups: [sphinx, gzip] }]
+}
+
+test "putting a group back takes it from just one cause, and frees an empty cause's color" {
+  var notebook = Notebook {}
+  notebook.set_aside(sphinx, "Dates")
+  notebook.set_aside(sphinx, "Paths")
+  notebook.put_back(sphinx, "Dates")
+  notebook.put_back(sphinx, "Dates")
+  notebook.set_aside(gzip, "Times")
+  expect notebook.causes == [
+    Cause { name: "Paths", color: 1, groups: [sphinx] },
+    Cause { name: "Times", color: 0, groups: [gzip] },
+  ]
+}
