@@ -15,7 +15,7 @@
   --passing-soft: light-dark(#b4d2d8, #31555d);
 }
 
-body { background: var(--paper) }
+html, body { background: var(--paper) }
 h1, h2 { font-family: var(--serif); letter-spacing: -0.01em }
 h1 { font-size: 2rem; line-height: 1.15 }
 h2 { font-size: 1.35rem }
@@ -23,10 +23,24 @@ h2 { font-size: 1.35rem }
 .failing { color: var(--failing-text) }
 .passing { color: var(--passing-text) }
 
+/* No cause is red, which is kept for the failures that are still unexplained. */
+.cause-0 { --cause: #7b61c9 }
+.cause-1 { --cause: #d9a514 }
+.cause-2 { --cause: #3f9b5b }
+.cause-3 { --cause: #3d7fe0 }
+.cause-4 { --cause: #dd7fc0 }
+.cause-5 { --cause: #8a6a48 }
+.cause-6 { --cause: #9fb832 }
+.cause-7 { --cause: #22b8b0 }
+.cause-8 { --cause: #a23b92 }
+.cause-9 { --cause: #66758f }
+
 /* These only take the focus so that a screen reader keeps its place. */
 section[tabindex="-1"] { outline: none }
 
 .page { max-width: 92rem; margin-inline: auto; padding: 1.25rem 1.5rem 3rem }
+.masthead { margin-bottom: 1.25rem }
+.workspace { display: grid; grid-template-columns: minmax(0, 1fr) 19.5rem; align-items: start; gap: 1rem 1.5rem }
 .explore { display: grid; grid-template-columns: 14rem minmax(0, 1fr); gap: 0.75rem 1.75rem }
 .findings { --gap: 1.25rem; align-content: start }
 .findings > * { --gap: 0.6rem }
@@ -41,4 +55,10 @@ section[tabindex="-1"] { outline: none }
 
 @media (width < 75rem) {
   .explore { grid-template-columns: minmax(0, 1fr) }
+}
+
+@media (width < 52rem) {
+  .page { padding: 1rem 0.9rem 2rem }
+  .workspace { grid-template-columns: minmax(0, 1fr) }
+  h1 { font-size: 1.6rem }
 }

@@ -1,7 +1,10 @@
+import widgets/toasts { ToastList }
 import widgets/tooltips { Tooltips }
 import ./views/facet_list { FacetList }
 import ./views/filter_bar { FilterBar }
 import ./views/lead_cards { Leads }
+import ./views/progress_panel { ProgressPanel }
+import ./views/set_aside { SetAsideDialog }
 
 view Page() {
   <div class="page">
@@ -14,7 +17,12 @@ view Page() {
         </p>
       </hgroup>
     </header>
-    <main><Explore/></main>
+    <main class="workspace">
+      <Explore/>
+      <ProgressPanel/>
+    </main>
+    <SetAsideDialog/>
+    <ToastList/>
     <Tooltips/>
   </div>
 }

@@ -2,16 +2,41 @@
 // step and a link shows the same list.
 import router
 import ./archive/archive
+import ./notes
 import ./rules/counts { tally }
 import ./rules/groups { Condition, Group }
 import ./rules/leads { promoted }
+import ./rules/progress { progress }
 
 pub live all_packages = archive.made_up_packages()
+pub live totals = progress(@all_packages, notes.notebook)
+
 pub live filter = Group.from_slug(router.query("list") else "")
-pub live listed = @filter.members(@all_packages)
+pub live includes_set_aside = router.query("aside") == "shown"
+live matching = @filter.members(@all_packages)
+live remaining = @matching.filter(package => not notes.notebook.covers(package))
+pub live set_aside_count = @matching.size - @remaining.size
+
+pub live listed = if @includes_set_aside { @matching } else { @remaining }
 pub live listed_tally = tally(@listed)
 pub live top_leads = promoted(@listed)
 
-pub fn show(group: Group) { router.step("?list={group.slug()}") }
+fn go_to(group: Group, includes_set_aside: Bool = false) {
+  slug = group.slug()
+  router.step(if includes_set_aside { "?list={slug}&aside=shown" } else { "?list={slug}" })
+}
+
+pub fn show(group: Group) { go_to(group, includes_set_aside: @includes_set_aside) }
+
+pub fn clear() { go_to(Group {}) }
+
+pub fn revisit(group: Group) { go_to(group, includes_set_aside: true) }
+
+pub fn include_set_aside(is_on: Bool) { go_to(@filter, includes_set_aside: is_on) }
 
 pub fn narrow(conditions: [Condition]) { show(@filter.narrowed_by(conditions)) }
+
+// Shows what's left once a group is set aside. If that was the whole list, it goes back out.
+pub fn move_on_from(group: Group) {
+  if group.is_same_as(@filter) { clear() } else if @includes_set_aside { go_to(@filter) }
+}

@@ -1,9 +1,11 @@
 // Says what the list is narrowed to, and how many packages that leaves.
+import icons { Icon }
 import text_search
 import widgets/combobox { MultiSelect, Option }
 import ../browsing
 import ../rules/facets { Facet }
 import ../rules/groups { Condition, Group }
+import ./set_aside
 
 fn option_for(condition: Condition) -> Option {
   Option { value: condition.slug(), label: condition.label() }
@@ -29,10 +31,28 @@ pub view FilterBar() {
         on.change={browsing.show(Group.from_slug(value.map(option => option.value).join(".")))}
       />
       if not browsing.filter.is_everything() {
-        <button class="ghost" on.click={browsing.show(Group {})}>"Clear"</button>
+        <button class="ghost" on.click={browsing.clear()}>"Clear"</button>
+        <button
+          disabled={browsing.listed_tally.failing == 0}
+          on.click={set_aside.ask_about(browsing.filter)}
+        >
+          <Icon name={icons.archive}/>"Set aside this list"
+        </button>
       }
     </div>
-    <div class="row"><ListTotals/></div>
+    <div class="row">
+      <ListTotals/>
+      if browsing.set_aside_count > 0 {
+        <label class="end">
+          <input
+            type="checkbox"
+            checked={browsing.includes_set_aside}
+            on.change={browsing.include_set_aside(checked)}
+          />
+          "Include {browsing.set_aside_count.with_commas()} set aside"
+        </label>
+      }
+    </div>
   </section>
 }
 

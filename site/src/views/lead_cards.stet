@@ -5,6 +5,7 @@ import ../rules/counts { Counts, Tally }
 import ../rules/groups { Group }
 import ../rules/leads { Lead }
 import ../rules/scores
+import ./set_aside
 import ./tags { GroupTags }
 import ./wording { percent, points, share }
 
@@ -23,7 +24,9 @@ pub view Leads() {
       <p class="nothing">{why_no_leads(browsing.listed_tally)}</p>
     }
     <ol class="leads">
-      for at, lead in browsing.top_leads if at < @card_count { <LeadCard lead={lead}/> }
+      for at, lead in browsing.top_leads if at < @card_count {
+        <LeadCard lead={lead} is_best={at == 0}/>
+      }
     </ol>
     <div class="row">
       if @hidden_count > 0 {
@@ -48,7 +51,7 @@ fn why_no_leads(tally: Tally) -> Str {
   "No facet or pair stands out among these failures. Try reading the smallest ones."
 }
 
-view LeadCard(lead: Lead) {
+view LeadCard(lead: Lead, is_best: Bool) {
   size = scores.evidence(lead.counts)
   kept = percent(size, size + scores.half_trust_size)
 
@@ -61,11 +64,11 @@ view LeadCard(lead: Lead) {
       <p class="score"><strong>{points(lead.score)}</strong><small>"score"</small></p>
     </header>
     <CountsTable counts={lead.counts}/>
-    <LeadButtons group={lead.group()}/>
+    <LeadButtons group={lead.group()} is_best={is_best}/>
   </li>
 }
 
-view LeadButtons(group: Group) {
+view LeadButtons(group: Group, is_best: Bool) {
   // The cards change after a click, so the second click of a double one would land on another lead.
   <footer class="row">
     <button
@@ -74,6 +77,14 @@ view LeadButtons(group: Group) {
       on.click={if event.click_count <= 1 { browsing.narrow(group.conditions) }}
     >
       <Icon name={icons.funnel}/>"Narrow"
+    </button>
+    <button
+      class="small"
+      class.primary={is_best}
+      aria-label="Set aside {group.label()}"
+      on.click={set_aside.ask_about(browsing.filter.narrowed_by(group.conditions))}
+    >
+      <Icon name={icons.archive}/>"Set aside…"
     </button>
   </footer>
 }

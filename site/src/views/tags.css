@@ -8,3 +8,5 @@
   vertical-align: -0.1em;
   color: var(--muted-foreground);
 }
+
+.swatch { display: inline-block; flex: none; width: 0.7rem; height: 0.7rem; border-radius: 2px; background: var(--cause) }

@@ -23,3 +23,8 @@ pub view GroupTags(group: Group) {
     }
   </span>
 }
+
+// The style sheet has this many colors for causes, after which they repeat.
+pub const color_count = 10
+
+pub view Swatch(color: Size) { <span class="swatch cause-{color % color_count}"></span> }

@@ -1,0 +1,29 @@
+// The volunteer's notebook of causes, which is kept in her browser.
+import storage
+import extra/undo
+import ./rules/causes { Notebook }
+import ./rules/groups { Group }
+
+var history = undo.History<Notebook>.new()
+
+// Undo would erase another tab's work, so a change there ends this tab's history.
+live saved = storage.slot("notebook", Notebook {}, on.outside_change: @history.clear())
+
+pub live notebook = @saved.value
+pub live can_undo = @history.can_undo()
+
+pub fn set_aside(group: Group, name: Str) { change(it => it.set_aside(group, name)) }
+
+pub fn put_back(group: Group, name: Str) { change(it => it.put_back(group, name)) }
+
+fn change(make_change: pure fn(edit Notebook)) {
+  @saved.read_again()
+  before = copy @notebook
+  @saved.change(make_change)
+  if @notebook != before { @history.record(before) }
+}
+
+pub fn undo_change() {
+  var earlier = copy @notebook
+  if @history.undo(edit earlier) { @saved.set(earlier) }
+}

@@ -1,0 +1,91 @@
+import test_tabs { BrowserTab, css, open_tab }
+
+with test_tabs
+
+fn set_aside_as(tab: BrowserTab, lead: Str, cause: Str) {
+  tab.click("Set aside {lead}")
+  tab.type("Suspected cause", cause)
+  tab.click("Set aside")
+}
+
+fn unexplained(tab: BrowserTab) -> Text { tab.texts(css(".unexplained strong")).join("") }
+
+test "setting a group aside lowers the total, shows what's next and outlasts a reload" {
+  tab = open_tab("/")
+  expect unexplained(tab) == "929"
+  tab.click("Set aside Sphinx")
+  expect tab.value("Suspected cause") == "Build dates from Sphinx"
+  expect tab.is_visible("929 → 684")
+  tab.press("enter")
+  tab.reload()
+  expect unexplained(tab) == "684"
+  expect tab.texts(css(".lead:first-child h3")) == ["CMake + build path"]
+  expect tab.texts(css(".lead:first-child .count")) == ["156", "27", "528", "2,641"]
+}
+
+// Sphinx has 245 failures, and CMake with a build path has 162. Six packages are in both.
+test "a package under two causes is subtracted once" {
+  tab = open_tab("/")
+  set_aside_as(tab, "Sphinx", "Dates")
+  tab.click("Set aside CMake + build path")
+  expect tab.is_visible("684 → 528")
+  expect tab.has_text(css(".detail"), ", 162 fail. Of those, 6 are set aside already")
+  tab.click("Set aside")
+  expect unexplained(tab) == "528"
+  expect tab.texts(css(".cause .count")) == ["245 failing", "162 failing"]
+  expect tab.has_text(css(".overlap"), "That’s 401 in all, since 6 failures are under")
+
+  tab.click("Put back Sphinx from Dates")
+  expect unexplained(tab) == "767"
+  tab.click("Undo")
+  expect unexplained(tab) == "528"
+}
+
+test "a lead in a narrowed list is set aside along with the filter" {
+  tab = open_tab("/?list=cmake")
+  set_aside_as(tab, "build path", "Paths")
+  expect tab.is_visible("List CMake + build path")
+  expect unexplained(tab) == "767"
+}
+
+test "setting the whole list aside goes back to the archive, and the group can be listed again" {
+  tab = open_tab("/?list=jam")
+  set_aside_as(tab, "this list", "User names")
+  expect tab.texts(css(".totals .failing")) == ["923 failing"]
+  tab.click("List Jam")
+  expect tab.texts(css(".totals .failing")) == ["6 failing"]
+  tab.click(css(".filter-bar [type=checkbox]"))
+  expect tab.texts(css(".totals .failing")) == ["0 failing"]
+}
+
+test "a group can join an earlier cause" {
+  tab = open_tab("/")
+  set_aside_as(tab, "Sphinx", "Manuals")
+  tab.click("Set aside pdfTeX")
+  tab.click(css(".earlier button", text: "Manuals"))
+  tab.click("Set aside")
+  expect tab.texts(css(".cause h3")) == ["Manuals"]
+  expect tab.texts(css(".cause .group")) == ["Sphinx", "pdfTeX"]
+}
+
+test "a cause needs a name, and a dialog that's canceled leaves nothing behind" {
+  tab = open_tab("/")
+  tab.click("Set aside Sphinx")
+  tab.type("Suspected cause", "  ")
+  expect tab.is_disabled("Set aside")
+  tab.press("enter")
+  tab.press("escape")
+  expect unexplained(tab) == "929" and tab.is_disabled("Undo")
+  tab.click("Set aside pdfTeX")
+  expect tab.value("Suspected cause") == "Random IDs from pdfTeX"
+}
+
+test "two tabs keep each other's causes, and neither can undo the other's" {
+  (first, second) = (open_tab("/"), open_tab("/"))
+  second.click("Set aside CMake + build path")
+  set_aside_as(first, "Sphinx", "Dates")
+  expect second.is_visible("684 → 528")
+  second.click("Set aside")
+  expect unexplained(first) == "528" and unexplained(second) == "528"
+  expect first.is_disabled("Undo")
+}

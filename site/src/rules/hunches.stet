@@ -1,0 +1,33 @@
+// Suggests a name for a group's cause, which the volunteer is free to replace.
+import ./facets { Facet }
+import ./groups { Group }
+import ./packages { Package }
+
+table suggested_by(symptom: Facet) -> Str {
+  :build_path => "Build paths"
+  :date_stamp => "Build dates"
+  :file_times => "File times"
+  :host_name  => "Host names"
+  :local_text => "Translated text"
+  :random_id  => "Random IDs"
+  :unsorted   => "Unstable order"
+  else        => "Something"
+}
+
+// Returns the commonest symptom, if more than half of the failures show it.
+fn usual_symptom(failures: [Package]) -> Facet? {
+  symptoms = Facet.all.filter(facet => facet.kind == :symptom)
+  commonest = try symptoms.max_by(symptom => failures.count(it => it.facets.has(symptom)))
+  if 2 * failures.count(it => it.facets.has(commonest)) > failures.size { commonest } else { none }
+}
+
+pub fn suggested_name(group: Group, packages: [Package]) -> Text {
+  failures = group.members(packages).filter(package => package.is_failing())
+  what = if usual_symptom(failures) is some(symptom) { suggested_by(symptom) } else { "Something" }
+  sources = group.conditions.filter(it => it.is_present and it.facet.kind != :symptom)
+  if sources.is_empty() {
+    "{what}"
+  } else {
+    "{what} from {sources.map(it => it.label()).join(" and ")}"
+  }
+}

@@ -1,0 +1,73 @@
+// The unexplained total, and the causes that account for the rest.
+import icons { Icon }
+import ../browsing
+import ../notes
+import ../rules/causes { Cause }
+import ../rules/groups { Group }
+import ./tags { GroupTags, Swatch }
+
+pub view ProgressPanel() {
+  totals = browsing.totals
+
+  <aside class="progress" aria-label="Progress">
+    <section>
+      <p class="unexplained" role="status">
+        <strong class="failing">{totals.unexplained.with_commas()}</strong>
+        " of {totals.failing.with_commas()} failures unexplained"
+      </p>
+    </section>
+    <Causes/>
+  </aside>
+}
+
+view Causes() {
+  totals = browsing.totals
+
+  <section class="causes" tabindex="-1">
+    <header>
+      <h2>"Suspected causes"</h2>
+      <button class="ghost small" disabled={not notes.can_undo} on.click={notes.undo_change()}>
+        <Icon name={icons.undo_2}/>"Undo"
+      </button>
+    </header>
+    if notes.notebook.causes.is_empty() {
+      <p class="muted">"None yet. When a group looks as if it shares one fix, set it aside."</p>
+    }
+    for at, cause in notes.notebook.causes key at { <CauseEntry cause={cause}/> }
+    if totals.shared > 0 {
+      <p class="muted overlap">
+        "That’s {totals.explained.with_commas()} in all, since {totals.shared.with_noun("failure is", "failures are")} "
+        "under more than one cause and subtracted only once."
+      </p>
+    }
+  </section>
+}
+
+view CauseEntry(cause: Cause) {
+  failing = browsing.all_packages.count(it => it.is_failing() and cause.covers(it))
+
+  <div class="cause">
+    <div class="title">
+      <Swatch color={cause.color}/>
+      <h3>{cause.name}</h3>
+      <span class="count">"{failing.with_commas()} failing"</span>
+    </div>
+    for at, group in cause.groups key at { <GroupEntry group={group} cause_name={cause.name}/> }
+  </div>
+}
+
+view GroupEntry(group: Group, cause_name: Str) {
+  <div class="entry">
+    <button class="plain" aria-label="List {group.label()}" on.click={browsing.revisit(group)}>
+      <GroupTags group={group}/>
+    </button>
+    <button
+      class="ghost icon small"
+      aria-label="Put back {group.label()} from {cause_name}"
+      data-tip="Put back"
+      on.click={if event.click_count <= 1 { notes.put_back(group, cause_name) }}
+    >
+      <Icon name={icons.x}/>
+    </button>
+  </div>
+}

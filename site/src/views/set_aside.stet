@@ -1,0 +1,81 @@
+// The dialog that asks which cause a group should be set aside under.
+import unicode
+import widgets/dialog { Dialog }
+import widgets/toasts
+import ../browsing
+import ../notes
+import ../rules/counts { tally }
+import ../rules/groups { Group }
+import ../rules/hunches { suggested_name }
+import ../rules/progress { newly_explained }
+import ./tags { GroupTags, Swatch }
+
+var pending: Group? = none
+
+pub fn ask_about(group: Group) { @pending = group }
+
+pub view SetAsideDialog() {
+  if @pending is some(group) {
+    <Dialog aria-label="Set a group aside" on.close={@pending = none}>
+      <CauseForm group={group}/>
+    </Dialog>
+  }
+}
+
+view CauseForm(group: Group) {
+  var name = suggested_name(group, browsing.all_packages)
+  live is_unnamed = unicode.trim(@name).is_empty()
+  live fall = newly_explained(browsing.all_packages, notes.notebook, group)
+
+  fn save() {
+    if @is_unnamed { return }
+    toasts.show("Set aside {@fall.with_noun("more failure", "more failures")}.", kind: :success)
+    notes.set_aside(group, @name)
+    browsing.move_on_from(group)
+    @pending = none
+  }
+
+  <form on.submit={save()}>
+    <h2>"Set aside " <GroupTags group={group}/></h2>
+    <Effect group={group} fall={@fall}/>
+    <label>"Suspected cause" <input autofocus autocomplete="off" value={edit @name}/></label>
+    if not notes.notebook.causes.is_empty() {
+      <div class="row earlier" role="group" aria-label="Your causes so far">
+        for at, cause in notes.notebook.causes key at {
+          <button
+            type="button"
+            class="small"
+            aria-pressed={notes.notebook.position_of(@name) == at}
+            on.click={@name = cause.name}
+          >
+            <Swatch color={cause.color}/>{cause.name}
+          </button>
+        }
+      </div>
+    }
+    <footer>
+      <button type="button" on.click={@pending = none}>"Cancel"</button>
+      <button class="primary" disabled={@is_unnamed}>"Set aside"</button>
+    </footer>
+  </form>
+}
+
+view Effect(group: Group, fall: Size) {
+  members = group.members(browsing.all_packages)
+  failing = tally(members).failing
+  before = browsing.totals.unexplained
+
+  <div class="effect">
+    <p class="change">
+      "Unexplained failures: "
+      <strong>"{before.with_commas()} → {(before - fall).with_commas()}"</strong>
+    </p>
+    <p class="muted detail">
+      "Of this group’s {members.size.with_noun("package", "packages")}, {failing.with_noun("fails", "fail")}. "
+      if failing > fall {
+        "Of those, {(failing - fall).with_noun("is", "are")} set aside already, and won’t be subtracted again. "
+      }
+      "The whole group leaves the list, so that the rest are compared fairly."
+    </p>
+  </div>
+}
