@@ -18,6 +18,7 @@
   background: var(--card);
 }
 
+.lead:hover { border-color: var(--input) }
 .lead header { display: flex; justify-content: space-between; gap: 0.75rem }
 .lead h3 { margin: 0; font-size: 1rem }
 .working { margin: 0.15rem 0 0; font-size: 0.78rem; color: var(--muted-foreground) }

@@ -5,6 +5,7 @@ import ../rules/counts { Counts, Tally }
 import ../rules/groups { Group }
 import ../rules/leads { Lead }
 import ../rules/scores
+import ./archive_map { light_up }
 import ./set_aside
 import ./tags { GroupTags }
 import ./wording { percent, points, share }
@@ -55,7 +56,13 @@ view LeadCard(lead: Lead, is_best: Bool) {
   size = scores.evidence(lead.counts)
   kept = percent(size, size + scores.half_trust_size)
 
-  <li class="lead">
+  <li
+    class="lead"
+    on.pointerenter={light_up(lead.group())}
+    on.pointerleave={light_up(none)}
+    on.focusin={light_up(lead.group())}
+    on.focusout={light_up(none)}
+  >
     <header>
       <div>
         <h3><GroupTags group={lead.group()}/></h3>

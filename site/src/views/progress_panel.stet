@@ -4,6 +4,7 @@ import ../browsing
 import ../notes
 import ../rules/causes { Cause }
 import ../rules/groups { Group }
+import ./archive_map { ArchiveMap }
 import ./tags { GroupTags, Swatch }
 
 pub view ProgressPanel() {
@@ -15,6 +16,7 @@ pub view ProgressPanel() {
         <strong class="failing">{totals.unexplained.with_commas()}</strong>
         " of {totals.failing.with_commas()} failures unexplained"
       </p>
+      <ArchiveMap/>
     </section>
     <Causes/>
   </aside>

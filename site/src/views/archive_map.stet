@@ -1,0 +1,77 @@
+// A square for every package. Pointing at a lead shows how thickly it lies among the failures.
+import ../browsing
+import ../notes
+import ../rules/groups { Group }
+import ../rules/mosaic { Lens, Shade, squares }
+import ../rules/packages { Outcome }
+import ./tags { color_count }
+
+const columns = 69
+const pitch = 4
+
+var spotlight: Group? = none
+
+pub fn light_up(group: Group?) { @spotlight = group }
+
+// A card that's removed from under the pointer never hears it leave.
+task forget_spotlight {
+  restart on browsing.top_leads
+
+  @spotlight = none
+}
+
+live lens = Lens {
+  filter: browsing.filter,
+  notebook: notes.notebook,
+  includes_set_aside: browsing.includes_set_aside,
+  spotlight: @spotlight,
+}
+
+// Thousands of elements would be slow, so all the squares of one shade make one path.
+fn paths(shades: [Shade]) -> Map<Shade, Text> {
+  var found = Map<Shade, Text>()
+  for at, shade in shades {
+    found.get_or_insert(shade, "").add("M{at % columns * pitch} {at / columns * pitch}h3v3h-3z")
+  }
+
+  found
+}
+
+table class_of(shade: Shade) -> Literal {
+  :set_aside(_) => "set-aside"
+  :listed       => "listed"
+  :lit          => "lit"
+  :dimmed       => "dimmed"
+  :elsewhere    => "elsewhere"
+}
+
+pub view ArchiveMap() {
+  <figure>
+    for outcome in Outcome.all { <Block outcome={outcome}/> }
+    <figcaption>
+      if @spotlight is some(group) {
+        "Lit: {group.label()}"
+      } else {
+        "One square per package. Point at a lead."
+      }
+    </figcaption>
+  </figure>
+}
+
+view Block(outcome: Outcome) {
+  live packages = browsing.all_packages.filter(package => package.outcome == outcome)
+  height = @packages.size.ceil_div(columns) * pitch
+
+  <div class="block-{outcome.name}">
+    <p>"{@packages.size.with_commas()} {outcome.name}"</p>
+    <svg viewBox="0 0 {columns * pitch} {height}" aria-hidden="true">
+      for shade, path in paths(squares(@packages, @lens)) {
+        if shade is :set_aside(color) {
+          <path class="set-aside cause-{color % color_count}" d={path}/>
+        } else {
+          <path class={class_of(shade)} d={path}/>
+        }
+      }
+    </svg>
+  </div>
+}
