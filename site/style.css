@@ -45,6 +45,12 @@ section[tabindex="-1"] { outline: none }
 .findings { --gap: 1.25rem; align-content: start }
 .findings > * { --gap: 0.6rem }
 
+.packages table { font-size: 0.8rem }
+.packages :is(th, td) { padding-inline: 0.5rem }
+
+/* In their usual corner, the toasts would cover the causes that they announce. */
+.toasts { --toasts-inset: auto auto 1rem 1rem }
+
 .nothing {
   margin: 0;
   padding: 1rem;

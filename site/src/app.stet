@@ -1,8 +1,11 @@
 import widgets/toasts { ToastList }
 import widgets/tooltips { Tooltips }
+import ./browsing
 import ./views/facet_list { FacetList }
 import ./views/filter_bar { FilterBar }
 import ./views/lead_cards { Leads }
+import ./views/package_details { PackageDialog }
+import ./views/package_table { PackageTable }
 import ./views/progress_panel { ProgressPanel }
 import ./views/set_aside { SetAsideDialog }
 
@@ -22,6 +25,7 @@ view Page() {
       <ProgressPanel/>
     </main>
     <SetAsideDialog/>
+    <PackageDialog/>
     <ToastList/>
     <Tooltips/>
   </div>
@@ -33,6 +37,7 @@ view Explore() {
     <div class="stack findings">
       <FilterBar/>
       <Leads/>
+      <PackageTable key={browsing.filter.slug()}/>
     </div>
   </div>
 }

@@ -4,7 +4,7 @@ import ../rules/facets { Facet }
 import ../rules/packages { Difference }
 
 // A fault may strike a package that has all that it `needs`, and then usually leaves its `symptom`.
-// In its `difference`, NAME stands for the package's name.
+// In its `difference`, PACKAGE stands for the package's name.
 pub data Fault { needs: List<Facet>, chance: F64, symptom: Facet? = none, difference: Difference }
 
 pub const faults: List<Fault> = [
@@ -13,7 +13,7 @@ pub const faults: List<Fault> = [
     chance: 0.86,
     symptom: :date_stamp,
     difference: differ(
-      "doc/NAME/index.html",
+      "doc/PACKAGE/index.html",
       "<footer>\n  Last updated on VALUE.\n</footer>",
       "Mar 03, 2026",
       "Apr 05, 2027",
@@ -23,8 +23,8 @@ pub const faults: List<Fault> = [
     needs: [:cmake, :build_path],
     chance: 0.86,
     difference: differ(
-      "lib/NAME.so",
-      "SONAME   NAME.so.1\nRUNPATH  /build/VALUE/lib\nNEEDED   libc.so.6",
+      "lib/PACKAGE.so",
+      "SONAME   PACKAGE.so.1\nRUNPATH  /build/VALUE/lib\nNEEDED   libc.so.6",
       "first",
       "second",
     ),
@@ -33,13 +33,13 @@ pub const faults: List<Fault> = [
     needs: [:make, :ar],
     chance: 0.84,
     symptom: :unsorted,
-    difference: differ("lib/NAME.a", "main.o\nVALUE", "parse.o\nutil.o", "util.o\nparse.o"),
+    difference: differ("lib/PACKAGE.a", "main.o\nVALUE", "parse.o\nutil.o", "util.o\nparse.o"),
   },
   Fault {
     needs: [:maven, :file_times],
     chance: 0.9,
     difference: differ(
-      "java/NAME.jar",
+      "java/PACKAGE.jar",
       "Modified  Name\nVALUE  META-INF/MANIFEST.MF",
       "09:14:02",
       "15:37:48",
@@ -50,7 +50,7 @@ pub const faults: List<Fault> = [
     chance: 0.82,
     symptom: :local_text,
     difference: differ(
-      "man/NAME.1",
+      "man/PACKAGE.1",
       ".B --help\nVALUE",
       "show this help and exit",
       "afficher cette aide et quitter",
@@ -61,7 +61,7 @@ pub const faults: List<Fault> = [
     chance: 0.72,
     symptom: :random_id,
     difference: differ(
-      "doc/NAME/manual.pdf",
+      "doc/PACKAGE/manual.pdf",
       "trailer\n/ID [<VALUE>]\nstartxref",
       "7F3A91C04BE2",
       "D20C5E88A716",
@@ -72,7 +72,7 @@ pub const faults: List<Fault> = [
     chance: 0.8,
     symptom: :unsorted,
     difference: differ(
-      "src/NAME/bindings.rs",
+      "src/PACKAGE/bindings.rs",
       "// Generated by bindgen\n#[derive(VALUE)]",
       "Clone, Debug",
       "Debug, Clone",
@@ -82,7 +82,7 @@ pub const faults: List<Fault> = [
     needs: [:go, :host_name],
     chance: 0.8,
     difference: differ(
-      "bin/NAME",
+      "bin/PACKAGE",
       "main.version=1.4.0\nmain.builtOn=VALUE",
       "builder-one",
       "builder-two",
@@ -92,18 +92,18 @@ pub const faults: List<Fault> = [
   Fault {
     needs: [:jam],
     chance: 1.0,
-    difference: differ("bin/NAME", "Compiled by VALUE", "alice", "bob"),
+    difference: differ("bin/PACKAGE", "Compiled by VALUE", "alice", "bob"),
   },
   // These go with no facet, so some failures can't be explained by any group.
   Fault {
     needs: [],
     chance: 0.015,
-    difference: differ("share/NAME/defaults", "Mode: VALUE", "-rw-r--r--", "-rw-rw-r--"),
+    difference: differ("share/PACKAGE/defaults", "Mode: VALUE", "-rw-r--r--", "-rw-rw-r--"),
   },
   Fault {
     needs: [],
     chance: 0.015,
-    difference: differ("share/NAME/build-info", "optimize = yes\njobs = VALUE", "4", "16"),
+    difference: differ("share/PACKAGE/build-info", "optimize = yes\njobs = VALUE", "4", "16"),
   },
 ]
 
@@ -114,8 +114,8 @@ fn differ(path: Str, text: Str, first: Str, second: Str) -> Difference {
 
 pub fn Fault.difference_in(self, name: Str) -> Difference {
   Difference {
-    path: @difference.path.replace("NAME", name),
-    first: @difference.first.replace("NAME", name),
-    second: @difference.second.replace("NAME", name),
+    path: @difference.path.replace("PACKAGE", name),
+    first: @difference.first.replace("PACKAGE", name),
+    second: @difference.second.replace("PACKAGE", name),
   }
 }

@@ -14,10 +14,10 @@ pub data Lens {
 }
 
 fn Lens.shade(self, package: Package) -> Shade {
-  cause = @notebook.causes.first_where(it => it.covers(package))
+  cause = @notebook.causes.find_where(it => it.covers(package))
   is_listed = @filter.has(package) and (@includes_set_aside or cause is none)
   if not is_listed {
-    return if cause is some(first) { :set_aside(first.color) } else { :elsewhere }
+    return if cause is some(at) { :set_aside(@notebook.causes[at].color) } else { :elsewhere }
   }
 
   lead = @spotlight else return :listed

@@ -1,4 +1,4 @@
-import ./facets { Facet }
+import ./facets { Facet, Kind }
 
 // What happened when a package was built twice. It fails if the two builds differ.
 pub type Outcome = failing | passing | untested
@@ -15,3 +15,5 @@ pub data Package {
 }
 
 pub fn Package.is_failing(self) -> Bool { @outcome == :failing }
+
+pub fn Package.facets_of(self, kind: Kind) -> List<Facet> { @facets.filter(it => it.kind == kind) }

@@ -2,6 +2,7 @@
 import icons { Icon }
 import ../rules/facets { Kind }
 import ../rules/groups { Condition, Group }
+import ../rules/packages { Outcome }
 
 pub view KindIcon(kind: Kind) {
   match kind {
@@ -28,3 +29,7 @@ pub view GroupTags(group: Group) {
 pub const color_count = 10
 
 pub view Swatch(color: Size) { <span class="swatch cause-{color % color_count}"></span> }
+
+pub view OutcomeBadge(outcome: Outcome) {
+  <span class="outcome {outcome.name}">{outcome.name}</span>
+}

@@ -1,0 +1,40 @@
+import test_tabs { css, open_tab }
+
+with test_tabs
+
+test "the table starts with the smallest failures, and follows the list" {
+  tab = open_tab("/")
+  expect tab.texts(css(".packages tbody tr > *"))[..6]
+    == ["python-plumpath", "setuptools", "Sphinx", "localized text", "112", "failing"]
+  tab.click("Only with Jam")
+  expect tab.texts(css(".packages .name"))
+    == ["cedarflow", "plumscope", "flintwave", "fenbox", "wrenbrush", "flintgate"]
+}
+
+test "a search finds rows without changing the leads, and ends when the list is narrowed" {
+  tab = open_tab("/")
+  counts = tab.texts(css(".lead .count"))
+  tab.type("Search this table", "moonbrush")
+  expect tab.texts(css(".packages .name")) == ["libmoonbrush"]
+  expect tab.texts(css(".lead .count")) == counts
+  tab.click("Only with Jam")
+  expect tab.count(css(".packages .name")) == 6
+}
+
+test "a package shows its facets, its causes and how its builds differ" {
+  set_time_limit(120s)
+  tab = open_tab("/")
+  for lead in ["Sphinx", "CMake + build path"] {
+    tab.click("Set aside {lead}")
+    tab.click("Set aside")
+  }
+
+  tab.click("List Sphinx")
+  tab.click("libmoonbrush")
+  expect tab.texts(css("dialog dd"))[..4]
+    == ["CMake", "Doxygen + Sphinx", "build path + date stamp", "182 lines"]
+  expect tab.texts(css("dialog dd div")) == ["Build dates from Sphinx", "Build paths from CMake"]
+  expect tab.has_text(css("dialog"), "Last updated on") and tab.has_text(css("dialog"), "SONAME")
+  tab.click("Close")
+  expect tab.count(css("dialog")) == 0
+}
