@@ -1,6 +1,6 @@
 // Counts of failing and passing packages. An untested package is neither.
 import ./facets { Facet }
-import ./packages { Package }
+import ./packages { Outcome, Package }
 
 pub data Tally { failing: Size = 0, passing: Size = 0 }
 
@@ -16,19 +16,24 @@ pub fn tally(packages: [Package]) -> Tally {
   }
 }
 
-pub spec fn has_each(package: Package, facets: [Facet]) -> Bool {
+spec fn has_each(package: Package, facets: [Facet]) -> Bool {
   every facet in facets { package.facets.has(facet) }
 }
 
+spec fn number_having(packages: [Package], facets: [Facet], outcome: Outcome) -> Int {
+  packages.count(it => it.outcome == outcome and has_each(it, facets))
+}
+
 // A package that has only one half of a pair counts as lacking the pair.
+spec fn number_lacking(packages: [Package], facets: [Facet], outcome: Outcome) -> Int {
+  packages.count(it => it.outcome == outcome and not has_each(it, facets))
+}
+
 pub spec fn are_exact(counts: Counts, packages: [Package], facets: [Facet]) -> Bool {
-  counts.having.failing == packages.count(it => it.outcome == :failing and has_each(it, facets))
-    and counts.having.passing
-      == packages.count(it => it.outcome == :passing and has_each(it, facets))
-    and counts.lacking.failing
-      == packages.count(it => it.outcome == :failing and not has_each(it, facets))
-    and counts.lacking.passing
-      == packages.count(it => it.outcome == :passing and not has_each(it, facets))
+  counts.having.failing == number_having(packages, facets, :failing)
+    and counts.having.passing == number_having(packages, facets, :passing)
+    and counts.lacking.failing == number_lacking(packages, facets, :failing)
+    and counts.lacking.passing == number_lacking(packages, facets, :passing)
 }
 
 pub fn count(packages: [Package], facets: [Facet]) -> Counts {
@@ -49,6 +54,46 @@ pub fn count(packages: [Package], facets: [Facet]) -> Counts {
   }
 
   Counts { having, lacking }
+}
+
+// Returns the counts for `first` paired with each of `seconds`. There are some 600 pairs in all, so
+// this saves time by going through only the packages that have `first`.
+pub fn count_pairs(packages: [Package], first: Facet, seconds: [Facet]) -> List<Counts> {
+  claim result.size == seconds.size
+  claim every at, counts in result { are_exact(counts, packages, [first, seconds[at]]) }
+
+  all = tally(packages)
+  having_first = packages.filter(package => package.facets.has(first))
+  var found = List<Counts>()
+  for done, second in seconds {
+    invariant found.size == done
+    invariant every at, counts in found { are_exact(counts, packages, [first, seconds[at]]) }
+
+    having = count(having_first, [second]).having
+    lacking = Tally { failing: all.failing - having.failing, passing: all.passing - having.passing }
+    proof pair_follows(packages, first, second, :failing)
+    proof pair_follows(packages, first, second, :passing)
+    prove having.failing == number_having(having_first, [second], :failing)
+    prove having.failing == number_having(packages, [first, second], :failing)
+    prove having.passing == number_having(packages, [first, second], :passing)
+    prove lacking.failing == number_lacking(packages, [first, second], :failing)
+    prove lacking.passing == number_lacking(packages, [first, second], :passing)
+    prove are_exact(Counts { having, lacking }, packages, [first, second])
+    found.push(Counts { having, lacking })
+  }
+
+  found
+}
+
+proof fn pair_follows(packages: [Package], first: Facet, second: Facet, outcome: Outcome) {
+  spec both = number_having(packages, [first, second], outcome)
+  claim both == number_having(packages.filter(it => it.facets.has(first)), [second], outcome)
+  claim both + number_lacking(packages, [first, second], outcome)
+    == packages.count(it => it.outcome == outcome)
+
+  if packages.size > 0 {
+    pair_follows(packages[..packages.size - 1], first, second, outcome)
+  }
 }
 
 pub proof fn untested_changes_nothing(

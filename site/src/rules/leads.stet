@@ -1,5 +1,5 @@
 // Finds the facets, and the pairs of facets, that stand out among a list's failures.
-import ./counts { Counts, are_exact, count }
+import ./counts { Counts, are_exact, count, count_pairs }
 import ./facets { Facet, Kind }
 import ./groups { Group }
 import ./packages { Package }
@@ -12,10 +12,11 @@ pub data Lead { key facets: List<Facet>, counts: Counts, score: Int }
 
 pub fn Lead.group(self) -> Group { Group.having(@facets) }
 
-fn measure(packages: [Package], facets: [Facet]) -> Lead {
-  found = count(packages, facets)
-  Lead { facets, counts: found, score: score(found) }
+fn Lead.new(facets: [Facet], counts: Counts) -> Lead {
+  Lead { facets, counts, score: score(counts) }
 }
+
+fn measure(packages: [Package], facet: Facet) -> Lead { Lead([facet], count(packages, [facet])) }
 
 spec fn is_strongest_first(leads: [Lead]) -> Bool {
   every i in 1..leads.size { leads[i - 1].score >= leads[i].score }
@@ -37,7 +38,7 @@ pub fn ranked_facets(packages: [Package], kind: Kind) -> List<Lead> {
 
   Facet.all
     .filter(facet => facet.kind == kind and divides(packages, facet))
-    .map(facet => measure(packages, [facet]))
+    .map(facet => measure(packages, facet))
     .sorted_by(lead => -lead.score)
 }
 
@@ -46,12 +47,13 @@ pub fn ranked_facets(packages: [Package], kind: Kind) -> List<Lead> {
 fn candidates(packages: [Package]) -> List<Lead> {
   claim every lead in result { is_true_of(lead, packages) }
 
-  singles = Facet.all.map(facet => measure(packages, [facet]))
+  singles = Facet.all.map(facet => measure(packages, facet))
   var found = copy singles
-  for at, second in singles {
-    for first in singles[..at] {
-      pair = measure(packages, first.facets + copy second.facets)
-      if pair.score > max(first.score, second.score) { found.push(pair) }
+  for at, first in Facet.all {
+    seconds = Facet.all[at + 1..]
+    for offset, counts in count_pairs(packages, first, seconds) {
+      pair = Lead([first, seconds[offset]], counts)
+      if pair.score > max(singles[at].score, singles[at + 1 + offset].score) { found.push(pair) }
     }
   }
 
