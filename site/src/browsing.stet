@@ -5,8 +5,8 @@ import ./archive/archive
 import ./notes
 import ./rules/counts { tally }
 import ./rules/groups { Condition, Group }
-import ./rules/leads { promoted }
 import ./rules/progress { progress }
+import ./rules/ranking { promoted }
 
 pub live all_packages = archive.made_up_packages()
 pub live totals = progress(@all_packages, notes.notebook)

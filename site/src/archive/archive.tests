@@ -1,5 +1,5 @@
 import ../rules/counts { Tally, tally }
-import ../rules/leads { promoted }
+import ../rules/ranking { promoted }
 
 // If this fails, the archive has changed, and so has the meaning of every saved cause.
 test "the archive is the same every time" {

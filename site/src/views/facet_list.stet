@@ -4,7 +4,8 @@ import ../browsing
 import ../rules/counts { Tally }
 import ../rules/facets { Kind }
 import ../rules/groups { Condition }
-import ../rules/leads { Lead, least_promoted_score, ranked_facets }
+import ../rules/leads { Lead }
+import ../rules/ranking { least_promoted_score, ranked_facets }
 import ./tags { KindIcon }
 import ./wording { points }
 
