@@ -39,7 +39,11 @@ h2 { font-size: 1.35rem }
 section[tabindex="-1"] { outline: none }
 
 .page { max-width: 92rem; margin-inline: auto; padding: 1.25rem 1.5rem 3rem }
-.masthead { margin-bottom: 1.25rem }
+.masthead { display: flex; flex-wrap: wrap; align-items: end; gap: 0.5rem 1.5rem; margin-bottom: 1.25rem }
+.masthead hgroup { flex: 1 1 24rem }
+.masthead [role=tablist] { width: 19.5rem; margin: 0 }
+.masthead [role=tab] { flex: 1; justify-content: center }
+.workspace > [role=tabpanel] { margin: 0; padding: 0 }
 .workspace { display: grid; grid-template-columns: minmax(0, 1fr) 19.5rem; align-items: start; gap: 1rem 1.5rem }
 .explore { display: grid; grid-template-columns: 14rem minmax(0, 1fr); gap: 0.75rem 1.75rem }
 .findings { --gap: 1.25rem; align-content: start }
@@ -66,5 +70,6 @@ section[tabindex="-1"] { outline: none }
 @media (width < 52rem) {
   .page { padding: 1rem 0.9rem 2rem }
   .workspace { grid-template-columns: minmax(0, 1fr) }
+  .masthead [role=tablist] { width: 100% }
   h1 { font-size: 1.6rem }
 }

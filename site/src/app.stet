@@ -1,6 +1,7 @@
+import widgets/tabs
 import widgets/toasts { ToastList }
 import widgets/tooltips { Tooltips }
-import ./browsing
+import ./browsing { Screen }
 import ./views/facet_list { FacetList }
 import ./views/filter_bar { FilterBar }
 import ./views/lead_cards { Leads }
@@ -8,6 +9,7 @@ import ./views/package_details { PackageDialog }
 import ./views/package_table { PackageTable }
 import ./views/progress_panel { ProgressPanel }
 import ./views/set_aside { SetAsideDialog }
+import ./views/shortlist_screen { Shortlist }
 
 view Page() {
   <div class="page">
@@ -19,9 +21,15 @@ view Page() {
           "that group aside, and see what stands out next."
         </p>
       </hgroup>
+      <ScreenTabs/>
     </header>
     <main class="workspace">
-      <Explore/>
+      <tabs.Panel id="screens">
+        match browsing.screen {
+          :explore => <Explore/>
+          :shortlist => <Shortlist/>
+        }
+      </tabs.Panel>
       <ProgressPanel/>
     </main>
     <SetAsideDialog/>
@@ -29,6 +37,23 @@ view Page() {
     <ToastList/>
     <Tooltips/>
   </div>
+}
+
+view ScreenTabs() {
+  <tabs.Tabs
+    id="screens"
+    aria-label="Screens"
+    items={Screen.all}
+    selected={browsing.screen}
+    on.select={browsing.open(value)}
+  >
+    view label(screen) {
+      match screen {
+        :explore => "Explore"
+        :shortlist => "Shortlist ({browsing.errands.sum(errand => errand.picks.size)})"
+      }
+    }
+  </tabs.Tabs>
 }
 
 view Explore() {

@@ -7,10 +7,15 @@ import ./rules/counts { tally }
 import ./rules/groups { Condition, Group }
 import ./rules/progress { progress }
 import ./rules/ranking { promoted }
+import ./rules/shortlist { shortlist }
+
+pub type Screen = explore | shortlist
 
 pub live all_packages = archive.made_up_packages()
 pub live totals = progress(@all_packages, notes.notebook)
+pub live errands = shortlist(@all_packages, notes.notebook)
 
+pub live screen = Screen.from_name(router.query("screen") else "") else :explore
 pub live filter = Group.from_slug(router.query("list") else "")
 pub live includes_set_aside = router.query("aside") == "shown"
 live matching = @filter.members(@all_packages)
@@ -24,6 +29,10 @@ pub live top_leads = promoted(@listed)
 fn go_to(group: Group, includes_set_aside: Bool = false) {
   slug = group.slug()
   router.step(if includes_set_aside { "?list={slug}&aside=shown" } else { "?list={slug}" })
+}
+
+pub fn open(screen: Screen) {
+  router.step(router.with_current_query("?screen={screen.name}"))
 }
 
 pub fn show(group: Group) { go_to(group, includes_set_aside: @includes_set_aside) }

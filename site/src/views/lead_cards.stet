@@ -22,7 +22,12 @@ pub view Leads() {
       <p>"The facets and pairs that are most overrepresented among this list’s failures."</p>
     </hgroup>
     if browsing.top_leads.is_empty() {
-      <p class="nothing">{why_no_leads(browsing.listed_tally)}</p>
+      <div class="row nothing">
+        <span>{why_no_leads(browsing.listed_tally)}</span>
+        if browsing.filter.is_everything() {
+          <button class="primary" on.click={browsing.open(:shortlist)}>"See the shortlist"</button>
+        }
+      </div>
     }
     <ol class="leads">
       for at, lead in browsing.top_leads if at < @card_count {

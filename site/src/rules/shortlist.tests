@@ -1,0 +1,30 @@
+import ./groups { Group }
+import ./samples { names, sample }
+
+fn few_packages() -> List<Package> {
+  [
+    sample("large", :failing, [:sphinx], lines: 900),
+    sample("passes", :passing, [:sphinx], lines: 1),
+    sample("unknown", :untested, [:sphinx], lines: 2),
+    sample("both", :failing, [:sphinx, :gzip], lines: 3),
+    sample("huge", :failing, [:sphinx], lines: 9000),
+    sample("small", :failing, [:sphinx], lines: 10),
+    sample("medium", :failing, [:sphinx], lines: 100),
+    sample("other", :failing, [:go], lines: 50),
+  ]
+}
+
+test "with no causes, the shortlist is the smallest failures" {
+  expect shortlist(few_packages(), Notebook {}).map(it => names(it.picks))
+    == [["both", "small", "other"]]
+  expect shortlist([], Notebook {}) == []
+}
+
+test "the largest cause comes first, and a shared package is picked only if there's no other" {
+  var notebook = Notebook {}
+  notebook.set_aside(Group.having([:gzip]), "Times")
+  notebook.set_aside(Group.having([:sphinx]), "Dates")
+  errands = shortlist(few_packages(), notebook)
+  expect errands.map(it => "{it.title()} {it.failing}: {names(it.picks).join(" ")}")
+    == ["Dates 5: small medium large", "Times 1: both", "Still unexplained 1: other"]
+}
