@@ -8,6 +8,7 @@ import ./views/lead_cards { Leads }
 import ./views/package_details { PackageDialog }
 import ./views/package_table { PackageTable }
 import ./views/progress_panel { ProgressPanel }
+import ./views/rename_dialog { RenameDialog }
 import ./views/set_aside { SetAsideDialog }
 import ./views/shortlist_screen { Shortlist }
 
@@ -33,6 +34,7 @@ view Page() {
       <ProgressPanel/>
     </main>
     <SetAsideDialog/>
+    <RenameDialog/>
     <PackageDialog/>
     <ToastList/>
     <Tooltips/>

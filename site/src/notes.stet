@@ -16,6 +16,10 @@ pub fn set_aside(group: Group, name: Str) { change(it => it.set_aside(group, nam
 
 pub fn put_back(group: Group, name: Str) { change(it => it.put_back(group, name)) }
 
+pub fn rename(name: Str, new_name: Str) { change(it => it.rename(name, new_name)) }
+
+pub fn put_everything_back() { change(it => it.causes.clear()) }
+
 fn change(make_change: pure fn(edit Notebook)) {
   @saved.read_again()
   before = copy @notebook

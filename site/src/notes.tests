@@ -89,3 +89,26 @@ test "two tabs keep each other's causes, and neither can undo the other's" {
   expect unexplained(first) == "528" and unexplained(second) == "528"
   expect first.is_disabled("Undo")
 }
+
+test "a cause can be renamed, unless the name is blank or taken" {
+  tab = open_tab("/?list=cmake")
+  set_aside_as(tab, "Sphinx", "Dates")
+  set_aside_as(tab, "build path", "Pths")
+  tab.click("Rename Pths")
+  tab.type("Suspected cause", "dates")
+  expect tab.is_disabled("Rename") and tab.is_visible("Another cause has that name.")
+  tab.type("Suspected cause", " ")
+  expect tab.is_disabled("Rename")
+  tab.type("Suspected cause", "Paths")
+  tab.click("Rename")
+  expect tab.texts(css(".cause h3")) == ["Dates", "Paths"]
+}
+
+test "starting over puts everything back, and can be undone" {
+  tab = open_tab("/")
+  set_aside_as(tab, "Sphinx", "Dates")
+  tab.click("Put everything back")
+  expect unexplained(tab) == "929"
+  tab.click("Undo")
+  expect unexplained(tab) == "684"
+}

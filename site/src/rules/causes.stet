@@ -55,3 +55,16 @@ pub fn Notebook.put_back(edit self, group: Group, name: Str) {
   @causes[at].groups.retain(other => not other.is_same_as(group))
   if @causes[at].groups.is_empty() { _ = @causes.remove(at) }
 }
+
+// A cause is found by its name, so two can't share one.
+pub fn Notebook.is_name_taken(self, new_name: Str, except: Str) -> Bool {
+  holder = @position_of(new_name)
+  holder is not none and holder != @position_of(except)
+}
+
+pub fn Notebook.rename(edit self, name: Str, new_name: Str) {
+  claim every package: Package { @covers(package) == old @covers(package) }
+
+  at = @position_of(name) else return
+  if not @is_name_taken(new_name, name) { @causes[at].name = unicode.trim(new_name) }
+}

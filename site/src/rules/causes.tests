@@ -21,3 +21,12 @@ test "putting a group back takes it from just one cause, and frees an empty caus
     Cause { name: "Times", color: 0, groups: [gzip] },
   ]
 }
+
+test "a cause can be renamed, but not to another's name" {
+  var notebook = Notebook {}
+  notebook.set_aside(sphinx, "dates")
+  notebook.set_aside(gzip, "Times")
+  notebook.rename("dates", "Dates ")
+  notebook.rename("Times", "DATES")
+  expect notebook.causes.map(cause => cause.name) == ["Dates", "Times"]
+}

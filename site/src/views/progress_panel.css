@@ -21,8 +21,10 @@ header { display: flex; align-items: center; justify-content: space-between; mar
 .count { color: var(--muted-foreground); font-size: 0.78rem }
 .entry { display: flex; align-items: center; justify-content: space-between; padding-inline-start: 1.15rem }
 .entry button { color: var(--muted-foreground); font-size: 0.8rem; text-align: start }
-.entry .plain:hover { color: var(--foreground); text-decoration: underline }
+h3 button { font: inherit; text-align: start }
+.cause .plain:hover { color: var(--foreground); text-decoration: underline }
 .overlap { padding-top: 0.5rem; border-top: 1px solid var(--border); font-size: 0.8rem }
+.reset { margin-top: 0.5rem; font-size: 0.8rem }
 
 @media screen and (width >= 52rem) {
   .progress { position: sticky; top: 1rem; max-height: calc(100dvh - 2rem); overflow-y: auto }

@@ -5,6 +5,7 @@ import ../notes
 import ../rules/causes { Cause }
 import ../rules/groups { Group }
 import ./archive_map { ArchiveMap }
+import ./rename_dialog { ask_to_rename }
 import ./tags { GroupTags, Swatch }
 
 pub view ProgressPanel() {
@@ -42,6 +43,11 @@ view Causes() {
         "under more than one cause and subtracted only once."
       </p>
     }
+    if not notes.notebook.causes.is_empty() {
+      <button class="link reset" on.click={notes.put_everything_back()}>
+        "Put everything back"
+      </button>
+    }
   </section>
 }
 
@@ -51,7 +57,16 @@ view CauseEntry(cause: Cause) {
   <div class="cause">
     <div class="title">
       <Swatch color={cause.color}/>
-      <h3>{cause.name}</h3>
+      <h3>
+        <button
+          class="plain"
+          aria-label="Rename {cause.name}"
+          data-tip="Rename"
+          on.click={ask_to_rename(cause.name)}
+        >
+          {cause.name}
+        </button>
+      </h3>
       <span class="count">"{failing.with_commas()} failing"</span>
     </div>
     for at, group in cause.groups key at { <GroupEntry group={group} cause_name={cause.name}/> }

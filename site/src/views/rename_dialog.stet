@@ -1,0 +1,37 @@
+import unicode
+import widgets/dialog { Dialog }
+import ../notes
+
+var renaming: Text? = none
+
+pub fn ask_to_rename(cause_name: Str) { @renaming = cause_name }
+
+pub view RenameDialog() {
+  if @renaming is some(name) {
+    <Dialog aria-label="Rename a cause" on.close={@renaming = none}><NameForm name={name}/></Dialog>
+  }
+}
+
+view NameForm(name: Str) {
+  var new_name: Text = name
+  live is_taken = notes.notebook.is_name_taken(@new_name, name)
+  live can_save = not @is_taken and not unicode.trim(@new_name).is_empty()
+
+  fn save() {
+    if not @can_save { return }
+    notes.rename(name, @new_name)
+    @renaming = none
+  }
+
+  <form on.submit={save()}>
+    <h2>"Rename a cause"</h2>
+    <label>"Suspected cause" <input autofocus autocomplete="off" value={edit @new_name}/></label>
+    if @is_taken {
+      <p class="danger" role="alert">"Another cause has that name."</p>
+    }
+    <footer>
+      <button type="button" on.click={@renaming = none}>"Cancel"</button>
+      <button class="primary" disabled={not @can_save}>"Rename"</button>
+    </footer>
+  </form>
+}
