@@ -45,6 +45,7 @@ section[tabindex="-1"] { outline: none }
 .masthead [role=tab] { flex: 1; justify-content: center }
 .workspace > [role=tabpanel] { margin: 0; padding: 0 }
 .workspace { display: grid; grid-template-columns: minmax(0, 1fr) 19.5rem; align-items: start; gap: 1rem 1.5rem }
+.colophon { margin-top: 2rem; font-size: 0.8rem }
 .explore { display: grid; grid-template-columns: 14rem minmax(0, 1fr); gap: 0.75rem 1.75rem }
 .findings { --gap: 1.25rem; align-content: start }
 .findings > * { --gap: 0.6rem }

@@ -33,6 +33,10 @@ view Page() {
       </tabs.Panel>
       <ProgressPanel/>
     </main>
+    <footer class="muted colophon">
+      "The packages and their results are made up, and say nothing about the real tools that are named. "
+      "Your causes are saved in this browser."
+    </footer>
     <SetAsideDialog/>
     <RenameDialog/>
     <PackageDialog/>

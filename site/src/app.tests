@@ -19,3 +19,15 @@ test "a lead shows its four counts, its rates and how its score comes from them"
   expect tab.texts(css(".lead:first-child .working")) == ["74-point gap × 86% for size"]
   expect tab.texts(css(".lead:first-child .score strong")) == ["64"]
 }
+
+test "a faint lead is marked as one, and the help says why" {
+  tab = open_tab("/?list=cmake.no-build_path")
+  expect tab.texts(css(".lead .score strong")) == ["26", "21", "11"]
+  expect tab.texts(css(".lead .score small")) == ["score", "score", "may be chance"]
+  tab.click("How scores work")
+  expect tab.has_text(
+    css("dialog"),
+    "Three tested packages keep 9% of it, 30 keep half, and 300 keep 91%.",
+  )
+  expect tab.has_text(css("dialog"), "one under 20 may well be chance")
+}

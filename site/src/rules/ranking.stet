@@ -7,6 +7,9 @@ import ./scores { is_overrepresented, point, score }
 
 pub const least_promoted_score = 10 * point
 
+// Chance alone can give a small list a lead that scores less than this.
+pub const least_firm_score = 20 * point
+
 spec fn is_strongest_first(leads: [Lead]) -> Bool {
   every i in 1..leads.size { leads[i - 1].score >= leads[i].score }
 }

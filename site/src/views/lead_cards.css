@@ -1,3 +1,5 @@
+.heading { display: flex; flex-wrap: wrap; align-items: end; justify-content: space-between; gap: 0.25rem 1rem }
+
 .leads {
   display: grid;
   grid-template-columns: repeat(auto-fill, minmax(min(100%, max(19rem, 40%)), 1fr));
@@ -25,7 +27,7 @@
 
 .score { display: grid; align-content: start; justify-items: end; margin: 0; line-height: 1.1 }
 .score strong { font-size: 1.5rem }
-.score small { font-size: 0.7rem; color: var(--muted-foreground) }
+.score small { white-space: nowrap; font-size: 0.7rem; color: var(--muted-foreground) }
 
 table { width: 100%; font-variant-numeric: tabular-nums }
 th, td { height: auto; padding: 0.15rem 0 0.15rem 0.7rem; border: 0; background: none; text-align: end }

@@ -4,11 +4,13 @@ import ../browsing
 import ../rules/counts { Counts, Tally }
 import ../rules/groups { Group }
 import ../rules/leads { Lead }
+import ../rules/ranking { least_firm_score }
 import ../rules/scores
 import ./archive_map { light_up }
+import ./help { Help }
 import ./set_aside
 import ./tags { GroupTags }
-import ./wording { percent, points, share }
+import ./wording { kept_share, percent, points, share }
 
 const cards_at_a_time = 4
 
@@ -17,10 +19,13 @@ pub view Leads() {
   live hidden_count = browsing.top_leads.size - @card_count
 
   <section class="stack" id="leads" tabindex="-1" aria-labelledby="leads-heading">
-    <hgroup>
-      <h2 id="leads-heading">"What stands out"</h2>
-      <p>"The facets and pairs that are most overrepresented among this list’s failures."</p>
-    </hgroup>
+    <div class="heading">
+      <hgroup>
+        <h2 id="leads-heading">"What stands out"</h2>
+        <p>"Leads: the facets and pairs most overrepresented among this list’s failures."</p>
+      </hgroup>
+      <Help/>
+    </div>
     if browsing.top_leads.is_empty() {
       <div class="row nothing">
         <span>{why_no_leads(browsing.listed_tally)}</span>
@@ -58,8 +63,7 @@ fn why_no_leads(tally: Tally) -> Str {
 }
 
 view LeadCard(lead: Lead, is_best: Bool) {
-  size = scores.evidence(lead.counts)
-  kept = percent(size, size + scores.half_trust_size)
+  kept = kept_share(scores.evidence(lead.counts))
 
   <li
     class="lead"
@@ -73,7 +77,12 @@ view LeadCard(lead: Lead, is_best: Bool) {
         <h3><GroupTags group={lead.group()}/></h3>
         <p class="working">"{points(scores.gap(lead.counts))}-point gap × {kept} for size"</p>
       </div>
-      <p class="score"><strong>{points(lead.score)}</strong><small>"score"</small></p>
+      <p class="score">
+        <strong>{points(lead.score)}</strong>
+        <small>
+          if lead.score < least_firm_score { "may be chance" } else { "score" }
+        </small>
+      </p>
     </header>
     <CountsTable counts={lead.counts}/>
     <LeadButtons group={lead.group()} is_best={is_best}/>

@@ -1,5 +1,5 @@
 // How numbers are written on the page.
-import ../rules/scores { point }
+import ../rules/scores { half_trust_size, point }
 
 // Rounds to a whole percentage, but only says 0% for none and 100% for all.
 pub fn percent(part: Int, total: Int) -> Text {
@@ -15,6 +15,9 @@ pub fn points(amount: Int) -> Text {
   rounded = (amount.abs() + point / 2) / point
   if amount < 0 and rounded > 0 { "−{rounded}" } else { "{rounded}" }
 }
+
+// How much of its gap a group of this size keeps.
+pub fn kept_share(size: Int) -> Text { percent(size, size + half_trust_size) }
 
 // The width of a bar, as a percentage.
 pub fn share(part: Int, total: Int) -> F64 {

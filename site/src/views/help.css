@@ -1,0 +1,2 @@
+.help { width: 36rem }
+p { margin: 0 }
