@@ -5,7 +5,7 @@
 :root {
   --font-size: 14px;
   --serif: "Iowan Old Style", Charter, Georgia, "Liberation Serif", serif;
-  --paper: light-dark(#f8f5ef, #151413);
+  --background: light-dark(#f8f5ef, #151413);
 
   /* Failing is red and passing is blue, which most people with color blindness can tell apart. */
   --failing-text: light-dark(#b3301a, #ff927a);
@@ -15,7 +15,6 @@
   --passing-soft: light-dark(#b4d2d8, #31555d);
 }
 
-html, body { background: var(--paper) }
 h1, h2 { font-family: var(--serif); letter-spacing: -0.01em }
 h1 { font-size: 2rem; line-height: 1.15 }
 h2 { font-size: 1.35rem }
@@ -50,6 +49,7 @@ section[tabindex="-1"] { outline: none }
 .findings { --gap: 1.25rem; align-content: start }
 .findings > * { --gap: 0.6rem }
 
+.packages { grid-template-columns: minmax(0, 1fr) }
 .packages table { font-size: 0.8rem }
 .packages :is(th, td) { padding-inline: 0.5rem }
 

@@ -31,3 +31,15 @@ test "a faint lead is marked as one, and the help says why" {
   )
   expect tab.has_text(css("dialog"), "one under 20 may well be chance")
 }
+
+test "both screens fit a phone, even with a long name for a cause" {
+  set_time_limit(120s)
+  tab = open_tab("/?list=cmake")
+  tab.resize(360, 800)
+  tab.click("Set aside build path")
+  tab.type("Suspected cause", "path".repeat(30))
+  tab.click("Set aside")
+  expect not tab.overflows_horizontally(css("html"))
+  tab.click("Shortlist (6)")
+  expect not tab.overflows_horizontally(css("html"))
+}

@@ -52,7 +52,8 @@ pub view ArchiveMap() {
       if @spotlight is some(group) {
         "Lit: {group.label()}"
       } else {
-        "One square per package. Point at a lead."
+        "One square per package."
+        if browsing.screen == :explore and not browsing.top_leads.is_empty() { " Point at a lead." }
       }
     </figcaption>
   </figure>

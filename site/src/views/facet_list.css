@@ -13,7 +13,7 @@ ol { margin: 0; padding: 0; list-style: none }
 .include:hover { text-decoration: underline }
 
 .score { border-radius: 4px; background: var(--accent); font-size: 0.75rem; text-align: center }
-.promoted .score { background: var(--failing-text); color: var(--paper); font-weight: 600 }
+.promoted .score { background: color-mix(in srgb, var(--failing-mark) 16%, transparent); color: var(--failing-text); font-weight: 700 }
 .promoted .include { font-weight: 600 }
 
 .tally {
@@ -30,7 +30,8 @@ ol { margin: 0; padding: 0; list-style: none }
 .tally > span + span { text-align: end }
 
 @media (width < 75rem) {
-  .facets { grid-template-columns: repeat(auto-fit, minmax(14rem, 1fr)) }
+  .facets { grid-template-columns: repeat(auto-fit, minmax(12rem, 1fr)) }
+  .tally { margin: 0 }
   .opener { display: inline-flex; grid-column: 1 / -1 }
   .facets:not(.open) section { display: none }
 }

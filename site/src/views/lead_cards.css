@@ -2,7 +2,7 @@
 
 .leads {
   display: grid;
-  grid-template-columns: repeat(auto-fill, minmax(min(100%, max(19rem, 40%)), 1fr));
+  grid-template-columns: repeat(auto-fill, minmax(min(100%, max(18rem, 40%)), 1fr));
   gap: 0.75rem;
   margin: 0;
   padding: 0;

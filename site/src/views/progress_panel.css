@@ -31,5 +31,7 @@ h3 button { font: inherit; text-align: start }
 }
 
 @media (width < 52rem) {
+  /* The panel is above the leads here, so a long list of causes must not push them away. */
   .progress { order: -1 }
+  .causes { max-height: 12rem; overflow-y: auto }
 }

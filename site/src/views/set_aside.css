@@ -1,4 +1,4 @@
-.effect { display: grid; gap: 0.3rem; padding: 0.8rem 1rem; border-radius: 8px; background: var(--paper) }
+.effect { display: grid; gap: 0.3rem; padding: 0.8rem 1rem; border-radius: 8px; background: var(--background) }
 .effect p { margin: 0 }
 .change strong { font-size: 1.2rem }
 .earlier { --gap: 0.4rem }

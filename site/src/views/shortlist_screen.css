@@ -14,5 +14,5 @@ ol {
   list-style: none;
 }
 
-li { display: grid; align-content: start; gap: 0.25rem; margin: 0; padding: 0.7rem 0.8rem; border-radius: 8px; background: var(--paper) }
+li { display: grid; align-content: start; gap: 0.25rem; margin: 0; padding: 0.7rem 0.8rem; border-radius: 8px; background: var(--background) }
 li p, .size { font-size: 0.8rem }

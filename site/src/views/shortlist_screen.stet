@@ -2,11 +2,10 @@
 import icons { Icon }
 import widgets/toasts
 import ../browsing
-import ../rules/groups { Group }
 import ../rules/packages { Package }
 import ../rules/shortlist { Errand }
 import ./package_details { PackageButton }
-import ./tags { GroupTags, Swatch }
+import ./tags { Swatch }
 
 fn summary(errand: Errand) -> Text {
   failures = errand.failing.with_noun("failure", "failures")
@@ -68,6 +67,6 @@ view Pick(package: Package) {
       <PackageButton name={package.name}/>
       <span class="end size">"{package.lines.with_commas()} lines"</span>
     </div>
-    <p class="muted"><GroupTags group={Group.having(package.facets)}/></p>
+    <p class="muted">{package.facets.map(facet => "{facet.label}").join(", ")}</p>
   </li>
 }
