@@ -43,3 +43,18 @@ test "both screens fit a phone, even with a long name for a cause" {
   tab.click("Shortlist (6)")
   expect not tab.overflows_horizontally(css("html"))
 }
+
+test "a lead's bars are as long as its failure rates" {
+  tab = open_tab("/")
+  expect tab.attribute(css(".lead:first-child tr:first-child .bar span"), "style")
+      ?.contains("width: 95.2")
+    == true
+  expect tab.attribute(css(".lead:first-child tr:last-child .bar span"), "style")
+      ?.contains("width: 21.6")
+    == true
+}
+
+test "clicking and typing at random doesn't break the page" {
+  set_time_limit(240s)
+  open_tab("/?list=cmake").run_random_steps(60)
+}

@@ -62,3 +62,9 @@ test "a list with no leads says why" {
   expect open_tab("/?list=go.make").is_visible("Nothing in this list fails.")
   expect open_tab("/?list=jam").has_text(css("#leads"), "Nothing in this list passes")
 }
+
+test "a double click narrows the list once" {
+  tab = open_tab("/")
+  tab.double_click("Narrow to Sphinx")
+  expect tab.address() == "/?list=sphinx"
+}

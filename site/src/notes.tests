@@ -112,3 +112,30 @@ test "starting over puts everything back, and can be undone" {
   tab.click("Undo")
   expect unexplained(tab) == "684"
 }
+
+test "a saved notebook that was damaged by hand doesn't break the page" {
+  tab = open_tab("/")
+  tab.store(:local, "notebook", "not JSON")
+  expect unexplained(tab) == "929"
+
+  twice = `{"conditions": [{"facet": "jam"}, {"facet": "jam"}]}`
+  tab.store(
+    :local,
+    "notebook",
+    `{"causes": [{"name": "Users", "color": 99, "groups": [` + twice + `]}]}`,
+  )
+  expect unexplained(tab) == "923"
+  expect tab.texts(css(".cause .group")) == ["Jam + Jam"]
+}
+
+test "Undo goes back one change at a time, and what it restores is saved" {
+  tab = open_tab("/")
+  set_aside_as(tab, "Sphinx", "Dates")
+  set_aside_as(tab, "CMake + build path", "Paths")
+  tab.click("Undo")
+  expect unexplained(tab) == "684"
+  tab.click("Undo")
+  expect tab.is_disabled("Undo")
+  tab.reload()
+  expect unexplained(tab) == "929"
+}

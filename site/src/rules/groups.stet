@@ -4,7 +4,7 @@ import json { Json }
 import ./facets { Facet }
 import ./packages { Package }
 
-pub data Condition { key facet: Facet, is_present: Bool = true }
+pub data Condition { facet: Facet, is_present: Bool = true }
 pub Condition is Json
 
 // With no conditions, a group has every package.

@@ -15,7 +15,7 @@ pub fn light_up(group: Group?) { @spotlight = group }
 
 // A card that's removed from under the pointer never hears it leave.
 task forget_spotlight {
-  restart on browsing.top_leads
+  restart on browsing.top_leads, browsing.screen
 
   @spotlight = none
 }

@@ -18,7 +18,7 @@ pub view Tag(condition: Condition) {
 
 pub view GroupTags(group: Group) {
   <span class="group">
-    for at, condition in group.conditions {
+    for at, condition in group.conditions key at {
       if at > 0 { <span class="muted">" + "</span> }
       <Tag condition={condition}/>
     }
