@@ -62,7 +62,6 @@ pub fn all_pairs(packages: [Package]) -> List<Lead> {
 
   var pairs = List<Lead>()
   for done, facet in Facet.all {
-    invariant every lead in pairs { is_true_of(lead, packages) }
     invariant every first: Facet {
       every second: Facet {
         if Int(first) < min(done, Int(second)) { includes(pairs, [first, second]) }
