@@ -68,3 +68,24 @@ test "a double click narrows the list once" {
   tab.double_click("Narrow to Sphinx")
   expect tab.address() == "/?list=sphinx"
 }
+
+test "only the facets that score enough to be leads are highlighted" {
+  tab = open_tab("/")
+  expect tab.texts(css(".kind-tool .score")) == ["Score 20", "Score 12", "Score 10", "Score 7"]
+  expect tab.texts(css(".kind-tool .promoted .include")) == ["Maven", "Jam", "setuptools"]
+}
+
+test "the shortlist is of the whole archive, and leaves the filter as it was" {
+  tab = open_tab("/?list=jam")
+  tab.click("Shortlist (3)")
+  expect tab.texts(css(".errand .name")) == ["python-plumpath", "java-loamchart", "node-fernclock"]
+  tab.click("Explore")
+  expect tab.texts(css(".totals .failing")) == ["6 failing"]
+}
+
+test "a group leaves the list when it's set aside, even if such packages were being shown" {
+  tab = open_tab("/?list=cmake&aside=shown")
+  tab.click("Set aside build path")
+  tab.click("Set aside")
+  expect tab.texts(css(".totals")) == ["525 packages: 32 failing, 440 passing, 53 untested"]
+}
