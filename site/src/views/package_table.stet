@@ -48,7 +48,7 @@ pub view PackageTable() {
         match field {
           "name" => <PackageButton name={row.name}/>
           "outcome" => <OutcomeBadge outcome={row.outcome}/>
-          "lines" => "{row.lines.with_commas()}"
+          "lines" => <span>{row.lines.with_commas()}<span class="narrow-only">" lines"</span></span>
           else => "{@table.cell_text(row, field)}"
         }
       }
