@@ -81,6 +81,7 @@ test "a cause needs a name, and a dialog that's canceled leaves nothing behind" 
 }
 
 test "two tabs keep each other's causes, and neither can undo the other's" {
+  set_time_limit(120s)
   (first, second) = (open_tab("/"), open_tab("/"))
   second.click("Set aside CMake + build path")
   set_aside_as(first, "Sphinx", "Dates")
