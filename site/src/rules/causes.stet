@@ -1,7 +1,7 @@
 // The volunteer's suspected causes, and the groups that she has set aside under each.
 import json { Json }
 import unicode
-import ./groups { Group }
+import ./groups { Group, is_in }
 import ./packages { Package }
 
 // A cause keeps its `color` when others are removed, so that it can be recognized on the map.
@@ -11,13 +11,34 @@ pub Cause is Json
 pub data Notebook { causes: List<Cause> = [] }
 pub Notebook is Json
 
-pub fn Cause.covers(self, package: Package) -> Bool { @groups.any(group => group.has(package)) }
+// The claims use these, and not the methods below, so a slip in a method can't change them.
+pub spec fn is_under(package: Package, cause: Cause) -> Bool {
+  any group in cause.groups { is_in(package, group) }
+}
+
+pub spec fn is_set_aside(package: Package, notebook: Notebook) -> Bool {
+  any cause in notebook.causes { is_under(package, cause) }
+}
+
+pub spec fn causes_over(package: Package, notebook: Notebook) -> Int {
+  notebook.causes.count(cause => is_under(package, cause))
+}
+
+pub fn Cause.covers(self, package: Package) -> Bool {
+  claim result == is_under(package, self)
+
+  @groups.any(group => group.has(package))
+}
 
 pub fn Notebook.covers(self, package: Package) -> Bool {
+  claim result == is_set_aside(package, self)
+
   @causes.any(cause => cause.covers(package))
 }
 
 pub fn Notebook.cause_count(self, package: Package) -> Size {
+  claim result == causes_over(package, self)
+
   @causes.count(cause => cause.covers(package))
 }
 
@@ -38,7 +59,7 @@ fn Notebook.unused_color(self) -> Size {
 // Adds the group to the cause that has this name, or else to a new one.
 pub fn Notebook.set_aside(edit self, group: Group, name: Str) {
   claim every package: Package {
-    @covers(package) == (old @covers(package) or group.has(package))
+    is_set_aside(package, self) == (is_set_aside(package, old self) or is_in(package, group))
   }
 
   if @position_of(name) is some(at) {
@@ -63,7 +84,9 @@ pub fn Notebook.is_name_taken(self, new_name: Str, except: Str) -> Bool {
 }
 
 pub fn Notebook.rename(edit self, name: Str, new_name: Str) {
-  claim every package: Package { @covers(package) == old @covers(package) }
+  claim every package: Package {
+    is_set_aside(package, self) == is_set_aside(package, old self)
+  }
 
   at = @position_of(name) else return
   if not @is_name_taken(new_name, name) { @causes[at].name = unicode.trim(new_name) }

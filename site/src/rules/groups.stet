@@ -11,11 +11,33 @@ pub Condition is Json
 pub data Group { conditions: List<Condition> = [] }
 pub Group is Json
 
+// What the claims mean by being in a group. It shares no code with `Group.has`, so a slip there
+// can't change them.
+pub spec fn is_in(package: Package, group: Group) -> Bool {
+  every condition in group.conditions {
+    if condition.is_present {
+      package.facets.has(condition.facet)
+    } else {
+      not package.facets.has(condition.facet)
+    }
+  }
+}
+
+pub spec fn are_alike(first: Group, second: Group) -> Bool {
+  every condition: Condition {
+    first.conditions.has(condition) == second.conditions.has(condition)
+  }
+}
+
 pub fn Condition.label(self) -> Text {
   if @is_present { "{@facet.label}" } else { "no {@facet.label}" }
 }
 
 pub fn Group.having(facets: [Facet]) -> Group {
+  claim every package: Package {
+    is_in(package, result) == every facet in facets { package.facets.has(facet) }
+  }
+
   Group { conditions: facets.map(facet => Condition { facet }) }
 }
 
@@ -27,20 +49,38 @@ pub fn Group.label(self) -> Text {
 }
 
 pub fn Group.has(self, package: Package) -> Bool {
+  claim result == is_in(package, self)
+
   @conditions.all(condition => package.facets.has(condition.facet) == condition.is_present)
 }
 
 pub fn Group.members(self, packages: [Package]) -> List<Package> {
+  claim result == packages.filter(package => is_in(package, self))
+
   packages.filter(package => @has(package))
 }
 
 // A new condition replaces any on the same facet, so that a group can't contradict itself.
 pub fn Group.add(edit self, condition: Condition) {
+  claim every other: Condition {
+    @conditions.has(other)
+      == (other == condition or (other.facet != condition.facet and old @conditions.has(other)))
+  }
+
   @conditions.retain(other => other.facet != condition.facet)
   @conditions.push(condition)
 }
 
 pub fn Group.narrowed_by(self, conditions: [Condition]) -> Group {
+  // If some package meets the old conditions and the new, then none of them is lost.
+  claim every witness: Package {
+    if is_in(witness, self) and is_in(witness, Group { conditions }) {
+      every package: Package {
+        is_in(package, result) == (is_in(package, self) and is_in(package, Group { conditions }))
+      }
+    }
+  }
+
   var narrowed = self
   for condition in conditions { narrowed.add(condition) }
   narrowed
@@ -48,6 +88,11 @@ pub fn Group.narrowed_by(self, conditions: [Condition]) -> Group {
 
 // The order in which the conditions were chosen doesn't matter.
 pub fn Group.is_same_as(self, other: Group) -> Bool {
+  claim result == are_alike(self, other)
+  claim if result {
+    every package: Package { is_in(package, self) == is_in(package, other) }
+  }
+
   @conditions.all(condition => other.conditions.has(condition))
     and other.conditions.all(condition => @conditions.has(condition))
 }

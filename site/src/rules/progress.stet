@@ -1,6 +1,6 @@
 // How many failures have a suspected cause, and how many are still unexplained.
-import ./causes { Notebook }
-import ./groups { Group }
+import ./causes { Notebook, causes_over, is_set_aside }
+import ./groups { Group, is_in }
 import ./packages { Package }
 
 // `shared` counts the explained failures that are under more than one cause.
@@ -8,7 +8,7 @@ pub data Progress { failing: Size, explained: Size, unexplained: Size, shared: S
 
 spec fn is_unexplained(package: Package, notebook: Notebook) -> Bool {
   package.outcome == :failing and every cause in notebook.causes {
-    every group in cause.groups { not group.has(package) }
+    every group in cause.groups { not is_in(package, group) }
   }
 }
 
@@ -18,7 +18,7 @@ pub fn progress(packages: [Package], notebook: Notebook) -> Progress {
   // A failure is subtracted once, however many causes it's under.
   claim result.unexplained
     == packages.count(it => it.outcome == :failing)
-      - packages.count(it => it.outcome == :failing and notebook.cause_count(it) >= 1)
+      - packages.count(it => it.outcome == :failing and causes_over(it, notebook) >= 1)
   claim result.explained + result.unexplained
     == result.failing
     == packages.count(it => it.outcome == :failing)
@@ -31,6 +31,8 @@ pub fn progress(packages: [Package], notebook: Notebook) -> Progress {
 
 // Returns how far the unexplained total would fall if the group were set aside.
 pub fn newly_explained(packages: [Package], notebook: Notebook, group: Group) -> Size {
+  claim result == packages.count(it => is_unexplained(it, notebook) and is_in(it, group))
+
   packages.count(it => it.is_failing() and group.has(it) and not notebook.covers(it))
 }
 
@@ -41,7 +43,10 @@ pub proof fn total_falls_as_promised(
   group: Group,
   after: Notebook,
 ) {
-  require every it in packages { after.covers(it) == (before.covers(it) or group.has(it)) }
+  require every it in packages {
+    is_set_aside(it, after) == (is_set_aside(it, before) or is_in(it, group))
+  }
+
   claim progress(packages, after).unexplained
     == progress(packages, before).unexplained - newly_explained(packages, before, group)
 }
