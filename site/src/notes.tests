@@ -68,6 +68,15 @@ test "a group can join an earlier cause" {
   expect tab.texts(css(".cause .group")) == ["Sphinx", "pdfTeX"]
 }
 
+test "putting back one of a cause's two groups leaves the other set aside" {
+  tab = open_tab("/")
+  set_aside_as(tab, "Sphinx", "Manuals")
+  set_aside_as(tab, "pdfTeX", "Manuals")
+  tab.click("Put back pdfTeX from Manuals")
+  expect tab.texts(css(".cause .group")) == ["Sphinx"]
+  expect unexplained(tab) == "684"
+}
+
 test "a cause needs a name, and a dialog that's canceled leaves nothing behind" {
   tab = open_tab("/")
   tab.click("Set aside Sphinx")

@@ -1,7 +1,7 @@
 // The volunteer's suspected causes, and the groups that she has set aside under each.
 import json { Json }
 import unicode
-import ./groups { Group, is_in }
+import ./groups { Group, are_alike, is_in }
 import ./packages { Package }
 
 // A cause keeps its `color` when others are removed, so that it can be recognized on the map.
@@ -42,15 +42,38 @@ pub fn Notebook.cause_count(self, package: Package) -> Size {
   @causes.count(cause => cause.covers(package))
 }
 
-// Names that differ only in their case or spacing are the same.
+spec fn is_named(cause: Cause, name: Str) -> Bool {
+  unicode.name_key(cause.name) == unicode.name_key(name)
+}
+
+// A cause is found by its name, so a change could land on the wrong one if two shared a name.
+spec fn has_distinct_names(notebook: Notebook) -> Bool {
+  notebook.causes.all_distinct(cause => unicode.name_key(cause.name))
+}
+
+// Names that differ only in their case, or in the space around them, are the same.
 pub fn Notebook.position_of(self, name: Str) -> Size? {
+  claim result == @causes.find_where(cause => is_named(cause, name))
+
   wanted = unicode.name_key(name)
   @causes.find_where(cause => unicode.name_key(cause.name) == wanted)
 }
 
 fn Notebook.unused_color(self) -> Size {
+  claim every cause in @causes { cause.color != result }
+
   for color in 0..@causes.size {
+    invariant every earlier in 0..color { @causes.map(cause => cause.color).has(earlier) }
+
     if @causes.all(cause => cause.color != color) { return color }
+  }
+
+  // Every smaller color is taken, which leaves no cause to have this one.
+  spec colors = @causes.map(cause => Int(cause.color))
+  prove not colors.has(@causes.size) by {
+    if colors.has(@causes.size) {
+      pigeonhole(range_list(0, @causes.size + 1), it => it, colors)
+    }
   }
 
   @causes.size
@@ -62,6 +85,25 @@ pub fn Notebook.set_aside(edit self, group: Group, name: Str) {
     is_set_aside(package, self) == (is_set_aside(package, old self) or is_in(package, group))
   }
 
+  // The group goes under the cause that was named, once, and no other cause changes.
+  spec before = old @causes
+  claim if old @position_of(name) is some(named) {
+    earlier = before[named].groups
+    if any other in earlier { are_alike(other, group) } {
+      @causes == before
+    } else {
+      @causes == before.with_item_at(named, Cause { ..before[named], groups: earlier + [group] })
+    }
+  } else {
+    @causes.last() is some(added)
+      and @causes == before + [added]
+      and added.name == unicode.trim(name)
+      and added.groups == [group]
+      and every other in before { other.color != added.color }
+  }
+
+  claim if has_distinct_names(old self) { has_distinct_names(self) }
+
   if @position_of(name) is some(at) {
     edit groups = @causes[at].groups
     if not groups.any(other => other.is_same_as(group)) { groups.push(group) }
@@ -72,6 +114,31 @@ pub fn Notebook.set_aside(edit self, group: Group, name: Str) {
 
 // A cause goes when its last group does.
 pub fn Notebook.put_back(edit self, group: Group, name: Str) {
+  spec before = old @causes
+  claim if old @position_of(name) is some(named) {
+    kept = before[named].groups.filter(other => not are_alike(other, group))
+    if kept.is_empty() {
+      @causes == before.without(named)
+    } else {
+      @causes == before.with_item_at(named, Cause { ..before[named], groups: kept })
+    }
+  } else {
+    @causes == before
+  }
+
+  // Nothing comes back into the list unless it's in this group, and nothing leaves the list.
+  claim every package: Package {
+    if is_in(package, group) {
+      causes_over(package, old self) - 1
+        <= causes_over(package, self)
+        <= causes_over(package, old self)
+    } else {
+      is_set_aside(package, self) == is_set_aside(package, old self)
+    }
+  }
+
+  claim if has_distinct_names(old self) { has_distinct_names(self) }
+
   at = @position_of(name) else return
   @causes[at].groups.retain(other => not other.is_same_as(group))
   if @causes[at].groups.is_empty() { _ = @causes.remove(at) }
@@ -87,6 +154,17 @@ pub fn Notebook.rename(edit self, name: Str, new_name: Str) {
   claim every package: Package {
     is_set_aside(package, self) == is_set_aside(package, old self)
   }
+
+  // Only that cause's name changes, and only if no other cause answers to the new one.
+  spec before = old @causes
+  claim if old @position_of(name) is some(named)
+      and (old @position_of(new_name) else named) == named {
+    @causes == before.with_item_at(named, Cause { ..before[named], name: unicode.trim(new_name) })
+  } else {
+    @causes == before
+  }
+
+  claim if has_distinct_names(old self) { has_distinct_names(self) }
 
   at = @position_of(name) else return
   if not @is_name_taken(new_name, name) { @causes[at].name = unicode.trim(new_name) }

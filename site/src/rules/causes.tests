@@ -30,3 +30,15 @@ test "a cause can be renamed, but not to another's name" {
   notebook.rename("Times", "DATES")
   expect notebook.causes.map(cause => cause.name) == ["Dates", "Times"]
 }
+
+test "putting back one group leaves its cause's others, even a wider or a narrower one" {
+  both = Group.having([:sphinx, :gzip])
+  var notebook = Notebook {}
+  for group in [sphinx, both, gzip] { notebook.set_aside(group, "Dates") }
+  notebook.put_back(Group.having([:gzip, :sphinx]), "dates")
+  expect notebook.causes == [Cause { name: "Dates", color: 0, groups: [sphinx, gzip] }]
+
+  notebook.set_aside(both, "Dates")
+  notebook.put_back(sphinx, "Dates")
+  expect notebook.causes == [Cause { name: "Dates", color: 0, groups: [gzip, both] }]
+}
