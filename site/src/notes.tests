@@ -1,4 +1,5 @@
 import test_tabs { BrowserTab, css, open_tab }
+import ./archive/archive
 
 with test_tabs
 
@@ -39,6 +40,32 @@ test "a package under two causes is subtracted once" {
   expect unexplained(tab) == "767"
   tab.click("Undo")
   expect unexplained(tab) == "528"
+}
+
+// libmoonbrush is one of the failures that have Sphinx, CMake and Doxygen.
+test "the panel counts all of a cause's groups, and the failures under three causes" {
+  set_time_limit(120s)
+  tab = open_tab("/")
+  for (facet, cause) in [("sphinx", "A"), ("pdftex", "A"), ("doxygen", "B"), ("cmake", "C")] {
+    tab.visit("/?list={facet}")
+    set_aside_as(tab, "this list", cause)
+  }
+
+  under = archive.made_up_packages().filter(it => it.outcome == :failing).map(it => [
+    it.facets.has(:sphinx) or it.facets.has(:pdftex),
+    it.facets.has(:doxygen),
+    it.facets.has(:cmake),
+  ])
+  expect under.has([true, true, true])
+  expect tab.texts(css(".cause .count"))
+    == [0, 1, 2].map(at => "{under.count(it => it[at])} failing")
+  explained = under.count(it => it.has(true))
+  shared = under.count(it => it.count(is_under => is_under) >= 2)
+  expect tab.has_text(
+    css(".overlap"),
+    "That’s {explained} in all, since {shared} failures are under",
+  )
+  expect unexplained(tab) == "{929 - explained}"
 }
 
 test "a lead in a narrowed list is set aside along with the filter" {

@@ -1,5 +1,5 @@
 // How many failures have a suspected cause, and how many are still unexplained.
-import ./causes { Notebook, causes_over, is_set_aside }
+import ./causes { Cause, Notebook, causes_over, is_set_aside, is_under }
 import ./groups { Group, is_in }
 import ./packages { Package }
 
@@ -23,10 +23,37 @@ pub fn progress(packages: [Package], notebook: Notebook) -> Progress {
     == result.failing
     == packages.count(it => it.outcome == :failing)
 
+  claim result.shared
+    == packages.count(it => it.outcome == :failing and causes_over(it, notebook) >= 2)
+
   failing = packages.count(it => it.is_failing())
   explained = packages.count(it => it.is_failing() and notebook.covers(it))
   shared = packages.count(it => it.is_failing() and notebook.cause_count(it) > 1)
   Progress { failing, explained, unexplained: failing - explained, shared }
+}
+
+// A failure that's in several of the cause's groups counts once.
+pub fn failing_under(packages: [Package], cause: Cause) -> Size {
+  claim result == packages.count(it => it.outcome == :failing and is_under(it, cause))
+
+  packages.count(it => it.is_failing() and cause.covers(it))
+}
+
+// Someone who adds up the causes' counts gets the number explained, unless the page says that some
+// failures are shared. In that case she gets more, by at least that many.
+pub proof fn causes_add_up(packages: [Package], notebook: Notebook) {
+  spec totals = progress(packages, notebook)
+  spec added = notebook.causes.sum(cause => failing_under(packages, cause))
+  claim added >= totals.explained + totals.shared
+  claim if totals.shared == 0 { added == totals.explained }
+
+  sum_by_rows_or_columns(
+    notebook.causes,
+    packages,
+    (cause, it) => if it.outcome == :failing and is_under(it, cause) { 1 } else { 0 },
+    cause => failing_under(packages, cause),
+    it => if it.outcome == :failing { causes_over(it, notebook) } else { 0 },
+  )
 }
 
 // Returns how far the unexplained total would fall if the group were set aside.
@@ -36,8 +63,26 @@ pub fn newly_explained(packages: [Package], notebook: Notebook, group: Group) ->
   packages.count(it => it.is_failing() and group.has(it) and not notebook.covers(it))
 }
 
-// The `require` is what `Notebook.set_aside` claims, so the fall that the page promises is exact.
-pub proof fn total_falls_as_promised(
+// A claim can't call a method that edits, so it calls this.
+fn after_setting_aside(notebook: Notebook, group: Group, name: Str) -> Notebook {
+  var after = notebook
+  after.set_aside(group, name)
+  after
+}
+
+// The fall that the dialog promises is the one that happens, whichever cause the group goes under.
+pub proof fn total_falls_as_promised(packages: [Package], before: Notebook, group: Group, name: Str) {
+  claim if after_setting_aside(before, group, name) returns after {
+    progress(packages, after).unexplained
+      == progress(packages, before).unexplained - newly_explained(packages, before, group)
+  }
+
+  if after_setting_aside(before, group, name) returns after {
+    total_falls_by_the_newly_covered(packages, before, group, after)
+  }
+}
+
+proof fn total_falls_by_the_newly_covered(
   packages: [Package],
   before: Notebook,
   group: Group,
@@ -46,7 +91,6 @@ pub proof fn total_falls_as_promised(
   require every it in packages {
     is_set_aside(it, after) == (is_set_aside(it, before) or is_in(it, group))
   }
-
   claim progress(packages, after).unexplained
     == progress(packages, before).unexplained - newly_explained(packages, before, group)
 }

@@ -4,6 +4,7 @@ import ../browsing
 import ../notes
 import ../rules/causes { Cause }
 import ../rules/groups { Group }
+import ../rules/progress { failing_under }
 import ./archive_map { ArchiveMap }
 import ./rename_dialog { ask_to_rename }
 import ./tags { GroupTags, Swatch }
@@ -52,7 +53,7 @@ view Causes() {
 }
 
 view CauseEntry(cause: Cause) {
-  failing = browsing.all_packages.count(it => it.is_failing() and cause.covers(it))
+  failing = failing_under(browsing.all_packages, cause)
 
   <div class="cause">
     <div class="title">
