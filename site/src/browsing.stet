@@ -5,6 +5,7 @@ import ./archive/archive
 import ./notes
 import ./rules/counts { tally }
 import ./rules/groups { Condition, Group }
+import ./rules/listing { Scope, listing }
 import ./rules/progress { progress }
 import ./rules/ranking { promoted }
 import ./rules/shortlist { shortlist }
@@ -18,11 +19,16 @@ pub live errands = shortlist(@all_packages, notes.notebook)
 pub live screen = Screen.from_name(router.query("screen") else "") else :explore
 pub live filter = Group.from_slug(router.query("list") else "")
 pub live includes_set_aside = router.query("aside") == "shown"
-live matching = @filter.members(@all_packages)
-live remaining = @matching.filter(package => not notes.notebook.covers(package))
-pub live set_aside_count = @matching.size - @remaining.size
 
-pub live listed = if @includes_set_aside { @matching } else { @remaining }
+pub live scope = Scope {
+  filter: @filter,
+  notebook: notes.notebook,
+  includes_set_aside: @includes_set_aside,
+}
+
+live list = listing(@all_packages, @scope)
+pub live set_aside_count = @list.set_aside_count
+pub live listed = @list.packages
 pub live listed_tally = tally(@listed)
 pub live top_leads = promoted(@listed)
 

@@ -112,6 +112,13 @@ pub fn Notebook.set_aside(edit self, group: Group, name: Str) {
   }
 }
 
+// A claim can't call a method that edits, so it calls this.
+pub fn after_setting_aside(notebook: Notebook, group: Group, name: Str) -> Notebook {
+  var after = notebook
+  after.set_aside(group, name)
+  after
+}
+
 // A cause goes when its last group does.
 pub fn Notebook.put_back(edit self, group: Group, name: Str) {
   spec before = old @causes

@@ -10,13 +10,16 @@ pub data Counts { having: Tally, lacking: Tally }
 pub fn Tally.tested(self) -> Int { Int(@failing) + @passing }
 
 pub fn tally(packages: [Package]) -> Tally {
+  claim result.failing == packages.count(it => it.outcome == :failing)
+  claim result.passing == packages.count(it => it.outcome == :passing)
+
   Tally {
     failing: packages.count(package => package.outcome == :failing),
     passing: packages.count(package => package.outcome == :passing),
   }
 }
 
-spec fn has_each(package: Package, facets: [Facet]) -> Bool {
+pub spec fn has_each(package: Package, facets: [Facet]) -> Bool {
   every facet in facets { package.facets.has(facet) }
 }
 

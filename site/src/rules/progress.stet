@@ -1,5 +1,5 @@
 // How many failures have a suspected cause, and how many are still unexplained.
-import ./causes { Cause, Notebook, causes_over, is_set_aside, is_under }
+import ./causes { Cause, Notebook, after_setting_aside, causes_over, is_set_aside, is_under }
 import ./groups { Group, is_in }
 import ./packages { Package }
 
@@ -63,15 +63,13 @@ pub fn newly_explained(packages: [Package], notebook: Notebook, group: Group) ->
   packages.count(it => it.is_failing() and group.has(it) and not notebook.covers(it))
 }
 
-// A claim can't call a method that edits, so it calls this.
-fn after_setting_aside(notebook: Notebook, group: Group, name: Str) -> Notebook {
-  var after = notebook
-  after.set_aside(group, name)
-  after
-}
-
 // The fall that the dialog promises is the one that happens, whichever cause the group goes under.
-pub proof fn total_falls_as_promised(packages: [Package], before: Notebook, group: Group, name: Str) {
+pub proof fn total_falls_as_promised(
+  packages: [Package],
+  before: Notebook,
+  group: Group,
+  name: Str,
+) {
   claim if after_setting_aside(before, group, name) returns after {
     progress(packages, after).unexplained
       == progress(packages, before).unexplained - newly_explained(packages, before, group)
@@ -91,6 +89,7 @@ proof fn total_falls_by_the_newly_covered(
   require every it in packages {
     is_set_aside(it, after) == (is_set_aside(it, before) or is_in(it, group))
   }
+
   claim progress(packages, after).unexplained
     == progress(packages, before).unexplained - newly_explained(packages, before, group)
 }

@@ -1,0 +1,127 @@
+// Makes the list that the volunteer is looking at, which the leads and the facets are counted in.
+import ./causes { Notebook, after_setting_aside, is_set_aside }
+import ./counts { Counts, are_exact, has_each, tally }
+import ./facets { Facet }
+import ./groups { Group, is_in }
+import ./packages { Outcome, Package }
+import ./progress { progress }
+
+// All that decides which packages are listed.
+pub data Scope { filter: Group, notebook: Notebook, includes_set_aside: Bool = false }
+
+// `set_aside_count` is how many packages match the filter and are set aside, listed or not.
+pub data Listing { packages: List<Package>, set_aside_count: Size }
+
+pub spec fn is_listed(package: Package, scope: Scope) -> Bool {
+  is_in(package, scope.filter)
+    and (scope.includes_set_aside or not is_set_aside(package, scope.notebook))
+}
+
+pub fn listing(archive: [Package], scope: Scope) -> Listing {
+  claim result.packages == archive.filter(it => is_listed(it, scope))
+  claim result.set_aside_count
+    == archive.count(it => is_in(it, scope.filter) and is_set_aside(it, scope.notebook))
+
+  matching = scope.filter.members(archive)
+  remaining = matching.filter(package => not scope.notebook.covers(package))
+  proof filter_twice(
+    archive,
+    it => is_in(it, scope.filter),
+    it => not is_set_aside(it, scope.notebook),
+  )
+  set_aside_count = matching.size - remaining.size
+  Listing { packages: if scope.includes_set_aside { matching } else { remaining }, set_aside_count }
+}
+
+proof fn filter_twice(
+  packages: [Package],
+  first: fn(Package) -> Bool,
+  second: fn(Package) -> Bool,
+) {
+  claim identical(
+    packages.filter(first).filter(second),
+    packages.filter(it => first(it) and second(it)),
+  )
+
+  if packages.size > 0 { filter_twice(packages[..packages.size - 1], first, second) }
+}
+
+// What's counted in the list is what the archive has that meets the filter and isn't left out.
+proof fn counts_in_the_list(archive: [Package], scope: Scope, is_counted: fn(Package) -> Bool) {
+  claim listing(archive, scope).packages.count(is_counted)
+    == archive.count(it => is_listed(it, scope) and is_counted(it))
+
+  filter_twice(archive, it => is_listed(it, scope), is_counted)
+}
+
+// Setting a group aside takes all of it out of the list, whatever its results, and nothing else.
+pub proof fn group_leaves_the_list(archive: [Package], scope: Scope, group: Group, name: Str) {
+  require not scope.includes_set_aside
+  claim if after_setting_aside(scope.notebook, group, name) returns notebook {
+    listing(archive, Scope { ..scope, notebook }).packages
+      == listing(archive, scope).packages.filter(it => not is_in(it, group))
+  }
+
+  filter_twice(archive, it => is_listed(it, scope), it => not is_in(it, group))
+  if after_setting_aside(scope.notebook, group, name) returns notebook {
+    filter_same(
+      archive,
+      it => is_listed(it, Scope { ..scope, notebook }),
+      it => is_listed(it, scope) and not is_in(it, group),
+    )
+  }
+}
+
+// With no filter, the failures that are listed are the unexplained ones.
+pub proof fn list_agrees_with_the_total(archive: [Package], notebook: Notebook) {
+  claim tally(listing(archive, Scope { filter: Group {}, notebook }).packages).failing
+    == progress(archive, notebook).unexplained
+
+  counts_in_the_list(archive, Scope { filter: Group {}, notebook }, it => it.outcome == :failing)
+}
+
+// Narrowing to a lead lists just the packages that it was counted with. That's also the group that
+// its card sets aside, so no package outside the filter goes along with it.
+pub proof fn narrowing_keeps_the_counts(
+  archive: [Package],
+  scope: Scope,
+  facets: [Facet],
+  counts: Counts,
+) {
+  require are_exact(counts, listing(archive, scope).packages, facets)
+  require counts.having.failing > 0
+
+  spec filter = scope.filter.narrowed_by(Group.having(facets).conditions)
+  claim every it: Package {
+    is_in(it, filter) == (is_in(it, scope.filter) and has_each(it, facets))
+  }
+
+  claim tally(listing(archive, Scope { ..scope, filter }).packages) == counts.having
+
+  narrowed_count(archive, scope, filter, facets, :failing)
+  narrowed_count(archive, scope, filter, facets, :passing)
+}
+
+proof fn narrowed_count(
+  archive: [Package],
+  scope: Scope,
+  filter: Group,
+  facets: [Facet],
+  outcome: Outcome,
+) {
+  require every it in archive {
+    is_in(it, filter) == (is_in(it, scope.filter) and has_each(it, facets))
+  }
+
+  spec narrowed = Scope { ..scope, filter }
+  claim listing(archive, narrowed).packages.count(it => it.outcome == outcome)
+    == listing(archive, scope).packages.count(it => it.outcome == outcome and has_each(it, facets))
+
+  counts_in_the_list(archive, scope, it => it.outcome == outcome and has_each(it, facets))
+  counts_in_the_list(archive, narrowed, it => it.outcome == outcome)
+  count_same(
+    archive,
+    it => is_listed(it, narrowed) and it.outcome == outcome,
+    it => is_listed(it, scope) and it.outcome == outcome and has_each(it, facets),
+  )
+}
