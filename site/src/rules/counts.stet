@@ -7,7 +7,11 @@ pub data Tally { failing: Size = 0, passing: Size = 0 }
 // The four counts that the page shows for a facet or a pair.
 pub data Counts { having: Tally, lacking: Tally }
 
-pub fn Tally.tested(self) -> Int { Int(@failing) + @passing }
+pub fn Tally.tested(self) -> Int {
+  claim result == @failing + @passing
+
+  Int(@failing) + @passing
+}
 
 pub fn tally(packages: [Package]) -> Tally {
   claim result.failing == packages.count(it => it.outcome == :failing)
