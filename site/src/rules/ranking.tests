@@ -37,3 +37,17 @@ test "nothing stands out unless some packages fail and some pass" {
   expect promoted(batch([:make], failing: 90) + batch([:go], failing: 90)) == []
   expect promoted(batch([:make], failing: 90) + batch([:go], untested: 90)) == []
 }
+
+// Half of the 30 with Make fail, and three tenths of the rest. That gap of 20 keeps half.
+test "a facet that scores exactly ten is a lead, and one just under isn't" {
+  others = batch([], failing: 300, passing: 700)
+  make = batch([:make], failing: 15, passing: 15)
+  expect promoted(make + others).map(lead => (lead.group().label(), lead.score)) == [("Make", 1000)]
+  expect promoted(make + others + batch([], failing: 1)) == []
+}
+
+test "a pair that only ties with a half isn't a lead" {
+  packages =
+    batch([:make, :gzip], failing: 50) + batch([:make], passing: 20) + batch([:go], passing: 200)
+  expect labels(promoted(packages)) == ["gzip", "Make"]
+}
