@@ -64,10 +64,14 @@ fn pairs_from(packages: [Package], first: Facet) -> List<Lead> {
   proof filter_has_no_repeats(Facet.all, second => Int(first) < Int(second))
   found = count_pairs(packages, first, seconds)
   pairs = List.filled_by(seconds.size, at => Lead([first, seconds[at]], found[at]))
+
   // Without these steps, the proof that no pair is missing takes a very long search.
   prove every at, second in seconds { pairs[at].facets == [first, second] }
   prove every second in seconds { includes(pairs, [first, second]) }
-  prove every second: Facet { if Int(first) < Int(second) { seconds.has(second) } }
+  prove every second: Facet {
+    if Int(first) < Int(second) { seconds.has(second) }
+  }
+
   pairs
 }
 

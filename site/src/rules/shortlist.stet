@@ -1,5 +1,5 @@
 // Picks a few small packages to investigate for each cause, and for what's still unexplained.
-import ./causes { Cause, Notebook }
+import ./causes { Cause, Notebook, causes_over, is_set_aside, is_under }
 import ./packages { Package }
 
 const pick_count = 3
@@ -9,7 +9,34 @@ pub data Errand { cause: Cause?, failing: Size, picks: List<Package> }
 
 pub fn Errand.title(self) -> Text { @cause?.name else "Still unexplained" }
 
+// It fails, and it's under this cause. For no cause, it's under none at all.
+spec fn belongs(package: Package, cause: Cause?, notebook: Notebook) -> Bool {
+  package.outcome == :failing
+    and if cause is some(it) { is_under(package, it) } else { not is_set_aside(package, notebook) }
+}
+
+// No package is picked twice, and none that's passed over is smaller than one that's picked.
+spec fn are_the_smallest(picks: [Package], candidates: [Package]) -> Bool {
+  picks.size == min(3, candidates.size)
+    and (every pick in picks { picks.count_of(pick) <= candidates.count_of(pick) })
+    and (every pick in picks { candidates.has(pick) })
+    and every other in candidates {
+      picks.has(other) or every pick in picks { pick.lines <= other.lines }
+    }
+}
+
+// It counts all of its cause's failures, and picks from those that have no other cause, if any do.
+spec fn is_right(errand: Errand, packages: [Package], notebook: Notebook) -> Bool {
+  opaque
+
+  failures = packages.filter(it => belongs(it, errand.cause, notebook))
+  unshared = failures.filter(it => causes_over(it, notebook) == 1)
+  errand.failing == failures.size
+    and are_the_smallest(errand.picks, if unshared.is_empty() { failures } else { unshared })
+}
+
 fn smallest_failures(packages: [Package]) -> List<Package> {
+  claim are_the_smallest(result, packages.filter(it => it.outcome == :failing))
   claim result.size == min(3, packages.count(it => it.outcome == :failing))
   claim every pick in result { pick.outcome == :failing and packages.has(pick) }
 
@@ -26,19 +53,77 @@ fn smallest_failures(packages: [Package]) -> List<Package> {
 
 // A package with two causes may go on failing after a good fix, so it's only picked as a last
 // resort.
-fn errand_for(cause: Cause, failures: [Package], notebook: Notebook) -> Errand {
-  covered = failures.filter(it => cause.covers(it))
+fn errand_for(cause: Cause, packages: [Package], notebook: Notebook) -> Errand {
+  claim result.cause == cause and is_right(result, packages, notebook)
+
+  covered = packages.filter(it => it.is_failing() and cause.covers(it))
   unshared = covered.filter(it => notebook.cause_count(it) == 1)
+  prove identical(covered, packages.filter(it => belongs(it, cause, notebook)))
+  proof filter_all(covered, it => it.outcome == :failing)
+  proof filter_all(unshared, it => it.outcome == :failing)
   picks = smallest_failures(if unshared.is_empty() { covered } else { unshared })
   Errand { cause, failing: covered.size, picks }
 }
 
+fn errand_for_the_rest(packages: [Package], notebook: Notebook) -> Errand {
+  claim result.cause is none and is_right(result, packages, notebook)
+
+  left = packages.filter(it => it.is_failing() and not notebook.covers(it))
+  prove identical(left, packages.filter(it => belongs(it, none, notebook)))
+  proof filter_all(left, it => it.outcome == :failing)
+  proof filter_none(left, it => causes_over(it, notebook) == 1)
+  Errand { cause: none, failing: left.size, picks: smallest_failures(left) }
+}
+
 // The cause whose fix would mend the most packages comes first.
 pub fn shortlist(packages: [Package], notebook: Notebook) -> List<Errand> {
-  failures = packages.filter(it => it.is_failing())
-  var errands = notebook.causes.map(cause => errand_for(cause, failures, notebook))
+  claim every errand in result { is_right(errand, packages, notebook) }
+
+  // Nobody is sent to a package that passes, or that isn't under the cause that it's listed for.
+  claim every errand in result {
+    every pick in errand.picks { packages.has(pick) and belongs(pick, errand.cause, notebook) }
+  }
+
+  claim every errand in result {
+    errand.picks.size > 0 and if errand.cause is some(cause) { notebook.causes.has(cause) }
+  }
+
+  // No failure is forgotten. Each of its causes has an errand, or else the unexplained ones do.
+  claim every package in packages {
+    (every cause in notebook.causes {
+      if belongs(package, cause, notebook) { has_errand(result, cause) }
+    }) and if belongs(package, none, notebook) { has_errand(result, none) }
+  }
+
+  var errands = notebook.causes.map(cause => errand_for(cause, packages, notebook))
+  prove every at, cause in notebook.causes { errands[at].cause == cause }
+  prove every cause in notebook.causes { has_errand(errands, cause) }
   errands.sort_by(errand => -errand.failing)
-  left = failures.filter(it => not notebook.covers(it))
-  errands.push(Errand { cause: none, failing: left.size, picks: smallest_failures(left) })
+  prove every cause in notebook.causes { has_errand(errands, cause) }
+  errands.push(errand_for_the_rest(packages, notebook))
+  prove every cause in notebook.causes { has_errand(errands, cause) }
+  prove has_errand(errands, none)
+  prove every errand in errands { is_right(errand, packages, notebook) }
+  prove every errand in errands { is_useful(errand, packages, notebook) } by {
+    right_is_useful(errand, packages, notebook)
+  }
+
   errands.filter(errand => errand.failing > 0)
+}
+
+spec fn has_errand(errands: [Errand], cause: Cause?) -> Bool {
+  any errand in errands { errand.cause == cause }
+}
+
+spec fn is_useful(errand: Errand, packages: [Package], notebook: Notebook) -> Bool {
+  (every pick in errand.picks { packages.has(pick) and belongs(pick, errand.cause, notebook) })
+    and (errand.picks.size > 0) == (errand.failing > 0)
+    and every package in packages {
+      if belongs(package, errand.cause, notebook) { errand.failing > 0 }
+    }
+}
+
+proof fn right_is_useful(errand: Errand, packages: [Package], notebook: Notebook) {
+  require is_right(errand, packages, notebook)
+  claim is_useful(errand, packages, notebook)
 }

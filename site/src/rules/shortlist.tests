@@ -28,3 +28,13 @@ test "the largest cause comes first, and a shared package is picked only if ther
   expect errands.map(it => "{it.title()} {it.failing}: {names(it.picks).join(" ")}")
     == ["Dates 5: small medium large", "Times 1: both", "Still unexplained 1: other"]
 }
+
+test "a cause's picks come from all of its groups, and one with no failures isn't listed" {
+  var notebook = Notebook {}
+  notebook.set_aside(Group.having([:jam]), "Nothing")
+  notebook.set_aside(Group.having([:go]), "Dates")
+  notebook.set_aside(Group.having([:sphinx]), "Dates")
+  errands = shortlist(few_packages(), notebook)
+  expect errands.map(it => "{it.title()} {it.failing}: {names(it.picks).join(" ")}")
+    == ["Dates 6: both small other"]
+}
