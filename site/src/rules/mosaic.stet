@@ -1,23 +1,25 @@
 // Decides how each package's square is shaded on the map of the archive.
-import ./causes { Notebook }
-import ./groups { Group }
+import ./groups { Group, is_in }
+import ./listing { Scope, is_listed }
 import ./packages { Package }
 
 // A square is `lit` or `dimmed` while a lead is pointed at, and `elsewhere` if it's filtered out.
 pub type Shade = set_aside(color: Size) | listed | lit | dimmed | elsewhere
 
-pub data Lens {
-  filter: Group,
-  notebook: Notebook,
-  includes_set_aside: Bool = false,
-  spotlight: Group? = none,
+pub data Lens { scope: Scope, spotlight: Group? = none }
+
+spec fn is_lit(package: Package, lens: Lens) -> Bool {
+  is_listed(package, lens.scope) and lens.spotlight is some(lead) and is_in(package, lead)
 }
 
 fn Lens.shade(self, package: Package) -> Shade {
-  cause = @notebook.causes.find_where(it => it.covers(package))
-  is_listed = @filter.has(package) and (@includes_set_aside or cause is none)
-  if not is_listed {
-    return if cause is some(at) { :set_aside(@notebook.causes[at].color) } else { :elsewhere }
+  claim (result is :listed | :lit | :dimmed) == is_listed(package, @scope)
+  claim (result is :lit) == is_lit(package, self)
+
+  causes = @scope.notebook.causes
+  cause = causes.find_where(it => it.covers(package))
+  if not @scope.filter.has(package) or (cause is not none and not @scope.includes_set_aside) {
+    return if cause is some(at) { :set_aside(causes[at].color) } else { :elsewhere }
   }
 
   lead = @spotlight else return :listed
@@ -33,6 +35,11 @@ table place(shade: Shade) -> (Int, Int) {
 
 pub fn squares(packages: [Package], lens: Lens) -> List<Shade> {
   claim result.size == packages.size
+
+  // The map decides for itself what's listed, so these keep it in step with the list and the leads.
+  claim result.count(it => it is :listed | :lit | :dimmed)
+    == packages.count(it => is_listed(it, lens.scope))
+  claim result.count(it => it is :lit) == packages.count(it => is_lit(it, lens))
 
   packages.map(package => lens.shade(package)).sorted_by(place)
 }

@@ -1,6 +1,5 @@
 // A square for every package. Pointing at a lead shows how thickly it lies among the failures.
 import ../browsing
-import ../notes
 import ../rules/groups { Group }
 import ../rules/mosaic { Lens, Shade, squares }
 import ../rules/packages { Outcome }
@@ -20,12 +19,7 @@ task forget_spotlight {
   @spotlight = none
 }
 
-live lens = Lens {
-  filter: browsing.filter,
-  notebook: notes.notebook,
-  includes_set_aside: browsing.includes_set_aside,
-  spotlight: @spotlight,
-}
+live lens = Lens { scope: browsing.scope, spotlight: @spotlight }
 
 // Thousands of elements would be slow, so all the squares of one shade make one path.
 fn paths(shades: [Shade]) -> Map<Shade, Text> {
