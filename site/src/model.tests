@@ -1,0 +1,295 @@
+// No claim says what the views draw, or what they pass to the rules. So these tests use the page as
+// a volunteer would, and after each step compare its figures with those of a plain model.
+import random { Rng }
+import test_tabs { BrowserTab, css, open_tab }
+import ./archive/archive
+import ./rules/facets { Facet }
+import ./rules/packages { Outcome, Package }
+import ./rules/ranking { promoted }
+
+with test_tabs
+
+// There are few of each, so that groups overlap and causes are named twice.
+table Common | facet: Facet {
+  sphinx     | :sphinx
+  cmake      | :cmake
+  build_path | :build_path
+  date_stamp | :date_stamp
+}
+
+type Name = dates | paths | order
+
+type Step =
+  | narrow(Common, is_present: Bool)
+  | narrow_to_lead
+  | clear
+  | set_aside_lead(Name)
+  | set_aside_list(Name)
+  | put_back(nth: u8)
+  | revisit(nth: u8)
+  | toggle_set_aside
+  | undo
+  | reload
+
+data Term { facet: Facet, is_present: Bool }
+
+// The model's notebook is a flat list, with the entries of each cause next to each other.
+data Entry { name: Name, terms: List<Term> }
+
+data Model {
+  archive: List<Package>,
+  filter: List<Term> = [],
+  shows_set_aside: Bool = false,
+  entries: List<Entry> = [],
+  history: List<List<Entry>> = [],
+}
+
+fn meets(package: Package, terms: [Term]) -> Bool {
+  terms.all(term => package.facets.has(term.facet) == term.is_present)
+}
+
+fn joined(terms: [Term], more: [Term]) -> List<Term> {
+  terms.filter(term => more.all(other => other.facet != term.facet)) + more
+}
+
+fn are_same(first: [Term], second: [Term]) -> Bool {
+  first.size == second.size and first.all(term => second.has(term))
+}
+
+fn label(terms: [Term]) -> Text {
+  terms.map(it => "{if it.is_present { "" } else { "no " }}{it.facet.label}").join(" + ")
+}
+
+fn having(facets: [Facet]) -> List<Term> { facets.map(facet => Term { facet, is_present: true }) }
+
+fn number(packages: [Package], outcome: Outcome) -> Text {
+  packages.count(it => it.outcome == outcome).with_commas()
+}
+
+fn Model.names(self) -> List<Name> {
+  var names = List<Name>()
+  for entry in @entries {
+    if not names.has(entry.name) { names.push(entry.name) }
+  }
+
+  names
+}
+
+fn Model.is_under(self, package: Package, name: Name) -> Bool {
+  @entries.any(entry => entry.name == name and meets(package, entry.terms))
+}
+
+fn Model.depth(self, package: Package) -> Int { Name.all.count(name => @is_under(package, name)) }
+
+fn Model.unexplained(self) -> Text { number(@archive.filter(it => @depth(it) == 0), :failing) }
+
+fn Model.hidden_count(self) -> Int { @archive.count(it => meets(it, @filter) and @depth(it) > 0) }
+
+fn Model.listed(self) -> List<Package> {
+  @archive.filter(it => meets(it, @filter) and (@shows_set_aside or @depth(it) == 0))
+}
+
+fn Model.top_lead(self) -> List<Term>? { having((try promoted(@listed()).first()).facets) }
+
+// Does the step on the page and in the model, or in neither if the page shouldn't offer it.
+fn Model.perform(edit self, tab: BrowserTab, step: Step) {
+  match step {
+    :narrow(common, is_present) => {
+      term = Term { facet: common.facet, is_present }
+      if @filter.has(term) { return }
+      tab.type("Narrow the list", label([term]))
+      tab.click(css("[role=option]", text: label([term])))
+      tab.press("escape")
+      @filter = joined(@filter, [term])
+    }
+    :narrow_to_lead => if @top_lead() is some(lead) {
+      tab.click("Narrow to {label(lead)}")
+      @filter = joined(@filter, lead)
+    }
+    :clear => if not @filter.is_empty() {
+      tab.click("Clear")
+      @filter = []
+      @shows_set_aside = false
+    }
+    :set_aside_lead(name) => if @top_lead() is some(lead) {
+      tab.click("Set aside {label(lead)}")
+      @set_aside(tab, Entry { name, terms: joined(@filter, lead) })
+    }
+    :set_aside_list(name) => if not @filter.is_empty() {
+      has_failures = @listed().any(it => it.outcome == :failing)
+      expect tab.is_disabled("Set aside this list") != has_failures
+      if not has_failures { return }
+      tab.click("Set aside this list")
+      @set_aside(tab, Entry { name, terms: @filter })
+    }
+    :put_back(nth) => if not @entries.is_empty() {
+      @history.push(@entries)
+      entry = @entries.remove(nth % @entries.size)
+      tab.click("Put back {label(entry.terms)} from {entry.name.name}")
+    }
+    :revisit(nth) => if not @entries.is_empty() {
+      entry = copy @entries[nth % @entries.size]
+      tab.click(
+        css(
+          ".cause:has([aria-label='Rename {entry.name.name}']) [aria-label='List {label(entry.terms)}']"
+        )
+      )
+      @filter = entry.terms
+      @shows_set_aside = true
+    }
+    :toggle_set_aside => if @hidden_count() > 0 {
+      tab.click("Include {@hidden_count().with_commas()} set aside")
+      @shows_set_aside = not @shows_set_aside
+    }
+    :undo => if @history.pop() is some(earlier) {
+      tab.click("Undo")
+      @entries = earlier
+    }
+    :reload => {
+      tab.reload()
+      @history = []
+    }
+  }
+}
+
+// Finishes the dialog, which has to promise the total that follows.
+fn Model.set_aside(edit self, tab: BrowserTab, entry: Entry) {
+  before = @unexplained()
+  if not @entries.any(it => it.name == entry.name and are_same(it.terms, entry.terms)) {
+    @history.push(@entries)
+    last = @entries.find_last_where(it => it.name == entry.name) else (@entries.size - 1)
+    @entries.insert(last + 1, entry)
+  }
+
+  expect tab.texts(css(".change strong")) == ["{before} → {@unexplained()}"]
+  tab.type("Suspected cause", entry.name.name)
+  tab.click("Set aside")
+  if are_same(entry.terms, @filter) { @filter = [] }
+  @shows_set_aside = false
+}
+
+fn Model.expect_the_panel(self, tab: BrowserTab) {
+  expect tab.texts(css(".unexplained")) == ["{@unexplained()} of 929 failures unexplained"]
+  expect tab.texts(css(".cause h3")) == @names().map(name => "{name.name}")
+  expect tab.texts(css(".cause .group")) == @entries.map(entry => label(entry.terms))
+  expect tab.is_disabled("Undo") == @history.is_empty()
+
+  failures = @archive.filter(it => it.outcome == :failing)
+  expect tab.texts(css(".cause .count"))
+    == @names().map(name => "{failures.count(it => @is_under(it, name))} failing")
+
+  explained = failures.count(it => @depth(it) > 0)
+  shared = failures.count(it => @depth(it) > 1)
+  note = "That’s {explained} in all, since {shared.with_noun("failure is", "failures are")} under "
+  expect tab.texts(css(".overlap")).map(it => it.starts_with(note))
+    == List.filled(min(shared, 1), true)
+}
+
+// The failing and passing packages that meet the terms, and then those that don't.
+fn four_counts(packages: [Package], terms: [Term]) -> List<Text> {
+  [true, false].flat_map(is_met => {
+    side = packages.filter(it => meets(it, terms) == is_met)
+    [number(side, :failing), number(side, :passing)]
+  })
+}
+
+fn Model.expect_the_list(self, tab: BrowserTab) {
+  listed = @listed()
+  expect tab.texts(css(".totals span")) == Outcome.all.map(it => "{number(listed, it)} {it.name}")
+  expect tab.is_visible("Include {@hidden_count().with_commas()} set aside")
+    == (@hidden_count() > 0)
+
+  // The ranking is proved, so the model borrows it. The counts are its own.
+  leads = promoted(listed).map(lead => having(lead.facets))
+  shown = leads[..min(4, leads.size)]
+  expect tab.texts(css(".lead h3")) == shown.map(label)
+  expect tab.texts(css(".lead .count")) == shown.flat_map(lead => four_counts(listed, lead))
+
+  facets = tab.texts(css(".facet .include"))
+    .map(text => Facet.all.first_where(it => it.label == text) else panic("no such facet"))
+  expect tab.texts(css(".facet .failing, .facet .passing"))
+    == facets.flat_map(facet => four_counts(listed, having([facet])))
+
+  rows = tab.texts(css(".packages .name"))
+  expect rows.is_empty() == listed.is_empty()
+  expect rows.all(name => listed.any(it => it.name == name))
+}
+
+fn Model.expect_the_shortlist(self, tab: BrowserTab) {
+  failures = @archive.filter(it => it.outcome == :failing).sorted_by(it => it.lines)
+  var errands = @names().map(name => ("{name.name}", failures.filter(it => @is_under(it, name))))
+  errands.sort_by(errand => -errand.1.size)
+  errands.push(("Still unexplained", failures.filter(it => @depth(it) == 0)))
+  errands.retain(errand => not errand.1.is_empty())
+  picks = errands.flat_map(errand => {
+    is_all_shared = errand.1.all(it => @depth(it) > 1)
+    candidates = errand.1.filter(it => is_all_shared or @depth(it) <= 1)
+    candidates[..min(3, candidates.size)].map(it => it.name)
+  })
+
+  tab.click("Shortlist ({picks.size})")
+  expect tab.texts(css(".errand h3")) == errands.map(errand => errand.0)
+  expect tab.texts(css(".errand .summary")).map(it => it.cut(' ').0.to_int())
+    == errands.map(errand => some(Int(errand.1.size)))
+  expect tab.texts(css(".errand .name")) == picks
+}
+
+fn expect_agreement(steps: [Step]) {
+  tab = open_tab("/")
+  var model = Model { archive: archive.made_up_packages() }
+  for step in steps {
+    model.perform(tab, step)
+    model.expect_the_panel(tab)
+    model.expect_the_list(tab)
+  }
+
+  model.expect_the_shortlist(tab)
+}
+
+test "the page agrees with a plain model while causes pile up on the same packages" {
+  set_time_limit(240s)
+  expect_agreement([
+    :narrow(:cmake, true),
+    :set_aside_lead(:paths),
+    :narrow(:sphinx, true),
+    :toggle_set_aside,
+    :set_aside_list(:order),
+    :narrow(:date_stamp, true),
+    :set_aside_list(:dates),
+    :set_aside_lead(:dates),
+    :set_aside_lead(:paths),
+    :revisit(0),
+    :put_back(0),
+    :narrow(:build_path, false),
+    :undo,
+    :reload,
+    :clear,
+    :narrow_to_lead,
+  ])
+}
+
+fn some_step(edit rng: Rng) -> Step {
+  name = Name.all[rng.below(Name.all.size)]
+  match rng.below(14) {
+    0..=2 => :narrow(Common.all[rng.below(Common.all.size)], rng.chance(0.7))
+    3..=4 => :set_aside_lead(name)
+    5..=6 => :set_aside_list(name)
+    7 => :narrow_to_lead
+    8 => :clear
+    9 => :put_back(u8(rng.below(256)))
+    10 => :revisit(u8(rng.below(256)))
+    11 => :toggle_set_aside
+    12 => :undo
+    else => :reload
+  }
+}
+
+// A walk takes several seconds, so 200 generated ones would hold up every run for minutes. For a
+// longer search, widen the range of seeds.
+test "the page agrees with a plain model on random walks" {
+  set_time_limit(240s)
+  var rng = random.new(each(1..=4))
+  var steps: List<Step> = [:set_aside_lead(:dates)]
+  for _ in 0..12 { steps.push(some_step(edit rng)) }
+  expect_agreement(steps)
+}
