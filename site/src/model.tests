@@ -211,7 +211,11 @@ fn Model.expect_the_list(self, tab: BrowserTab) {
     == facets.flat_map(facet => four_counts(listed, having([facet])))
 
   rows = tab.texts(css(".packages .name"))
-  expect rows.is_empty() == listed.is_empty()
+  expect rows.size == min(25, listed.size)
+  if rows.size > 0 {
+    expect tab.is_visible("1–{rows.size} of {listed.size.with_commas()}")
+  }
+
   expect rows.all(name => listed.any(it => it.name == name))
 }
 

@@ -176,3 +176,44 @@ test "Undo goes back one change at a time, and what it restores is saved" {
   tab.reload()
   expect unexplained(tab) == "929"
 }
+
+test "a notebook that was saved before keeps its names, colors and groups" {
+  tab = open_tab("/")
+  tab.store(
+    :local,
+    "notebook",
+    """
+      \{"causes": [\{"name": "Paths", "color": 2, "groups": [
+        \{"conditions": [\{"facet": "cmake", "is_present": true}, \{"facet": "build_path", "is_present": true}, \{"facet": "sphinx", "is_present": false}]},
+        \{"conditions": [\{"facet": "jam", "is_present": true}]}
+      ]}]}
+      """,
+  )
+  tab.reload()
+  expect tab.texts(css(".cause:has(.cause-2) h3")) == ["Paths"]
+  expect tab.texts(css(".cause .group")) == ["CMake + build path + no Sphinx", "Jam"]
+  expect tab.texts(css(".cause .count")) == ["162 failing"]  // That's 162 - 6, and Jam's 6.
+}
+
+test "a change that can't be saved is reported, and is saved along with the next" {
+  tab = open_tab("/")
+  tab.set_storage_full(true)
+  set_aside_as(tab, "Sphinx", "Dates")
+  expect tab.has_text(css("body"), "couldn't be saved")
+  tab.set_storage_full(false)
+  set_aside_as(tab, "CMake + build path", "Paths")
+  tab.reload()
+  expect tab.texts(css(".cause h3")) == ["Dates", "Paths"]
+}
+
+test "renaming a cause that another tab has put back changes no other" {
+  set_time_limit(120s)
+  (first, second) = (open_tab("/"), open_tab("/"))
+  set_aside_as(first, "Sphinx", "Dates")
+  set_aside_as(first, "CMake + build path", "Paths")
+  second.click("Rename Dates")
+  first.click("Put back Sphinx from Dates")
+  second.type("Suspected cause", "Manuals")
+  second.click("Rename")
+  for tab in [first, second] { expect tab.texts(css(".cause h3")) == ["Paths"] }
+}

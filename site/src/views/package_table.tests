@@ -21,6 +21,17 @@ test "a search finds rows without changing the leads, and ends when the list is 
   expect tab.count(css(".packages .name")) == 6
 }
 
+test "the table's result filter changes neither the leads nor the totals" {
+  set_time_limit(120s)
+  tab = open_tab("/?list=cmake")
+  figures = css(".lead .count, .facet .tally, .totals, .unexplained")
+  before = tab.texts(figures)
+  tab.click("Filter by Result")
+  tab.click(css(".packages label", text: "Passing 467"))
+  expect tab.texts(css(".packages .outcome")) == List.filled(25, "passing")
+  expect tab.texts(figures) == before
+}
+
 test "a package shows its facets, its causes and how its builds differ" {
   set_time_limit(120s)
   tab = open_tab("/")
