@@ -63,8 +63,6 @@ fn Notebook.unused_color(self) -> Size {
   claim every cause in @causes { cause.color != result }
 
   for color in 0..@causes.size {
-    invariant every earlier in 0..color { @causes.map(cause => cause.color).has(earlier) }
-
     if @causes.all(cause => cause.color != color) { return color }
   }
 

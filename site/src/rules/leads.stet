@@ -67,18 +67,11 @@ fn pairs_from(packages: [Package], first: Facet) -> List<Lead> {
 
   // Without these steps, the proof that no pair is missing takes a very long search.
   prove every at, second in seconds { pairs[at].facets == [first, second] }
-  prove every second in seconds { includes(pairs, [first, second]) }
   prove every second: Facet {
     if Int(first) < Int(second) { seconds.has(second) }
   }
 
   pairs
-}
-
-proof fn joining_keeps_leads(leads: [Lead], more: [Lead]) {
-  claim every facets: List<Facet> {
-    includes(leads + more, facets) == (includes(leads, facets) or includes(more, facets))
-  }
 }
 
 pub fn all_pairs(packages: [Package]) -> List<Lead> {
@@ -95,7 +88,6 @@ pub fn all_pairs(packages: [Package]) -> List<Lead> {
   var pairs = List<Lead>()
   for done, facet in Facet.all {
     invariant every lead in pairs { is_pair(lead.facets) and Int(lead.facets[0]) < done }
-    invariant has_no_repeats(pairs)
     invariant every first: Facet {
       every second: Facet {
         if Int(first) < min(done, Int(second)) { includes(pairs, [first, second]) }
@@ -103,7 +95,6 @@ pub fn all_pairs(packages: [Package]) -> List<Lead> {
     }
 
     more = pairs_from(packages, facet)
-    proof joining_keeps_leads(pairs, more)
     pairs.append(more)
   }
 

@@ -50,8 +50,6 @@ proof fn filter_twice(
 proof fn counts_in_the_list(archive: [Package], scope: Scope, is_counted: fn(Package) -> Bool) {
   claim listing(archive, scope).packages.count(is_counted)
     == archive.count(it => is_listed(it, scope) and is_counted(it))
-
-  filter_twice(archive, it => is_listed(it, scope), is_counted)
 }
 
 // Setting a group aside takes all of it out of the list, whatever its results, and nothing else.
@@ -117,11 +115,5 @@ proof fn narrowed_count(
   claim listing(archive, narrowed).packages.count(it => it.outcome == outcome)
     == listing(archive, scope).packages.count(it => it.outcome == outcome and has_each(it, facets))
 
-  counts_in_the_list(archive, scope, it => it.outcome == outcome and has_each(it, facets))
   counts_in_the_list(archive, narrowed, it => it.outcome == outcome)
-  count_same(
-    archive,
-    it => is_listed(it, narrowed) and it.outcome == outcome,
-    it => is_listed(it, scope) and it.outcome == outcome and has_each(it, facets),
-  )
 }

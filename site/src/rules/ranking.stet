@@ -93,7 +93,6 @@ pub fn promoted(packages: [Package]) -> List<Lead> {
   }
 
   (singles, pairs) = (all_singles(packages), all_pairs(packages))
-  proof have_their_scores(singles, packages)
   proof have_their_scores(pairs, packages)
   prove every facet: Facet { singles[Int(facet)].score == score_of(packages, [facet]) }
   chosen = strongest(singles, pairs)

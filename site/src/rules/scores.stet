@@ -58,11 +58,15 @@ proof fn two_roundings(amount: Int, divisor: Int, n: Int) {
 
   spec first = amount.abs() / divisor
   spec second = first * n / (n + 30)
-  prove first * divisor <= amount.abs() < (first + 1) * divisor
-  prove second * (n + 30) <= first * n < (second + 1) * (n + 30)
+
+  prove first * divisor <= amount.abs() < (first + 1) * divisor   // The first rounding.
+  prove second * (n + 30) <= first * n < (second + 1) * (n + 30)  // The second.
   prove second * (n + 30) * divisor <= first * n * divisor <= amount.abs() * n
+
+  // The discount only shrinks the first loss, so the two together are less than two.
   prove (first + 1) * n < (second + 2) * (n + 30)
-  prove amount.abs() * n < (first + 1) * divisor * n < (second + 2) * (n + 30) * divisor
+
+  // Division rounds toward zero, so a negative amount mirrors a positive one.
   prove amount / divisor == if amount >= 0 { first } else { -first }
   prove amount / divisor * n / (n + 30) == if amount >= 0 { second } else { -second }
 }

@@ -59,7 +59,6 @@ fn errand_for(cause: Cause, packages: [Package], notebook: Notebook) -> Errand {
   covered = packages.filter(it => it.is_failing() and cause.covers(it))
   unshared = covered.filter(it => notebook.cause_count(it) == 1)
   prove identical(covered, packages.filter(it => belongs(it, cause, notebook)))
-  proof filter_all(covered, it => it.outcome == :failing)
   proof filter_all(unshared, it => it.outcome == :failing)
   picks = smallest_failures(if unshared.is_empty() { covered } else { unshared })
   Errand { cause, failing: covered.size, picks }
@@ -69,8 +68,6 @@ fn errand_for_the_rest(packages: [Package], notebook: Notebook) -> Errand {
   claim result.cause is none and is_right(result, packages, notebook)
 
   left = packages.filter(it => it.is_failing() and not notebook.covers(it))
-  prove identical(left, packages.filter(it => belongs(it, none, notebook)))
-  proof filter_all(left, it => it.outcome == :failing)
   proof filter_none(left, it => causes_over(it, notebook) == 1)
   Errand { cause: none, failing: left.size, picks: smallest_failures(left) }
 }
