@@ -10,9 +10,26 @@ pub const whole = 100 * point
 pub const half_trust_size = 30
 
 // A rate is only as sure as the number of packages behind it, and the gap needs both rates.
-pub fn evidence(counts: Counts) -> Int { min(counts.having.tested(), counts.lacking.tested()) }
+pub fn evidence(counts: Counts) -> Int {
+  claim result == min(
+    counts.having.failing + counts.having.passing,
+    counts.lacking.failing + counts.lacking.passing,
+  )
+
+  min(counts.having.tested(), counts.lacking.tested())
+}
 
 pub fn gap(counts: Counts) -> Int {
+  spec having_size = counts.having.tested()
+  spec lacking_size = counts.lacking.tested()
+  claim if having_size == 0 or lacking_size == 0 {
+    result == 0
+  } else {
+    result
+      == 10000 * (counts.having.failing * lacking_size - counts.lacking.failing * having_size)
+        / (having_size * lacking_size)
+  }
+
   if evidence(counts) == 0 { return 0 }
   (having, lacking) = (counts.having, counts.lacking)
   excess = having.failing * lacking.tested() - lacking.failing * having.tested()
