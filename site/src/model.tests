@@ -266,6 +266,7 @@ test "the page agrees with a plain model while causes pile up on the same packag
     :put_back(0),
     :narrow(:build_path, false),
     :undo,
+    :put_back(3),
     :reload,
     :clear,
     :narrow_to_lead,
