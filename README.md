@@ -23,23 +23,50 @@ It's written in Stet, whose pages are experimental, and it has only been tried i
 
 ## The rules, and how they're checked
 
-These are proved of the functions in site/src/rules, for any packages and causes. The proofs cover calls that return, and a score's arithmetic could overflow at tens of millions of packages.
+These are proved of the functions in site/src/rules, for any packages and causes. The claims have their own definitions of being in a group, under a cause and in the list, which share no code with the page.
 
-- Every lead and every ranked facet has its exact failing and passing counts, both with it and without it.
-- An untested package changes none of those counts.
-- The unexplained total is the number of failures under no cause, so one that's under two is subtracted once.
-- Setting a group aside covers its packages and no others, and lowers the total by just the failures that weren't covered before. Renaming a cause covers nothing more or less.
-- Leads and facets are in order of score. No facet that scores 10 is left out of the leads, and nor is such a pair if it outscores both halves.
-- A lead has a larger share of the failures than of the passes, and more than three tested packages on each side. More evidence for the same positive gap never scores less.
-- Of the candidates that it's given, the shortlist picks only failures, and passes over no smaller one.
+**The list and its counts**
+
+- The list has just the packages that meet the filter, less those that are set aside, unless they're included.
+- Every lead and every ranked facet has its exact failing and passing counts in the list that it's given, both with it and without it. An untested package changes none of those counts.
+- Narrowing to a lead keeps the filter, and gives a list with the lead's “With” counts.
+- The map marks as many squares as the list has packages, and lights as many as are both listed and in the lead.
+
+**Leads and facets**
+
+- A score follows the formula above, to within two hundredths of a point. More evidence for the same positive gap never scores less.
+- The leads are just the facets that score at least 10, and the pairs that do and also outscore both halves. Each comes once, in order of score.
+- A lead has a larger share of the failures than of the passes, and more than three tested packages on each side.
+- The sidebar's facets are those that some of the list has and some lacks, each once, in order of score.
+
+**Causes and the unexplained total**
+
+- The unexplained total is the number of failures under no cause, so one that's under several is subtracted once. It's also the number of failures in the unfiltered list, while what's set aside is left out.
+- A cause's count is of the failures in any of its groups, each once. The number “under more than one cause” is of those under two or more, and if there are none, the causes' counts add up to the number explained.
+- Setting a group aside puts it under the cause that's named, and changes no other. It takes that group's packages out of the list, and no others. The total falls by just the failures that weren't covered before.
+- Putting back a group takes just that group from just that cause, which goes if it has no other. No package outside the group comes back.
+- Renaming changes only that cause's name. None of these three changes gives two causes the same name.
+
+**The shortlist**
+
+- Every pick fails, and is under the cause that it's listed for, or under none if it's listed as unexplained.
+- A cause's picks are the three smallest of its failures that have no other cause, or all of those if there are fewer. Only if there are none do they come from its shared failures. None is picked twice for a cause.
+- Each cause that has a failure is listed with its exact count, and so are the unexplained failures.
+
+**Where the proofs stop**
+
+- They cover calls that return. A score's arithmetic could overflow at tens of millions of packages.
+- They don't cover what browsing.stet, notes.stet and the views pass to the rules, or what's drawn from the answers. site/src/model.tests checks that. It narrows, sets aside, puts back, undoes and reloads, and after each step compares the totals, causes, leads, facet counts and table with a plain model. It ends by comparing the shortlist.
+- A cause is the first one that has its name. The page never saves two with one name, but if they're written into storage by hand, a change meant for the second goes to the first.
 
 These are only tested:
 
-- Which packages a group matches, and so which are in the list or under a cause.
-- That the score follows the formula above, and that weak facets and pairs are left out of the leads.
-- Which facets the sidebar offers, and which packages are the shortlist's candidates.
-- Putting back, Undo, saving, addresses, suggested names and the made-up archive.
-- All that's drawn. Page tests read back the counts, bars, totals, map, table and shortlist.
+- Undo, putting everything back, saving, two tabs at once, addresses, suggested names and the made-up archive.
+- The order of the shortlist's causes, and that each comes once.
+- The order and colors of the map's squares, and how numbers are rounded and written.
+- That the table's search and result filter change no counts.
+
+No rule is left to a check at run time.
 
 ## The code
 
