@@ -62,7 +62,9 @@ pub fn ranked_facets(packages: [Package], kind: Kind) -> List<Lead> {
   prove every at, lead in leads { lead.facets == [offered[at]] }
   prove has_no_repeats(leads)
   prove every facet: Facet { includes(leads, [facet]) == offered.has(facet) }
+  spec unsorted = leads
   ranked = leads.sorted_by(lead => -lead.score)
+  proof permutation_distinct(ranked, unsorted, lead => lead.facets)  // This saves a long search.
   prove every facet: Facet { includes(ranked, [facet]) == offered.has(facet) }
   ranked
 }

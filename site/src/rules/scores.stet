@@ -115,4 +115,12 @@ pub proof fn larger_groups_never_score_less(smaller: Counts, larger: Counts) {
   require gap(smaller) == gap(larger) >= 0
   require evidence(smaller) <= evidence(larger)
   claim score(smaller) <= score(larger)
+
+  // Without this, the proof takes a very long search.
+  discount_eases(gap(smaller), evidence(smaller), evidence(larger))
+}
+
+proof fn discount_eases(amount: Int, smaller: Int, larger: Int) {
+  require amount >= 0, 0 <= smaller <= larger
+  claim amount * smaller / (smaller + 30) <= amount * larger / (larger + 30)
 }
