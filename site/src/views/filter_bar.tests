@@ -6,3 +6,11 @@ test "typing Make and pressing Enter narrows to Make, and not to CMake" with tes
   tab.press("enter")
   expect tab.address() == "/?list=make"
 }
+
+// Enter picks the first option.
+test "whatever is typed in full is offered first, in any case" {
+  option = option_for(Condition { facet: each(Facet.all), is_present: each(true, false) })
+  for typed in [option.label, option.label.lower_ascii(), option.label.upper_ascii()] {
+    expect options_matching(typed).first() == option
+  }
+}
