@@ -11,10 +11,13 @@ fn option_for(condition: Condition) -> Option {
   Option { value: condition.slug(), label: condition.label() }
 }
 
+// Enter picks the first option, so for "make", Make has to come before CMake.
 fn options_matching(search: Str) -> List<Option> {
+  typed = text_search.fold(search)
   [true, false]
     .flat_map(is_present => Facet.all.map(facet => option_for(Condition { facet, is_present })))
     .filter(option => text_search.contains(option.label, search))
+    .sorted_by(option => not text_search.fold(option.label).starts_with(typed))
 }
 
 pub view FilterBar() {
