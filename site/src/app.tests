@@ -44,6 +44,16 @@ test "both screens fit a phone, even with a long name for a cause" {
   expect not tab.overflows_horizontally(css("html"))
 }
 
+test "a group with four conditions has its Put back button inside the panel" {
+  set_time_limit(120s)
+  tab = open_tab("/?list=autotools.gettext.help2man.local_text")
+  tab.resize(1280, 800)
+  tab.click("Set aside this list")
+  tab.click("Set aside")
+  (panel, button) = (tab.bounding_box(css(".progress")), tab.bounding_box(css(".entry .icon")))
+  expect button.x + button.width <= panel.x + panel.width
+}
+
 test "a lead's bars are as long as its failure rates" {
   tab = open_tab("/")
   expect tab.attribute(css(".lead:first-child tr:first-child .bar span"), "style")
