@@ -1,4 +1,7 @@
-import test_tabs { css, open_tab }
+import test_tabs { BrowserTab, css, open_tab }
+import ./archive/archive
+import ./rules/facets { Facet }
+import ./rules/groups { Condition, Group }
 
 with test_tabs
 
@@ -52,6 +55,37 @@ test "a group with four conditions has its Put back button inside the panel" {
   tab.click("Set aside")
   (panel, button) = (tab.bounding_box(css(".progress")), tab.bounding_box(css(".entry .icon")))
   expect button.x + button.width <= panel.x + panel.width
+}
+
+// The panel and the dialogs scroll by themselves, so they can hide what the page's width doesn't.
+fn expect_nothing_cut_off(tab: BrowserTab) {
+  for box in ["html", ".progress", ".causes", "dialog"] {
+    expect tab.count(css(box)) == 0 or not tab.overflows_horizontally(css(box))
+  }
+}
+
+test "the longest group and a long name fit wherever they're shown, at any width" {
+  set_time_limit(240s)
+  package = archive.made_up_packages().first_where(it => it.is_failing()) else panic("none fails")
+  conditions = Facet.all.map(facet => Condition { facet, is_present: package.facets.has(facet) })
+  name = "path".repeat(30)
+  tab = open_tab("/?list={Group { conditions }.slug()}")
+  tab.resize(each(360, 900, 1280), 800)
+  tab.click("Set aside this list")
+  tab.type("Suspected cause", name)
+  expect_nothing_cut_off(tab)
+  for target in [
+    "Set aside",
+    css(".entry .plain"),
+    "Set aside this list",
+    "Cancel",
+    package.name,
+    "Close",
+    css("[role=tab]:last-child"),
+  ] {
+    tab.click(target)
+    expect_nothing_cut_off(tab)
+  }
 }
 
 test "a lead's bars are as long as its failure rates" {
