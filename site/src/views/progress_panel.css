@@ -21,6 +21,7 @@ header { display: flex; align-items: center; justify-content: space-between; mar
 .count { color: var(--muted-foreground); font-size: 0.78rem }
 .entry { display: flex; align-items: center; justify-content: space-between; padding-inline-start: 1.15rem }
 .entry button { color: var(--muted-foreground); font-size: 0.8rem; text-align: start }
+.entry .plain { flex: 0 1 auto }
 h3 button { font: inherit; text-align: start }
 .cause .plain:hover { color: var(--foreground); text-decoration: underline }
 .overlap { padding-top: 0.5rem; border-top: 1px solid var(--border); font-size: 0.8rem }
