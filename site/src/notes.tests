@@ -165,6 +165,24 @@ test "a saved notebook that was damaged by hand doesn't break the page" {
   expect tab.texts(css(".cause .group")) == ["Jam + Jam"]
 }
 
+test "a group can be put back from the second of two saved causes that have one name" {
+  tab = open_tab("/")
+  tab.store(
+    :local,
+    "notebook",
+    """
+      \{"causes": [
+        \{"name": "Dates", "color": 0, "groups": [\{"conditions": [\{"facet": "sphinx"}]}]},
+        \{"name": "dates", "color": 1, "groups": [\{"conditions": [\{"facet": "jam"}]}]}
+      ]}
+      """,
+  )
+  expect tab.texts(css(".cause .group")) == ["Sphinx", "Jam"]
+  tab.click(css("[aria-label^='Put back Jam']"))
+  expect tab.texts(css(".cause .group")) == ["Sphinx"]
+  expect unexplained(tab) == "684"
+}
+
 test "Undo goes back one change at a time, and what it restores is saved" {
   tab = open_tab("/")
   set_aside_as(tab, "Sphinx", "Dates")
