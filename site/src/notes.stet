@@ -7,7 +7,12 @@ import ./rules/groups { Group }
 var history = undo.History<Notebook>.new()
 
 // Undo would erase another tab's work, so a change there ends this tab's history.
-live saved = storage.slot("notebook", Notebook {}, on.outside_change: @history.clear())
+live saved = storage.slot(
+  "notebook",
+  Notebook {},
+  from_text: Notebook.from_saved,
+  on.outside_change: @history.clear(),
+)
 
 pub live notebook = @saved.value
 pub live can_undo = @history.can_undo()

@@ -59,6 +59,19 @@ pub fn Notebook.position_of(self, name: Str) -> Size? {
   @causes.find_where(cause => unicode.name_key(cause.name) == wanted)
 }
 
+// Saved text may have been edited by hand.
+pub fn Notebook.from_saved(text: Str) -> Notebook? {
+  claim if json.try_decode<Notebook>(text) is some(saved) {
+    result is some(notebook) and has_distinct_names(notebook) and every package: Package {
+      is_set_aside(package, notebook) == is_set_aside(package, saved)
+    }
+  } else {
+    result is none
+  }
+
+  json.try_decode<Notebook>(text)
+}
+
 fn Notebook.unused_color(self) -> Size {
   claim every cause in @causes { cause.color != result }
 
