@@ -46,6 +46,7 @@ These are proved of the functions in site/src/rules, for any packages and causes
 - Setting a group aside puts it under the cause that's named, and changes no other. It takes that group's packages out of the list, and no others. The total falls by just the failures that weren't covered before.
 - Putting back a group takes just that group from just that cause, which goes if it has no other. No package outside the group comes back.
 - Renaming changes only that cause's name. None of these three changes gives two causes the same name.
+- Saved causes are read as they are, unless an edit by hand gave two the same name. Even then, what's read has no name twice, and sets aside the same packages. That the two are joined under the first is only tested.
 
 **The shortlist**
 
@@ -57,7 +58,6 @@ These are proved of the functions in site/src/rules, for any packages and causes
 
 - They cover calls that return. A score's arithmetic could overflow at tens of millions of packages.
 - They don't cover what browsing.stet, notes.stet and the views pass to the rules, or what's drawn from the answers. site/src/model.tests checks that. It narrows, sets aside, puts back, undoes and reloads, and after each step compares the totals, causes, leads, facet counts and table with a plain model. It ends by comparing the shortlist.
-- A cause is the first one that has its name. The page never saves two with one name, but if they're written into storage by hand, a change meant for the second goes to the first.
 
 These are only tested:
 

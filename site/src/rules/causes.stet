@@ -59,7 +59,7 @@ pub fn Notebook.position_of(self, name: Str) -> Size? {
   @causes.find_where(cause => unicode.name_key(cause.name) == wanted)
 }
 
-// Saved text may have been edited by hand.
+// Saved text may have been edited by hand, so causes that share a name are read as one.
 pub fn Notebook.from_saved(text: Str) -> Notebook? {
   claim if json.try_decode<Notebook>(text) is some(saved) {
     result is some(notebook) and has_distinct_names(notebook) and every package: Package {
@@ -69,7 +69,33 @@ pub fn Notebook.from_saved(text: Str) -> Notebook? {
     result is none
   }
 
-  json.try_decode<Notebook>(text)
+  // One that the page saved is read as it was.
+  claim if json.try_decode<Notebook>(text) is some(saved) and has_distinct_names(saved) {
+    result == saved
+  }
+
+  saved = try json.try_decode<Notebook>(text)
+  var notebook = Notebook {}
+  for done, cause in saved.causes {
+    invariant has_distinct_names(notebook)
+    invariant every package: Package {
+      is_set_aside(package, notebook) == any it in saved.causes[..done] { is_under(package, it) }
+    }
+
+    invariant if has_distinct_names(saved) { notebook.causes == saved.causes[..done] }
+
+    notebook.merge(cause)
+  }
+
+  notebook
+}
+
+fn Notebook.merge(edit self, cause: Cause) {
+  if @position_of(cause.name) is some(at) {
+    @causes[at].groups.extend(cause.groups)
+  } else {
+    @causes.push(cause)
+  }
 }
 
 fn Notebook.unused_color(self) -> Size {

@@ -42,3 +42,17 @@ test "putting back one group leaves its cause's others, even a wider or a narrow
   notebook.put_back(sphinx, "Dates")
   expect notebook.causes == [Cause { name: "Dates", color: 0, groups: [gzip, both] }]
 }
+
+test "saved causes that share a name are read as the first, with the groups of both" {
+  paths = Cause { name: "Paths", color: 1, groups: [gzip] }
+  saved = Notebook {
+    causes: [
+      Cause { name: "Dates", color: 4, groups: [sphinx] },
+      paths,
+      Cause { name: " dates", color: 0, groups: [gzip] },
+    ],
+  }
+
+  expect Notebook.from_saved(json.encode(saved))
+    == Notebook { causes: [Cause { name: "Dates", color: 4, groups: [sphinx, gzip] }, paths] }
+}
