@@ -1,3 +1,4 @@
+import json
 import test_tabs { BrowserTab, css, open_tab }
 import ./archive/archive
 
@@ -125,6 +126,18 @@ test "two tabs keep each other's causes, and neither can undo the other's" {
   second.click("Set aside")
   expect unexplained(first) == "528" and unexplained(second) == "528"
   expect first.is_disabled("Undo")
+}
+
+test "Undo doesn't erase a cause from another tab that this one hasn't heard of" {
+  tab = open_tab("/?list=cmake")
+  set_aside_as(tab, "Sphinx", "Dates")
+  var theirs = Notebook.from_saved(tab.stored(:local, "notebook") else "") else panic("not saved")
+  theirs.set_aside(Group.having([:jam]), "Users")
+  tab.store(:local, "notebook", json.encode(theirs), is_heard: false)
+
+  tab.click("Undo")
+  expect tab.stored(:local, "notebook") == json.encode(theirs)
+  expect tab.texts(css(".cause h3")) == ["Dates", "Users"] and tab.is_disabled("Undo")
 }
 
 test "a cause can be renamed, unless the name is blank or taken" {
