@@ -33,6 +33,7 @@ fn change(make_change: pure fn(edit Notebook)) {
 }
 
 pub fn undo_change() {
+  @saved.read_again()  // This ends the history if another tab's change hasn't been heard yet.
   var earlier = copy @notebook
   if @history.undo(edit earlier) { @saved.set(earlier) }
 }

@@ -237,6 +237,15 @@ test "a change that can't be saved is reported, and is saved along with the next
   expect tab.texts(css(".cause h3")) == ["Dates", "Paths"]
 }
 
+test "a change that couldn't be saved can still be undone" {
+  tab = open_tab("/?list=cmake")
+  set_aside_as(tab, "Sphinx", "Dates")
+  tab.set_storage_full(true)
+  set_aside_as(tab, "build path", "Paths")
+  tab.click("Undo")
+  expect tab.texts(css(".cause h3")) == ["Dates"] and tab.is_enabled("Undo")
+}
+
 test "renaming a cause that another tab has put back changes no other" {
   set_time_limit(120s)
   (first, second) = (open_tab("/"), open_tab("/"))
