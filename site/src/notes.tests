@@ -178,6 +178,20 @@ test "a saved notebook that was damaged by hand doesn't break the page" {
   expect tab.texts(css(".cause .group")) == ["Jam + Jam"]
 }
 
+test "saved causes that can't be read are reported, and their text outlasts the next save" {
+  tab = open_tab("/?list=cmake")
+  set_aside_as(tab, "Sphinx", "Dates")
+  text = tab.stored(:local, "notebook") else panic("not saved")
+  damaged = each(text[..text.size - 1], text.replace("sphinx", "mkdocs"))
+  tab.store(:local, "notebook", damaged)
+  tab.reload()
+  expect tab.has_text(css(".causes"), "Your saved causes couldn’t be read")
+
+  set_aside_as(tab, "build path", "Paths")
+  expect not tab.has_text(css(".causes"), "couldn’t be read")
+  expect tab.stored(:local, "notebook.unread") == damaged
+}
+
 test "a group can be put back from the second of two saved causes that have one name" {
   tab = open_tab("/")
   tab.store(
