@@ -20,6 +20,7 @@ It's written in Stet, whose pages are experimental, and it has only been tried i
 - **Counts are of the current list,** but the unexplained total is of the whole archive. The package table's own search and result filter change neither.
 - **A symptom comes from a scan of one build,** so a passing package can show one. Otherwise every symptom would go perfectly with failure.
 - **A score** is the failure rate with a facet minus the rate without it, in points, times n / (n + 30). Here n is the number of tested packages on the smaller side. A lead scores at least 10, and a pair has to outscore both of its halves. This ranks hunches, and isn't a test of significance.
+- **If the saved causes can't be read,** the page says so and starts with none. At the next save, their text is kept in the browser's storage as "notebook.unread".
 
 ## The rules, and how they're checked
 

@@ -15,6 +15,7 @@ live saved = storage.slot(
 )
 
 pub live notebook = @saved.value
+pub live is_unreadable = @saved.is_unreadable
 pub live can_undo = @history.can_undo()
 
 pub fn set_aside(group: Group, name: Str) { change(it => it.set_aside(group, name)) }

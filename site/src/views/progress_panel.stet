@@ -34,7 +34,11 @@ view Causes() {
         <Icon name={icons.undo_2}/>"Undo"
       </button>
     </header>
-    if notes.notebook.causes.is_empty() {
+    if notes.is_unreadable {
+      <p class="danger" role="alert">
+        "Your saved causes couldn’t be read. Setting a group aside will start a new list."
+      </p>
+    } else if notes.notebook.causes.is_empty() {
       <p class="muted">"None yet. When a group looks as if it shares one fix, set it aside."</p>
     }
     for at, cause in notes.notebook.causes key at { <CauseEntry cause={cause}/> }
