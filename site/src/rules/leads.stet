@@ -1,14 +1,19 @@
 // Measures each facet, and each pair of facets, against a list of packages.
-import ./counts { Counts, are_exact, count, count_pairs }
+import ./counts { Counts, are_exact, count, count_pairs, has_each }
 import ./facets { Facet }
-import ./groups { Group }
+import ./groups { Group, is_in }
 import ./packages { Package }
 import ./scores { score }
 
 // A facet or a pair, with what the list says about it.
 pub data Lead { key facets: List<Facet>, counts: Counts, score: Int }
 
-pub fn Lead.group(self) -> Group { Group.having(@facets) }
+// A card narrows to this and sets it aside, so it has to be what the card's counts are of.
+pub fn Lead.group(self) -> Group {
+  claim every package: Package { is_in(package, result) == has_each(package, @facets) }
+
+  Group.having(@facets)
+}
 
 fn Lead.new(facets: [Facet], counts: Counts) -> Lead {
   Lead { facets, counts, score: score(counts) }
