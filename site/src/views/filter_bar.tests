@@ -8,9 +8,14 @@ test "typing Make and pressing Enter narrows to Make, and not to CMake" with tes
 }
 
 // Enter picks the first option.
-test "whatever is typed in full is offered first, in any case" {
+test "whatever is typed in full is offered first, in any case and with spaces around it" {
   option = option_for(Condition { facet: each(Facet.all), is_present: each(true, false) })
-  for typed in [option.label, option.label.lower_ascii(), option.label.upper_ascii()] {
+  for typed in [
+    option.label,
+    option.label.lower_ascii(),
+    option.label.upper_ascii(),
+    " {option.label} ",
+  ] {
     expect options_matching(typed).first() == option
   }
 }
