@@ -1,6 +1,7 @@
 // Says what the list is narrowed to, and how many packages that leaves.
 import icons { Icon }
 import text_search
+import unicode
 import widgets/combobox { MultiSelect, Option }
 import ../browsing
 import ../rules/facets { Facet }
@@ -13,10 +14,10 @@ fn option_for(condition: Condition) -> Option {
 
 // Enter picks the first option, so for "make", Make has to come before CMake.
 fn options_matching(search: Str) -> List<Option> {
-  typed = text_search.fold(search)
+  typed = text_search.fold(unicode.trim(search))
   [true, false]
     .flat_map(is_present => Facet.all.map(facet => option_for(Condition { facet, is_present })))
-    .filter(option => text_search.contains(option.label, search))
+    .filter(option => text_search.contains(option.label, typed))
     .sorted_by(option => not text_search.fold(option.label).starts_with(typed))
 }
 
