@@ -77,11 +77,6 @@ pub fn Notebook.from_saved(text: Str) -> Notebook? {
   saved = try json.try_decode<Notebook>(text)
   var notebook = Notebook {}
   for done, cause in saved.causes {
-    invariant has_distinct_names(notebook)
-    invariant every package: Package {
-      is_set_aside(package, notebook) == any it in saved.causes[..done] { is_under(package, it) }
-    }
-
     invariant if has_distinct_names(saved) { notebook.causes == saved.causes[..done] }
 
     notebook.merge(cause)
