@@ -13,6 +13,13 @@ It's written in Stet, whose pages are experimental, and it has only been tried i
     stet prove
     stet release        # writes the site to site/dist
 
+## Questions for the owner
+
+- **Should “Put everything back” ask first?** It clears every cause in one click. Undo restores them, but not after a reload or a change in another tab.
+- **Should a suggested name always be a new one?** Two unrelated groups can both be offered “Something”, and accepting it twice puts them under one cause.
+- **Should a rename say when it comes too late?** If another tab has renamed or removed the cause meanwhile, the dialog closes and nothing changes.
+- **Should scores be rounded down?** A facet that scores 9.6 shows as 10, though it isn't highlighted and isn't a lead.
+
 ## What the spec left open
 
 - **Setting aside takes the whole group out of the list,** with its passing and untested packages. Taking only its failures would make related facets look healthier than they are. Only failures lower the unexplained total.
@@ -62,9 +69,9 @@ These are proved of the functions in site/src/rules, for any packages and causes
 
 These are only tested:
 
-- Undo, putting everything back, saving, two tabs at once, addresses, suggested names and the made-up archive.
+- Undo, putting everything back, saving, two tabs at once, addresses, finding a facet by its name, suggested names and the made-up archive.
 - The order of the shortlist's causes, and that each comes once.
-- The order and colors of the map's squares, and how numbers are rounded and written.
+- The order and colors of the map's squares, how numbers are rounded, and how numbers and groups are written.
 - That the table's search and result filter change no counts.
 
 No rule is left to a check at run time.
