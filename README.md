@@ -13,12 +13,13 @@ It's written in Stet, whose pages are experimental, and it has only been tried i
     stet prove
     stet release        # writes the site to site/dist
 
-## Questions for the owner
+## What the owner has decided
 
-- **Should “Put everything back” ask first?** It clears every cause in one click. Undo restores them, but not after a reload or a change in another tab.
-- **Should a suggested name always be a new one?** Two unrelated groups can both be offered “Something”, and accepting it twice puts them under one cause.
-- **Should a rename say when it comes too late?** If another tab has renamed or removed the cause meanwhile, the dialog closes and nothing changes.
-- **Should scores be rounded down?** A facet that scores 9.6 shows as 10, though it isn't highlighted and isn't a lead.
+- **“Put everything back” asks first,** in a dialog that says how many causes will go, and removes nothing until that's confirmed. The focus starts on Cancel. Cancel or Escape changes nothing, and leaves Undo as it was. Confirming can be undone. Putting back a single group doesn't ask.
+- **A score is shown rounded toward zero,** and never as “−0”. So a facet in the sidebar is highlighted exactly when it shows 10 or more, and a lead says “may be chance” exactly when it shows less than 20. Gaps and rates are rounded to the nearest.
+- **A rename that comes too late changes nothing.** If no cause has the old name any more, the dialog stays open with what was typed, and says “This cause was renamed or removed in another tab.” That holds even if this tab hadn't heard of the change.
+- **A suggestion that begins with “Something” is never a name in use,** so accepting it always starts a new cause. Where it would be, it gets a space and the lowest number from 2 up that makes it new. Names are compared without their case or the space around them. Other suggestions get no number, since two groups that are offered the same one probably share a fix.
+- **The dialog that sets a group aside says where it will go.** That's “Joins your cause” and the cause's name whenever the field holds one, and otherwise “Starts a new cause”, unless the field is blank.
 
 ## What the spec left open
 
