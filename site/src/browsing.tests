@@ -1,4 +1,4 @@
-import test_tabs { css, open_tab }
+import test_tabs { BrowserTab, css, open_tab }
 import ./rules/facets { Facet }
 import ./rules/packages { Package }
 
@@ -73,6 +73,47 @@ test "only the facets that score enough to be leads are highlighted" {
   tab = open_tab("/")
   expect tab.texts(css(".kind-tool .score")) == ["Score 20", "Score 12", "Score 10", "Score 7"]
   expect tab.texts(css(".kind-tool .promoted .include")) == ["Maven", "Jam", "setuptools"]
+}
+
+fn open_unfolded(address: Str) -> BrowserTab {
+  tab = open_tab(address)
+  for kind in ["tool", "helper", "symptom"] {
+    button = ".kind-{kind} header button"
+    if tab.count(css(button)) > 0 { tab.click(css(button)) }
+  }
+
+  tab
+}
+
+// The score of a facet in the sidebar, and whether it's highlighted.
+fn facet_score(tab: BrowserTab, label: Str) -> (Text, Bool) {
+  row = ".facet:has([aria-label='Only with {label}'])"
+  (tab.texts(css("{row} .score")).join(""), tab.count(css("{row}.promoted")) == 1)
+}
+
+test "a facet that's just short of ten shows 9, and one that reaches it is highlighted" {
+  tab = open_unfolded("/?list=gzip")
+  expect facet_score(tab, "host name") == ("Score 9", false)
+  expect facet_score(tab, "file times") == ("Score 9", false)
+  expect facet_score(tab, "random ID") == ("Score 10", true)
+
+  // 6 of 10 is 60% and 49 of 245 is 20%. The gap of 40 keeps 10/40, which is exactly 10.
+  expect facet_score(open_unfolded("/?list=doxygen"), "Sphinx") == ("Score 10", true)
+}
+
+test "a lead that's just short of twenty shows 19, and may be chance" {
+  tab = open_tab("/?list=bison")
+  tab.click("Show more leads")
+  card = ".lead:has([aria-label='Narrow to pdfTeX'])"
+  expect tab.texts(css("{card} .score > *")) == ["19", "may be chance"]
+}
+
+test "scores are rounded toward zero, and gaps to the nearest point" {
+  tab = open_unfolded("/")
+  expect tab.texts(css(".lead .score strong")) == ["63", "59", "54", "52"]
+  expect tab.has_text(css(".lead:nth-child(2) .working"), "66-point gap")
+  expect facet_score(tab, "npm") == ("Score −19", false)
+  expect facet_score(tab, "gettext") == ("Score 0", false)
 }
 
 test "the shortlist is of the whole archive, and leaves the filter as it was" {
