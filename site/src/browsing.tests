@@ -116,6 +116,25 @@ test "scores are rounded toward zero, and gaps to the nearest point" {
   expect facet_score(tab, "gettext") == ("Score 0", false)
 }
 
+fn figure(text: Str) -> Int {
+  text.replace("Score ", "").replace("−", "-").to_int() else panic("not a score")
+}
+
+test "in every facet's list, each highlight and label agrees with the score that's shown" {
+  set_time_limit(240s)
+  tab = open_unfolded("/?list={Facet.all[each(0..Facet.all.size)].name}")
+  while tab.is_visible("Show more leads") { tab.click("Show more leads") }
+
+  expect tab.texts(css(".facet.promoted .score")).all(it => figure(it) >= 10)
+  expect tab.texts(css(".facet:not(.promoted) .score")).all(it => figure(it) < 10)
+  expect not tab.texts(css(".facet .score")).has("Score −0")
+
+  on_cards = tab.texts(css(".lead .score strong")).map(it => figure(it))
+  expect on_cards.all(it => it >= 10)
+  expect tab.texts(css(".lead .score small")).map(it => it == "may be chance")
+    == on_cards.map(it => it < 20)
+}
+
 test "the shortlist is of the whole archive, and leaves the filter as it was" {
   tab = open_tab("/?list=jam")
   tab.click("Shortlist (3)")

@@ -1,4 +1,5 @@
 // How numbers are written on the page.
+import ../rules/ranking { least_firm_score, least_promoted_score }
 import ../rules/scores { half_trust_size, point }
 
 // Rounds to a whole percentage, but only says 0% for none and 100% for all.
@@ -14,6 +15,16 @@ pub fn percent(part: Int, total: Int) -> Text {
 pub fn points(amount: Int) -> Text {
   rounded = (amount.abs() + point / 2) / point
   if amount < 0 and rounded > 0 { "−{rounded}" } else { "{rounded}" }
+}
+
+spec fn reads_at_least(text: Str, limit: Int) -> Bool {
+  text.to_int() is some(shown) and shown >= limit
+}
+
+// The figure that a volunteer reads never contradicts the highlight or the label beside it.
+pub proof fn score_agrees_with_its_labels(score: Int) {
+  claim reads_at_least(points(score), 10) == (score >= least_promoted_score)
+  claim reads_at_least(points(score), 20) == (score >= least_firm_score)
 }
 
 // How much of its gap a group of this size keeps.
