@@ -20,12 +20,12 @@ test "a lead shows its four counts, its rates and how its score comes from them"
   tab = open_tab("/")
   expect tab.texts(css(".lead:first-child tbody td")) == ["182", "9", "95%", "747", "2,697", "22%"]
   expect tab.texts(css(".lead:first-child .working")) == ["74-point gap × 86% for size"]
-  expect tab.texts(css(".lead:first-child .score strong")) == ["64"]
+  expect tab.texts(css(".lead:first-child .score strong")) == ["63"]
 }
 
 test "a faint lead is marked as one, and the help says why" {
   tab = open_tab("/?list=cmake.no-build_path")
-  expect tab.texts(css(".lead .score strong")) == ["26", "21", "11"]
+  expect tab.texts(css(".lead .score strong")) == ["25", "21", "11"]
   expect tab.texts(css(".lead .score small")) == ["score", "score", "may be chance"]
   tab.click("How scores work")
   expect tab.has_text(
@@ -33,6 +33,8 @@ test "a faint lead is marked as one, and the help says why" {
     "Three tested packages keep 9% of it, 30 keep half, and 300 keep 91%.",
   )
   expect tab.has_text(css("dialog"), "one under 20 may well be chance")
+  expect tab.has_text(css("dialog"), "Scores are shown rounded toward zero")
+  expect tab.has_text(css("dialog"), "Rates and gaps are rounded to the nearest point")
 }
 
 test "both screens fit a phone, even with a long name for a cause" {

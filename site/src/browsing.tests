@@ -71,7 +71,7 @@ test "a double click narrows the list once" {
 
 test "only the facets that score enough to be leads are highlighted" {
   tab = open_tab("/")
-  expect tab.texts(css(".kind-tool .score")) == ["Score 20", "Score 12", "Score 10", "Score 7"]
+  expect tab.texts(css(".kind-tool .score")) == ["Score 19", "Score 12", "Score 10", "Score 7"]
   expect tab.texts(css(".kind-tool .promoted .include")) == ["Maven", "Jam", "setuptools"]
 }
 

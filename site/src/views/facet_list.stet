@@ -7,7 +7,7 @@ import ../rules/groups { Condition }
 import ../rules/leads { Lead }
 import ../rules/ranking { least_promoted_score, ranked_facets }
 import ./tags { KindIcon }
-import ./wording { points }
+import ./wording { score_points }
 
 const folded_count = 4
 
@@ -52,7 +52,7 @@ view FacetRow(lead: Lead) {
 
   <li class="facet" class.promoted={lead.score >= least_promoted_score}>
     <div class="name">
-      <span class="score"><span class="sr-only">"Score "</span>{points(lead.score)}</span>
+      <span class="score"><span class="sr-only">"Score "</span>{score_points(lead.score)}</span>
       <button
         class="plain include"
         aria-label="Only with {facet.label}"

@@ -2,7 +2,7 @@
 import widgets/dialog { Dialog }
 import ../rules/ranking { least_firm_score, least_promoted_score }
 import ../rules/scores { half_trust_size }
-import ./wording { kept_share, points }
+import ./wording { kept_share, score_points }
 
 pub view Help() {
   var is_open = false
@@ -29,19 +29,21 @@ view Explanation() {
   </p>
   <p>
     <strong>"The gap"</strong>
-    " is the failure rate with a facet, minus the rate without it. Rates, gaps and scores are rounded "
-    "only to be shown, so they can seem a point apart."
+    " is the failure rate with a facet, minus the rate without it. Rates and gaps are rounded to the "
+    "nearest point only to be shown, so they can seem a point apart."
   </p>
   <p>
     <strong>"The score"</strong>
     " is the gap, discounted by the size of the smaller side. Three tested packages keep "
-    "{kept_share(3)} of it, {half_trust_size} keep half, and 300 keep {kept_share(300)}."
+    "{kept_share(3)} of it, {half_trust_size} keep half, and 300 keep {kept_share(300)}. "
+    "Scores are shown rounded toward zero, so 9.9 shows as 9."
   </p>
   <p>
     <strong>"A lead"</strong>
-    " scores at least {points(least_promoted_score)}, and a pair also has to outscore both of its "
-    "halves. Hundreds of pairs are tried, so one under {points(least_firm_score)} may well be chance. "
-    "Even a high score is a reason to look, and not proof of a cause."
+    " scores at least {score_points(least_promoted_score)}, and a pair also has to outscore both of "
+    "its halves. The sidebar highlights each facet that’s a lead. Hundreds of pairs are tried, so "
+    "one under {score_points(least_firm_score)} may well be chance. Even a high score is a reason to "
+    "look, and not proof of a cause."
   </p>
   <p>
     <strong>"A symptom"</strong>

@@ -10,7 +10,7 @@ import ./archive_map { light_up }
 import ./help { Help }
 import ./set_aside
 import ./tags { GroupTags }
-import ./wording { kept_share, percent, points, share }
+import ./wording { gap_points, kept_share, percent, score_points, share }
 
 const cards_at_a_time = 4
 
@@ -75,10 +75,10 @@ view LeadCard(lead: Lead, is_best: Bool) {
     <header>
       <div>
         <h3><GroupTags group={lead.group()}/></h3>
-        <p class="working">"{points(scores.gap(lead.counts))}-point gap × {kept} for size"</p>
+        <p class="working">"{gap_points(scores.gap(lead.counts))}-point gap × {kept} for size"</p>
       </div>
       <p class="score">
-        <strong>{points(lead.score)}</strong>
+        <strong>{score_points(lead.score)}</strong>
         <small>
           if lead.score < least_firm_score { "may be chance" } else { "score" }
         </small>
