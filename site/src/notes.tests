@@ -271,3 +271,23 @@ test "renaming a cause that another tab has put back changes no other" {
   second.click("Rename")
   for tab in [first, second] { expect tab.texts(css(".cause h3")) == ["Paths"] }
 }
+
+const too_late = "This cause was renamed or removed in another tab."
+
+test "a rename that comes too late keeps what was typed, and says why" {
+  set_time_limit(120s)
+  (first, second) = (open_tab("/"), open_tab("/"))
+  set_aside_as(first, "Sphinx", "Dates")
+  second.click("Rename Dates")
+  first.click("Rename Dates")
+  first.type("Suspected cause", "Timestamps")
+  first.click("Rename")
+  second.type("Suspected cause", "Manuals")
+  second.click("Rename")
+  expect second.is_visible(too_late) and second.value("Suspected cause") == "Manuals"
+
+  second.click("Cancel")
+  for tab in [first, second] {
+    expect tab.texts(css(".cause h3")) == ["Timestamps"] and unexplained(tab) == "684"
+  }
+}
