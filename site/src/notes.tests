@@ -1,5 +1,5 @@
 import json
-import test_tabs { BrowserTab, css, open_tab }
+import test_tabs { BrowserTab, css, open_blank_tab, open_tab }
 import ./archive/archive
 
 with test_tabs
@@ -289,5 +289,46 @@ test "a rename that comes too late keeps what was typed, and says why" {
   second.click("Cancel")
   for tab in [first, second] {
     expect tab.texts(css(".cause h3")) == ["Timestamps"] and unexplained(tab) == "684"
+  }
+}
+
+// Returns the text of a saved notebook whose causes have these names.
+fn saved_as(names: [Str]) -> Text {
+  var written = Notebook {}
+  for name in names { written.set_aside(Group.having([:gzip, :ar]), name) }
+  json.encode(written)
+}
+
+fn open_with_causes(address: Str, names: [Str]) -> BrowserTab {
+  tab = open_blank_tab()
+  tab.store(:local, "notebook", saved_as(names))
+  tab.visit(address)
+  tab
+}
+
+test "whatever another tab did meanwhile, a rename is either saved or refused with a reason" {
+  set_time_limit(240s)
+  tab = open_with_causes("/?list=jam", ["Dates", "Paths"])
+  tab.click("Rename Dates")
+  tab.type("Suspected cause", "Manuals")
+
+  // The other tab leaves each cause with one of these names, and a blank one stands for removing
+  // it.
+  (first, second) = (each("Dates", "DATES", "Times", "Manuals", ""), each("Paths", "manuals", ""))
+  theirs = saved_as([first, second].filter(name => name != ""))
+  tab.store(:local, "notebook", theirs, is_heard: each(true, false))
+  tab.press("enter")
+
+  is_gone = first.lower_ascii() != "dates"
+  if is_gone or second == "manuals" {
+    reason = if is_gone { too_late } else { "Another cause has that name." }
+    expect tab.texts(css("dialog [role=alert]")) == [reason]
+    expect tab.value("Suspected cause") == "Manuals"
+    expect tab.stored(:local, "notebook") == theirs
+      and tab.is_disabled(css(".causes header button"))
+  } else {
+    expect tab.count(css("dialog")) == 0
+    expect tab.stored(:local, "notebook")
+      == saved_as(["Manuals", second].filter(name => name != ""))
   }
 }
