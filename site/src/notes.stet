@@ -26,7 +26,7 @@ pub fn rename(name: Str, new_name: Str) { change(it => it.rename(name, new_name)
 
 pub fn put_everything_back() { change(it => it.causes.clear()) }
 
-fn change(make_change: pure fn(edit Notebook)) {
+fn change<E>(make_change: pure fn(edit Notebook) fails E) {
   @saved.read_again()
   before = copy @notebook
   @saved.change(make_change)

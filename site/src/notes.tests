@@ -332,3 +332,22 @@ test "whatever another tab did meanwhile, a rename is either saved or refused wi
       == saved_as(["Manuals", second].filter(name => name != ""))
   }
 }
+
+test "a late rename saves nothing in storage that was cleared" {
+  tab = open_with_causes("/?list=jam", ["Dates"])
+  tab.click("Rename Dates")
+  tab.store(:local, "notebook", none, is_heard: false)
+  tab.click("Rename")
+  expect tab.is_visible(too_late) and tab.stored(:local, "notebook") is none
+}
+
+// An open page keeps the causes that it last read, so this one still has its old name.
+test "a rename is saved if the storage was damaged meanwhile" {
+  tab = open_with_causes("/?list=jam", ["Dates"])
+  tab.click("Rename Dates")
+  tab.type("Suspected cause", "Manuals")
+  tab.store(:local, "notebook", "not JSON", is_heard: false)
+  tab.click("Rename")
+  expect tab.stored(:local, "notebook") == saved_as(["Manuals"])
+  expect tab.stored(:local, "notebook.unread") == "not JSON"
+}

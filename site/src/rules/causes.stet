@@ -189,6 +189,9 @@ pub fn Notebook.is_name_taken(self, new_name: Str, except: Str) -> Bool {
   holder is not none and holder != @position_of(except)
 }
 
+// No cause has the old name, or another has the new one.
+pub data RenameRefused {}
+
 pub fn Notebook.rename(edit self, name: Str, new_name: Str) {
   claim every package: Package {
     is_set_aside(package, self) == is_set_aside(package, old self)
@@ -198,13 +201,16 @@ pub fn Notebook.rename(edit self, name: Str, new_name: Str) {
   spec before = old @causes
   claim if old @position_of(name) is some(named)
       and (old @position_of(new_name) else named) == named {
-    @causes == before.with_item_at(named, Cause { ..before[named], name: unicode.trim(new_name) })
+    succeeds
+      and @causes
+        == before.with_item_at(named, Cause { ..before[named], name: unicode.trim(new_name) })
   } else {
-    @causes == before
+    fails and @causes == before
   }
 
   claim if has_distinct_names(old self) { has_distinct_names(self) }
 
-  at = @position_of(name) else return
-  if not @is_name_taken(new_name, name) { @causes[at].name = unicode.trim(new_name) }
+  at = @position_of(name) else fail RenameRefused {}
+  if @is_name_taken(new_name, name) { fail RenameRefused {} }
+  @causes[at].name = unicode.trim(new_name)
 }

@@ -27,7 +27,8 @@ test "a cause can be renamed, but not to another's name" {
   notebook.set_aside(sphinx, "dates")
   notebook.set_aside(gzip, "Times")
   notebook.rename("dates", "Dates ")
-  notebook.rename("Times", "DATES")
+  expect notebook.rename("Times", "DATES") fails RenameRefused {}
+  expect notebook.rename("Paths", "Order") fails RenameRefused {}
   expect notebook.causes.map(cause => cause.name) == ["Dates", "Times"]
 }
 

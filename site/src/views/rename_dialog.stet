@@ -1,6 +1,7 @@
 import unicode
 import widgets/dialog { Dialog }
 import ../notes
+import ../rules/causes { RenameRefused }
 
 var renaming: Text? = none
 
@@ -14,19 +15,24 @@ pub view RenameDialog() {
 
 view NameForm(name: Str) {
   var new_name: Text = name
-  live is_taken = notes.notebook.is_name_taken(@new_name, name)
+  live is_gone = notes.notebook.position_of(name) is none
+  live is_taken = not @is_gone and notes.notebook.is_name_taken(@new_name, name)
   live can_save = not @is_taken and not unicode.trim(@new_name).is_empty()
 
   fn save() {
     if not @can_save { return }
-    notes.rename(name, @new_name)
+
+    // A refusal brings the notebook up to date, so the form then shows the reason.
+    notes.rename(name, @new_name) catch RenameRefused(_) { return }
     @renaming = none
   }
 
   <form on.submit={save()}>
     <h2>"Rename a cause"</h2>
     <label>"Suspected cause" <input autofocus autocomplete="off" value={edit @new_name}/></label>
-    if @is_taken {
+    if @is_gone {
+      <p class="danger" role="alert">"This cause was renamed or removed in another tab."</p>
+    } else if @is_taken {
       <p class="danger" role="alert">"Another cause has that name."</p>
     }
     <footer>
