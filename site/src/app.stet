@@ -1,7 +1,9 @@
+import widgets/dialog { ConfirmDialog }
 import widgets/tabs
 import widgets/toasts { ToastList }
 import widgets/tooltips { Tooltips }
 import ./browsing { Screen }
+import ./notes
 import ./views/facet_list { FacetList }
 import ./views/filter_bar { FilterBar }
 import ./views/lead_cards { Leads }
@@ -11,6 +13,9 @@ import ./views/progress_panel { ProgressPanel }
 import ./views/rename_dialog { RenameDialog }
 import ./views/set_aside { SetAsideDialog }
 import ./views/shortlist_screen { Shortlist }
+
+// Undo doesn't outlast a reload, so one stray click could otherwise lose weeks of work.
+claim before notes.put_everything_back() { dialog.confirm returned true }
 
 view Page() {
   <div class="page">
@@ -40,6 +45,7 @@ view Page() {
     <SetAsideDialog/>
     <RenameDialog/>
     <PackageDialog/>
+    <ConfirmDialog/>
     <ToastList/>
     <Tooltips/>
   </div>

@@ -26,6 +26,9 @@ pub fn rename(name: Str, new_name: Str) { change(it => it.rename(name, new_name)
 
 pub fn put_everything_back() { change(it => it.causes.clear()) }
 
+// Takes in any change of another tab's that this one hasn't heard of.
+pub fn catch_up() { @saved.read_again() }
+
 fn change<E>(make_change: pure fn(edit Notebook) fails E) {
   @saved.read_again()
   before = copy @notebook

@@ -158,9 +158,51 @@ test "starting over puts everything back, and can be undone" {
   tab = open_tab("/")
   set_aside_as(tab, "Sphinx", "Dates")
   tab.click("Put everything back")
+  expect tab.has_text(css("dialog"), "This removes 1 cause.")
+  tab.click("Put all back")
   expect unexplained(tab) == "929"
   tab.click("Undo")
   expect unexplained(tab) == "684"
+}
+
+fn open_with_two_suggested_causes() -> BrowserTab {
+  tab = open_tab("/")
+  for lead in ["Sphinx + date stamp", "CMake + build path"] {
+    tab.click("Set aside {lead}")
+    tab.click("Set aside")
+  }
+
+  expect unexplained(tab) == "589"
+  tab
+}
+
+test "putting everything back asks first, and declining leaves the causes and Undo as they were" {
+  set_time_limit(120s)
+  tab = open_with_two_suggested_causes()
+  before = tab.stored(:local, "notebook")
+  tab.click("Put everything back")
+  expect tab.has_text(css("dialog"), "This removes 2 causes.") and tab.is_focused("Cancel")
+  expect tab.stored(:local, "notebook") == before
+
+  tab.press(each("enter", "escape"))
+  expect tab.count(css("dialog")) == 0 and unexplained(tab) == "589"
+  expect tab.stored(:local, "notebook") == before and tab.is_focused("Put everything back")
+  tab.click("Undo")
+  expect unexplained(tab) == "747" and tab.texts(css(".cause .group")) == ["Sphinx + date stamp"]
+}
+
+test "confirming puts back every cause, and one Undo brings them all back" {
+  set_time_limit(120s)
+  tab = open_with_two_suggested_causes()
+  for _ in 0..2 {
+    tab.click("Put everything back")
+    tab.click("Put all back")
+    expect unexplained(tab) == "929" and tab.count(css(".cause")) == 0
+    expect tab.is_focused(css(".causes"))
+    tab.click("Undo")
+    expect unexplained(tab) == "589" and tab.count(css(".cause")) == 2
+    expect tab.count(css("dialog")) == 0
+  }
 }
 
 test "a saved notebook that was damaged by hand doesn't break the page" {
@@ -350,4 +392,30 @@ test "a rename is saved if the storage was damaged meanwhile" {
   tab.click("Rename")
   expect tab.stored(:local, "notebook") == saved_as(["Manuals"])
   expect tab.stored(:local, "notebook.unread") == "not JSON"
+}
+
+test "the question counts the causes that another tab adds, before it's asked or while it's open" {
+  set_time_limit(120s)
+  tab = open_with_causes("/?list=jam", ["Dates"])
+  is_heard = each(true, false)
+  tab.store(:local, "notebook", saved_as(["Dates", "Paths"]), is_heard: is_heard)
+  tab.click("Put everything back")
+  expect tab.has_text(css("dialog"), "This removes 2 causes.")
+
+  tab.store(:local, "notebook", saved_as(["Dates", "Paths", "Times"]), is_heard: is_heard)
+  if not is_heard { tab.click("Put all back") }
+  expect tab.has_text(css("dialog"), "This removes 3 causes.") and tab.is_focused("Cancel")
+  expect tab.count(css(".cause")) == 3
+  tab.click("Put all back")
+  expect tab.stored(:local, "notebook") == saved_as([]) and tab.count(css("dialog")) == 0
+}
+
+test "the question goes if another tab puts everything back, and doesn't return by itself" {
+  tab = open_with_causes("/?list=jam", ["Dates"])
+  tab.click("Put everything back")
+  expect tab.count(css("dialog")) == 1
+  for names in [List<Str>(), ["Paths"]] {
+    tab.store(:local, "notebook", saved_as(names))
+    expect tab.count(css("dialog")) == 0
+  }
 }

@@ -1,5 +1,6 @@
 // The unexplained total, and the causes that account for the rest.
 import icons { Icon }
+import widgets/dialog
 import ../browsing
 import ../notes
 import ../rules/causes { Cause }
@@ -48,12 +49,46 @@ view Causes() {
         "under more than one cause and subtracted only once."
       </p>
     }
-    if not notes.notebook.causes.is_empty() {
-      <button class="link reset" on.click={notes.put_everything_back()}>
-        "Put everything back"
-      </button>
-    }
+    if not notes.notebook.causes.is_empty() { <PutEverythingBack/> }
   </section>
+}
+
+view PutEverythingBack() {
+  var is_asking = false
+  live cause_count = notes.notebook.causes.size
+
+  // If another tab changes how many causes would go, she's asked again with the new number.
+  task ask {
+    run while @is_asking
+    restart on @cause_count
+
+    asked_about = @cause_count
+    is_confirmed = await dialog.confirm(
+      "Put everything back?",
+      detail: "This removes {asked_about.with_noun("cause", "causes")}. You can undo it until "
+        + "you reload or close this tab, or change your causes in another.",
+      accept: "Put all back",
+      is_destructive: true,
+    )
+
+    if is_confirmed {
+      notes.catch_up()
+      if @cause_count != asked_about { return }
+      notes.put_everything_back()
+    }
+
+    @is_asking = false
+  }
+
+  <button
+    class="link reset"
+    on.click={
+      notes.catch_up()
+      @is_asking = true
+    }
+  >
+    "Put everything back"
+  </button>
 }
 
 view CauseEntry(cause: Cause) {
