@@ -419,3 +419,56 @@ test "the question goes if another tab puts everything back, and doesn't return 
     expect tab.count(css("dialog")) == 0
   }
 }
+
+// Sets aside Jam + no gzip as suggested, and then opens the dialog for all of Jam.
+fn open_on_a_second_something() -> BrowserTab {
+  tab = open_tab("/?list=jam.no-gzip")
+  tab.click("Set aside this list")
+  expect tab.value("Suspected cause") == "Something from Jam"
+  tab.click("Set aside")
+  tab.visit("/?list=jam")
+  tab.click("Set aside this list")
+  tab
+}
+
+test "a second Something is numbered, and starts a cause of its own" {
+  tab = open_on_a_second_something()
+  expect tab.value("Suspected cause") == "Something from Jam 2"
+  tab.click("Set aside")
+  expect tab.texts(css(".cause h3")) == ["Something from Jam", "Something from Jam 2"]
+  expect tab.texts(css(".cause .count")) == ["5 failing", "6 failing"]
+  expect tab.has_text(css(".overlap"), "since 5 failures are under more than one cause")
+  expect unexplained(tab) == "923"
+}
+
+test "a Something starts a new cause even if another tab takes its name first" {
+  set_time_limit(120s)
+  tab = open_tab("/?list=jam")
+  is_heard = each(true, false)
+  tab.store(:local, "notebook", saved_as(["Something from Jam"]), is_heard: is_heard)
+  tab.click("Set aside this list")
+  expect tab.value("Suspected cause") == "Something from Jam 2"
+
+  // An edit that she takes back leaves it the suggestion.
+  if each(false, true) {
+    for text in ["Something", "Something from Jam 2"] { tab.type("Suspected cause", text) }
+  }
+
+  theirs = saved_as(["Something from Jam", "something from jam 2"])
+  tab.store(:local, "notebook", theirs, is_heard: is_heard)
+  if is_heard {
+    expect tab.value("Suspected cause") == "Something from Jam 3"
+  }
+
+  tab.click("Set aside")
+  expect tab.texts(css(".cause h3"))
+    == ["Something from Jam", "something from jam 2", "Something from Jam 3"]
+}
+
+test "another tab's change leaves a name that she has typed" {
+  tab = open_tab("/?list=jam")
+  tab.click("Set aside this list")
+  tab.type("Suspected cause", "Users")
+  tab.store(:local, "notebook", saved_as(["Something from Jam"]))
+  expect tab.value("Suspected cause") == "Users"
+}

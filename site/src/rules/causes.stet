@@ -59,6 +59,30 @@ pub fn Notebook.position_of(self, name: Str) -> Size? {
   @causes.find_where(cause => unicode.name_key(cause.name) == wanted)
 }
 
+// A proof's text has no limit, but no cause could have a name that's too long to hold.
+spec fn is_in_use(name: Str, notebook: Notebook) -> Bool {
+  name.size <= Size.max_items() and any cause in notebook.causes { is_named(cause, name) }
+}
+
+// Returns the name, followed if need be by the lowest number from 2 up that makes it new.
+pub fn Notebook.unused_name(self, name: Str) -> Text {
+  claim not is_in_use(result, self)
+  claim if is_in_use(name, self) {
+    any number: Int {
+      number >= 2
+        and result == "{name} {number}"
+        and every lower in 2..number { is_in_use("{name} {lower}", self) }
+    }
+  } else {
+    result == name
+  }
+
+  if @position_of(name) is none { return name }
+  var number = 2
+  while @position_of("{name} {number}") is not none { number += 1 }
+  "{name} {number}"
+}
+
 // Saved text may have been edited by hand, so causes that share a name are read as one.
 pub fn Notebook.from_saved(text: Str) -> Notebook? {
   claim if json.try_decode<Notebook>(text) is some(saved) {

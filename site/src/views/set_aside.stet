@@ -12,7 +12,10 @@ import ./tags { GroupTags, Swatch }
 
 var pending: Group? = none
 
-pub fn ask_about(group: Group) { @pending = group }
+pub fn ask_about(group: Group) {
+  notes.catch_up()
+  @pending = group
+}
 
 pub view SetAsideDialog() {
   if @pending is some(group) {
@@ -23,12 +26,16 @@ pub view SetAsideDialog() {
 }
 
 view CauseForm(group: Group) {
-  var name = suggested_name(group, browsing.all_packages)
+  // The field follows the suggestion until she changes it, since another tab may take that name.
+  var own_name: Text? = none
+  live suggestion = suggested_name(group, browsing.all_packages, notes.notebook)
+  live name = @own_name else @suggestion
   live is_unnamed = unicode.trim(@name).is_empty()
   live fall = newly_explained(browsing.all_packages, notes.notebook, group)
 
   fn save() {
     if @is_unnamed { return }
+    notes.catch_up()
     toasts.show("Set aside {@fall.with_noun("more failure", "more failures")}.", kind: :success)
     notes.set_aside(group, @name)
     browsing.move_on_from(group)
@@ -38,7 +45,15 @@ view CauseForm(group: Group) {
   <form on.submit={save()}>
     <h2>"Set aside " <GroupTags group={group}/></h2>
     <Effect group={group} fall={@fall}/>
-    <label>"Suspected cause" <input autofocus autocomplete="off" value={edit @name}/></label>
+    <label>
+      "Suspected cause"
+      <input
+        autofocus
+        autocomplete="off"
+        value={@name}
+        on.input={@own_name = if value == @suggestion { none } else { value }}
+      />
+    </label>
     if not notes.notebook.causes.is_empty() {
       <div class="row earlier" role="group" aria-label="Your causes so far">
         for at, cause in notes.notebook.causes key at {
@@ -46,7 +61,7 @@ view CauseForm(group: Group) {
             type="button"
             class="small"
             aria-pressed={notes.notebook.position_of(@name) == at}
-            on.click={@name = cause.name}
+            on.click={@own_name = cause.name}
           >
             <Swatch color={cause.color}/>{cause.name}
           </button>
