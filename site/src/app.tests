@@ -80,6 +80,7 @@ test "the longest group and a long name fit wherever they're shown, at any width
     "Set aside",
     css(".entry .plain"),
     "Set aside this list",
+    css(".earlier button"),
     "Cancel",
     package.name,
     "Close",

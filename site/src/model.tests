@@ -155,6 +155,12 @@ fn Model.perform(edit self, tab: BrowserTab, step: Step) {
 // Finishes the dialog, which has to promise the total that follows.
 fn Model.set_aside(edit self, tab: BrowserTab, entry: Entry) {
   before = @unexplained()
+  line = if @names().has(entry.name) {
+    "Joins your cause {entry.name.name}"
+  } else {
+    "Starts a new cause"
+  }
+
   if not @entries.any(it => it.name == entry.name and are_same(it.terms, entry.terms)) {
     @history.push(@entries)
     last = @entries.find_last_where(it => it.name == entry.name) else (@entries.size - 1)
@@ -163,6 +169,7 @@ fn Model.set_aside(edit self, tab: BrowserTab, entry: Entry) {
 
   expect tab.texts(css(".change strong")) == ["{before} → {@unexplained()}"]
   tab.type("Suspected cause", entry.name.name)
+  expect tab.texts(css(".destination")) == [line]
   tab.click("Set aside")
   if are_same(entry.terms, @filter) { @filter = [] }
   @shows_set_aside = false

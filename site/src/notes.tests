@@ -431,9 +431,12 @@ fn open_on_a_second_something() -> BrowserTab {
   tab
 }
 
+fn destination(tab: BrowserTab) -> Text { tab.texts(css(".destination")).join("") }
+
 test "a second Something is numbered, and starts a cause of its own" {
   tab = open_on_a_second_something()
   expect tab.value("Suspected cause") == "Something from Jam 2"
+  expect destination(tab) == "Starts a new cause"
   tab.click("Set aside")
   expect tab.texts(css(".cause h3")) == ["Something from Jam", "Something from Jam 2"]
   expect tab.texts(css(".cause .count")) == ["5 failing", "6 failing"]
@@ -471,4 +474,47 @@ test "another tab's change leaves a name that she has typed" {
   tab.type("Suspected cause", "Users")
   tab.store(:local, "notebook", saved_as(["Something from Jam"]))
   expect tab.value("Suspected cause") == "Users"
+}
+
+test "a name that's typed over the suggestion joins the cause that has it, and says so" {
+  tab = open_on_a_second_something()
+  tab.type("Suspected cause", " something from JAM ")
+  expect destination(tab) == "Joins your cause Something from Jam"
+  tab.click("Set aside")
+  expect tab.texts(css(".cause h3")) == ["Something from Jam"]
+  expect tab.texts(css(".cause .group")) == ["Jam + no gzip", "Jam"]
+  expect tab.texts(css(".cause .count")) == ["6 failing"] and unexplained(tab) == "923"
+}
+
+test "a suggestion that names a symptom gets no number, and says that it joins its cause" {
+  tab = open_tab("/")
+  tab.click("Set aside Sphinx + date stamp")
+  tab.click("Set aside")
+  tab.visit("/?list=sphinx")
+  tab.click("Set aside this list")
+  expect tab.value("Suspected cause") == "Build dates from Sphinx"
+  expect destination(tab) == "Joins your cause Build dates from Sphinx"
+  tab.click("Set aside")
+  expect tab.texts(css(".cause h3")) == ["Build dates from Sphinx"]
+  expect tab.texts(css(".cause .count")) == ["245 failing"] and unexplained(tab) == "684"
+}
+
+test "the line under the name follows typing, picking and another tab's changes" {
+  tab = open_with_causes("/?list=jam", ["Dates", "Paths"])
+  tab.click("Set aside this list")
+  for (typed, line) in [
+    ("date", "Starts a new cause"),
+    ("dates", "Joins your cause Dates"),
+    ("", ""),
+    ("dates 2", "Starts a new cause"),
+    ("  ", ""),
+  ] {
+    tab.type("Suspected cause", typed)
+    expect destination(tab) == line and tab.value("Suspected cause") == typed
+  }
+
+  tab.click(css(".earlier button", text: "Paths"))
+  expect destination(tab) == "Joins your cause Paths"
+  tab.store(:local, "notebook", saved_as(["Dates"]))
+  expect destination(tab) == "Starts a new cause"
 }

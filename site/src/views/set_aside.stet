@@ -31,6 +31,7 @@ view CauseForm(group: Group) {
   live suggestion = suggested_name(group, browsing.all_packages, notes.notebook)
   live name = @own_name else @suggestion
   live is_unnamed = unicode.trim(@name).is_empty()
+  live joined_at = notes.notebook.position_of(@name)
   live fall = newly_explained(browsing.all_packages, notes.notebook, group)
 
   fn save() {
@@ -50,17 +51,25 @@ view CauseForm(group: Group) {
       <input
         autofocus
         autocomplete="off"
+        aria-describedby="destination"
         value={@name}
         on.input={@own_name = if value == @suggestion { none } else { value }}
       />
     </label>
+    <p class="destination muted" id="destination" role="status">
+      if @joined_at is some(at) {
+        "Joins your cause " <strong>{notes.notebook.causes[at].name}</strong>
+      } else if not @is_unnamed {
+        "Starts a new cause"
+      }
+    </p>
     if not notes.notebook.causes.is_empty() {
       <div class="row earlier" role="group" aria-label="Your causes so far">
         for at, cause in notes.notebook.causes key at {
           <button
             type="button"
             class="small"
-            aria-pressed={notes.notebook.position_of(@name) == at}
+            aria-pressed={@joined_at == at}
             on.click={@own_name = cause.name}
           >
             <Swatch color={cause.color}/>{cause.name}
