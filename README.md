@@ -13,6 +13,10 @@ It's written in Stet, whose pages are experimental, and it has only been tried i
     stet prove
     stet release        # writes the site to site/dist
 
+## A question for the owner
+
+- **Should a score be worked out exactly?** It's kept in hundredths of a point, and can fall up to two hundredths short of the formula. Rounding toward zero then shows about one score in 250 a point nearer zero than the formula would. Maven in the whole list is 20.005 by the formula, but ranks as 19.99, and shows 19 and “may be chance”. An exact score could change a lead or its place, so it has been left.
+
 ## What the owner has decided
 
 - **“Put everything back” asks first,** in a dialog that says how many causes will go, and removes nothing until that's confirmed. The focus starts on Cancel. Cancel or Escape changes nothing, and leaves Undo as it was. Confirming can be undone. Putting back a single group doesn't ask.
@@ -28,11 +32,12 @@ It's written in Stet, whose pages are experimental, and it has only been tried i
 - **Counts are of the current list,** but the unexplained total is of the whole archive. The package table's own search and result filter change neither.
 - **A symptom comes from a scan of one build,** so a passing package can show one. Otherwise every symptom would go perfectly with failure.
 - **A score** is the failure rate with a facet minus the rate without it, in points, times n / (n + 30). Here n is the number of tested packages on the smaller side. A lead scores at least 10, and a pair has to outscore both of its halves. This ranks hunches, and isn't a test of significance.
+- **An open dialog follows another tab's changes.** “Put everything back” asks again if the number of causes changes, and stops asking if there are none. A suggestion that hasn't been edited is renumbered. Rename gives its warning as soon as this tab hears of the change, and also stays open if another tab has taken the new name.
 - **If the saved causes can't be read,** the page says so and starts with none. At the next save, their text is kept in the browser's storage as "notebook.unread".
 
 ## The rules, and how they're checked
 
-These are proved of the functions in site/src/rules, for any packages and causes. The claims have their own definitions of being in a group, under a cause and in the list, which share no code with the page.
+These are proved for any packages and causes, and of the functions in site/src/rules unless they say otherwise. The claims have their own definitions of being in a group, under a cause and in the list, which share no code with the page.
 
 **The list and its counts**
 
@@ -44,6 +49,7 @@ These are proved of the functions in site/src/rules, for any packages and causes
 **Leads and facets**
 
 - A score follows the formula above, to within two hundredths of a point. More evidence for the same positive gap never scores less.
+- A score, as views/wording.stet writes it, reads 10 or more just when it's enough for a lead, and 20 or more just when it's firm. It has a minus sign only at −1 or below. That the cards and the sidebar draw their figures and labels from these is only tested.
 - The leads are just the facets that score at least 10, and the pairs that do and also outscore both halves. Each comes once, in order of score.
 - A lead has a larger share of the failures than of the passes, and more than three tested packages on each side.
 - The sidebar's facets are those that some of the list has and some lacks, each once, in order of score.
@@ -54,7 +60,9 @@ These are proved of the functions in site/src/rules, for any packages and causes
 - A cause's count is of the failures in any of its groups, each once. The number “under more than one cause” is of those under two or more, and if there are none, the causes' counts add up to the number explained.
 - Setting a group aside puts it under the cause that's named, and changes no other. It takes that group's packages out of the list, and no others. The total falls by just the failures that weren't covered before.
 - Putting back a group takes just that group from just that cause, which goes if it has no other. No package outside the group comes back.
-- Renaming changes only that cause's name. None of these three changes gives two causes the same name.
+- Renaming changes only that cause's name. It's refused, and changes nothing, just when no cause has the old name or another has the new one. None of these three changes gives two causes the same name.
+- Setting a group aside under a suggestion that begins with “Something” adds a new cause to the notebook that it was suggested for, and changes no other. A name that's numbered gets the lowest number that's free. That the dialog suggests from the newest notebook is only tested.
+- Anywhere on the page, `notes.put_everything_back` is called only after a yes in a confirmation dialog. This rests on Stet's experimental model of pages.
 - Saved causes are read as they are, unless an edit by hand gave two the same name. Even then, what's read has no name twice, and sets aside the same packages. That the two are joined under the first is only tested.
 
 **The shortlist**
@@ -70,9 +78,10 @@ These are proved of the functions in site/src/rules, for any packages and causes
 
 These are only tested:
 
-- Undo, putting everything back, saving, two tabs at once, addresses, finding a facet by its name, suggested names and the made-up archive.
+- Undo, what putting everything back does, saving, two tabs at once, addresses, finding a facet by its name, the words of a suggested name and the made-up archive.
+- What the dialogs say, where their focus starts, and that Rename stays open when it's refused.
 - The order of the shortlist's causes, and that each comes once.
-- The order and colors of the map's squares, how numbers are rounded, and how numbers and groups are written.
+- The order and colors of the map's squares, how rates, gaps and negative scores are rounded, and how numbers and groups are written.
 - That the table's search and result filter change no counts.
 
 No rule is left to a check at run time.
