@@ -13,10 +13,6 @@ It's written in Stet, whose pages are experimental, and it has only been tried i
     stet prove
     stet release        # writes the site to site/dist
 
-## A question for the owner
-
-- **Should a score be worked out exactly?** It's kept in hundredths of a point, and can fall up to two hundredths short of the formula. Rounding toward zero then shows about one score in 250 a point nearer zero than the formula would. Maven in the whole list is 20.005 by the formula, but ranks as 19.99, and shows 19 and “may be chance”. An exact score could change a lead or its place, so it has been left.
-
 ## What the owner has decided
 
 - **“Put everything back” asks first,** in a dialog that says how many causes will go, and removes nothing until that's confirmed. The focus starts on Cancel. Cancel or Escape changes nothing, and leaves Undo as it was. Confirming can be undone. Putting back a single group doesn't ask.
@@ -24,10 +20,16 @@ It's written in Stet, whose pages are experimental, and it has only been tried i
 - **A rename that comes too late changes nothing.** If no cause has the old name any more, the dialog stays open with what was typed, and says “This cause was renamed or removed in another tab.” That holds even if this tab hadn't heard of the change.
 - **A suggestion that begins with “Something” is never a name in use,** so accepting it always starts a new cause. Where it would be, it gets a space and the lowest number from 2 up that makes it new. Names are compared without their case or the space around them. Other suggestions get no number, since two groups that are offered the same one probably share a fix.
 - **The dialog that sets a group aside says where it will go.** That's “Joins your cause” and the cause's name whenever the field holds one, and otherwise “Starts a new cause”, unless the field is blank.
+- **Scores stay in hundredths of a point.** So one can fall up to two hundredths short of the formula. Maven in the whole list is 20.005 by the formula, but ranks as 19.99, and shows 19 and “may be chance”.
+- **A file is a differing path with the package's name replaced by `*`,** such as `doc/*/manual.pdf`. “What differs” has a row for each that differs in any of the list's failures, with how many differ in it, and how many in it alone. The largest first count comes first, and ties go by path.
+- **Narrowing to a file drops only failures:** those that don't differ in every file of the filter. Passing and untested packages stay, and the page says so. An unknown file in a link is skipped. Files are never scored, and are never leads.
+- **A group that names files has only failures:** those that meet its facets and differ in all of its files. The filter's files go with a list or a lead that's set aside, and the dialog lets her choose one more. Groups that differ only in their files are different groups.
+- **A failure “would pass” when every file that differs in it is accounted for.** A group accounts for the files that it names, in its own packages only. A cause that names a file shows how many would pass by its own groups, and the panel then shows how many would by all groups together. “Unexplained” still means under no cause.
+- **If a cause alone would make some failures pass, its picks are the three smallest of those,** whatever other causes they're under.
 
 ## What the spec left open
 
-- **Setting aside takes the whole group out of the list,** with its passing and untested packages. Taking only its failures would make related facets look healthier than they are. Only failures lower the unexplained total.
+- **Setting aside takes the whole group out of the list,** with its passing and untested packages, unless it names a file. Taking only its failures would make related facets look healthier than they are. Only failures lower the unexplained total.
 - **A lead in a narrowed list is set aside along with the filter,** so "build path" under CMake is "CMake + build path". A group covers the whole archive, which is how two causes can overlap.
 - **Counts are of the current list,** but the unexplained total is of the whole archive. The package table's own search and result filter change neither.
 - **A symptom comes from a scan of one build,** so a passing package can show one. Otherwise every symptom would go perfectly with failure.
