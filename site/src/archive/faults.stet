@@ -1,6 +1,7 @@
 // The faults that are planted in the made-up packages. The ranking never sees them, and has to find
 // them from the facets and the results alone.
 import ../rules/facets { Facet }
+import ../rules/files { File }
 import ../rules/packages { Difference }
 
 // A fault may strike a package that has all that it `needs`, and then usually leaves its `symptom`.
@@ -13,7 +14,7 @@ pub const faults: List<Fault> = [
     chance: 0.86,
     symptom: :date_stamp,
     difference: differ(
-      "doc/PACKAGE/index.html",
+      :html_index,
       "<footer>\n  Last updated on VALUE.\n</footer>",
       "Mar 03, 2026",
       "Apr 05, 2027",
@@ -23,7 +24,7 @@ pub const faults: List<Fault> = [
     needs: [:cmake, :build_path],
     chance: 0.86,
     difference: differ(
-      "lib/PACKAGE.so",
+      :shared_library,
       "SONAME   PACKAGE.so.1\nRUNPATH  /build/VALUE/lib\nNEEDED   libc.so.6",
       "first",
       "second",
@@ -33,13 +34,13 @@ pub const faults: List<Fault> = [
     needs: [:make, :ar],
     chance: 0.84,
     symptom: :unsorted,
-    difference: differ("lib/PACKAGE.a", "main.o\nVALUE", "parse.o\nutil.o", "util.o\nparse.o"),
+    difference: differ(:static_library, "main.o\nVALUE", "parse.o\nutil.o", "util.o\nparse.o"),
   },
   Fault {
     needs: [:maven, :file_times],
     chance: 0.9,
     difference: differ(
-      "java/PACKAGE.jar",
+      :jar,
       "Modified  Name\nVALUE  META-INF/MANIFEST.MF",
       "09:14:02",
       "15:37:48",
@@ -50,7 +51,7 @@ pub const faults: List<Fault> = [
     chance: 0.82,
     symptom: :local_text,
     difference: differ(
-      "man/PACKAGE.1",
+      :man_page,
       ".B --help\nVALUE",
       "show this help and exit",
       "afficher cette aide et quitter",
@@ -61,7 +62,7 @@ pub const faults: List<Fault> = [
     chance: 0.72,
     symptom: :random_id,
     difference: differ(
-      "doc/PACKAGE/manual.pdf",
+      :pdf_manual,
       "trailer\n/ID [<VALUE>]\nstartxref",
       "7F3A91C04BE2",
       "D20C5E88A716",
@@ -72,7 +73,7 @@ pub const faults: List<Fault> = [
     chance: 0.8,
     symptom: :unsorted,
     difference: differ(
-      "src/PACKAGE/bindings.rs",
+      :bindings,
       "// Generated by bindgen\n#[derive(VALUE)]",
       "Clone, Debug",
       "Debug, Clone",
@@ -82,7 +83,7 @@ pub const faults: List<Fault> = [
     needs: [:go, :host_name],
     chance: 0.8,
     difference: differ(
-      "bin/PACKAGE",
+      :program,
       "main.version=1.4.0\nmain.builtOn=VALUE",
       "builder-one",
       "builder-two",
@@ -92,29 +93,29 @@ pub const faults: List<Fault> = [
   Fault {
     needs: [:jam],
     chance: 1.0,
-    difference: differ("bin/PACKAGE", "Compiled by VALUE", "alice", "bob"),
+    difference: differ(:program, "Compiled by VALUE", "alice", "bob"),
   },
   // These go with no facet, so some failures can't be explained by any group.
   Fault {
     needs: [],
     chance: 0.015,
-    difference: differ("share/PACKAGE/defaults", "Mode: VALUE", "-rw-r--r--", "-rw-rw-r--"),
+    difference: differ(:defaults, "Mode: VALUE", "-rw-r--r--", "-rw-rw-r--"),
   },
   Fault {
     needs: [],
     chance: 0.015,
-    difference: differ("share/PACKAGE/build-info", "optimize = yes\njobs = VALUE", "4", "16"),
+    difference: differ(:build_info, "optimize = yes\njobs = VALUE", "4", "16"),
   },
 ]
 
 // The file has `text`, with `first` in place of VALUE in one build and `second` in the other.
-fn differ(path: Str, text: Str, first: Str, second: Str) -> Difference {
-  Difference { path, first: text.replace("VALUE", first), second: text.replace("VALUE", second) }
+fn differ(file: File, text: Str, first: Str, second: Str) -> Difference {
+  Difference { file, first: text.replace("VALUE", first), second: text.replace("VALUE", second) }
 }
 
 pub fn Fault.difference_in(self, name: Str) -> Difference {
   Difference {
-    path: @difference.path.replace("PACKAGE", name),
+    file: @difference.file,
     first: @difference.first.replace("PACKAGE", name),
     second: @difference.second.replace("PACKAGE", name),
   }

@@ -1,10 +1,11 @@
 import ./facets { Facet, Kind }
+import ./files { File }
 
 // What happened when a package was built twice. It fails if the two builds differ.
 pub type Outcome = failing | passing | untested
 
 // A file that came out differently, as it was in each build.
-pub data Difference { path: Text, first: Text, second: Text }
+pub data Difference { file: File, first: Text, second: Text }
 
 pub data Package {
   key name: Text,

@@ -26,8 +26,9 @@ table explanation(outcome: Outcome) -> Str {
   :untested => "It hasn’t been built a second time, so it counts as neither failing nor passing."
 }
 
-fn compared(file: Difference) -> diffs.File {
-  diffs.compare(file.path, "{file.first}\n", "{file.second}\n", diffs.Options {})
+fn compared(difference: Difference, package_name: Str) -> diffs.File {
+  path = difference.file.path_in(package_name)
+  diffs.compare(path, "{difference.first}\n", "{difference.second}\n", diffs.Options {})
 }
 
 pub view PackageDialog() {
@@ -43,7 +44,7 @@ pub view PackageDialog() {
       <Facts package={package}/>
       <p class="muted">{explanation(package.outcome)}</p>
       if package.is_failing() {
-        <diff_view.Files files={package.differences.map(compared)} layout={:inline}/>
+        <diff_view.Files files={package.differences.map(it => compared(it, package.name))} layout={:inline}/>
       }
     </div>
   </Dialog>

@@ -46,6 +46,8 @@ test "a package shows its facets, its causes and how its builds differ" {
     == ["CMake", "Doxygen + Sphinx", "build path + date stamp", "182 lines"]
   expect tab.texts(css("dialog dd div")) == ["Build dates from Sphinx", "Build paths from CMake"]
   expect tab.has_text(css("dialog"), "Last updated on") and tab.has_text(css("dialog"), "SONAME")
+  expect tab.has_text(css("dialog"), "doc/libmoonbrush/index.html")
+  expect tab.has_text(css("dialog"), "lib/libmoonbrush.so")
   tab.click("Close")
   expect tab.count(css("dialog")) == 0
 }
