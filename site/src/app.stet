@@ -5,6 +5,7 @@ import widgets/tooltips { Tooltips }
 import ./browsing { Screen }
 import ./notes
 import ./views/facet_list { FacetList }
+import ./views/file_table { WhatDiffers }
 import ./views/filter_bar { FilterBar }
 import ./views/lead_cards { Leads }
 import ./views/package_details { PackageDialog }
@@ -74,6 +75,7 @@ view Explore() {
     <div class="stack findings">
       <FilterBar/>
       <Leads/>
+      <WhatDiffers/>
       <PackageTable key={browsing.filter.slug()}/>
     </div>
   </div>

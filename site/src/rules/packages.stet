@@ -17,4 +17,15 @@ pub data Package {
 
 pub fn Package.is_failing(self) -> Bool { @outcome == :failing }
 
+// What the claims mean by a failure that differs in a file.
+pub spec fn fails_in(package: Package, file: File) -> Bool {
+  package.outcome == :failing and any difference in package.differences { difference.file == file }
+}
+
+pub fn Package.fails_in(self, file: File) -> Bool {
+  claim result == fails_in(self, file)
+
+  @is_failing() and @differences.any(difference => difference.file == file)
+}
+
 pub fn Package.facets_of(self, kind: Kind) -> List<Facet> { @facets.filter(it => it.kind == kind) }

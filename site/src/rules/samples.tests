@@ -1,9 +1,15 @@
 // Packages for the tests of the rules.
 import ./facets { Facet }
-import ./packages { Outcome, Package }
+import ./files { File }
+import ./packages { Difference, Outcome, Package }
 
 pub fn sample(name: Str, outcome: Outcome, facets: [Facet], lines: Size = 100) -> Package {
   Package { name, facets, outcome, lines }
+}
+
+pub fn failure(name: Str, facets: [Facet], files: [File], lines: Size = 100) -> Package {
+  differences = files.map(file => Difference { file, first: "1", second: "2" })
+  Package { name, facets, outcome: :failing, lines, differences }
 }
 
 // Returns packages that differ only in their outcome.
