@@ -1,4 +1,5 @@
 // The files that can come out differently in two builds.
+import json { Json }
 
 // In a `path`, * stands for the package's name, so that packages can differ in the same file.
 pub table File   | path: Str {
@@ -13,6 +14,8 @@ pub table File   | path: Str {
   defaults       | "share/*/defaults"
   bindings       | "src/*/bindings.rs"
 }
+
+pub File is Json
 
 pub fn File.path_in(self, package_name: Str) -> Text { @path.replace("*", package_name) }
 

@@ -1,9 +1,11 @@
 // Makes the list that the volunteer is looking at, which the leads and the facets are counted in.
 import ./causes { Notebook, after_setting_aside, is_set_aside }
 import ./counts { Counts, are_exact, has_each, tally }
+import ./differences { what_differs }
 import ./facets { Facet }
-import ./groups { Group, is_in }
-import ./packages { Outcome, Package }
+import ./files { File }
+import ./groups { Group, is_in, is_kept_by }
+import ./packages { Outcome, Package, fails_in }
 import ./progress { progress }
 
 // All that decides which packages are listed.
@@ -13,20 +15,20 @@ pub data Scope { filter: Group, notebook: Notebook, includes_set_aside: Bool = f
 pub data Listing { packages: List<Package>, set_aside_count: Size }
 
 pub spec fn is_listed(package: Package, scope: Scope) -> Bool {
-  is_in(package, scope.filter)
+  is_kept_by(package, scope.filter)
     and (scope.includes_set_aside or not is_set_aside(package, scope.notebook))
 }
 
 pub fn listing(archive: [Package], scope: Scope) -> Listing {
   claim result.packages == archive.filter(it => is_listed(it, scope))
   claim result.set_aside_count
-    == archive.count(it => is_in(it, scope.filter) and is_set_aside(it, scope.notebook))
+    == archive.count(it => is_kept_by(it, scope.filter) and is_set_aside(it, scope.notebook))
 
-  matching = scope.filter.members(archive)
+  matching = archive.filter(package => scope.filter.keeps(package))
   remaining = matching.filter(package => not scope.notebook.covers(package))
   proof filter_twice(
     archive,
-    it => is_in(it, scope.filter),
+    it => is_kept_by(it, scope.filter),
     it => not is_set_aside(it, scope.notebook),
   )
   set_aside_count = matching.size - remaining.size
@@ -78,6 +80,17 @@ pub proof fn list_agrees_with_the_total(archive: [Package], notebook: Notebook) 
   counts_in_the_list(archive, Scope { filter: Group {}, notebook }, it => it.outcome == :failing)
 }
 
+// Narrowing to a row of "What differs" leaves as many failures as it said, and drops nothing else.
+pub proof fn narrowing_to_a_file_keeps_its_count(archive: [Package], scope: Scope, file: File) {
+  spec before = listing(archive, scope).packages
+  spec after = listing(archive, Scope { ..scope, filter: scope.filter.with_file(file) }).packages
+  claim every row in what_differs(before) {
+    if row.file == file { tally(after).failing == row.failing }
+  }
+
+  claim after == before.filter(it => it.outcome != :failing or fails_in(it, file))
+}
+
 // Narrowing to a lead lists just the packages that it was counted with. That's also the group that
 // its card sets aside, so no package outside the filter goes along with it.
 pub proof fn narrowing_keeps_the_counts(
@@ -90,6 +103,10 @@ pub proof fn narrowing_keeps_the_counts(
   require counts.having.failing > 0
 
   spec filter = scope.filter.narrowed_by(Group.having(facets).conditions)
+  claim every it: Package {
+    is_kept_by(it, filter) == (is_kept_by(it, scope.filter) and has_each(it, facets))
+  }
+
   claim every it: Package {
     is_in(it, filter) == (is_in(it, scope.filter) and has_each(it, facets))
   }
@@ -108,7 +125,7 @@ proof fn narrowed_count(
   outcome: Outcome,
 ) {
   require every it in archive {
-    is_in(it, filter) == (is_in(it, scope.filter) and has_each(it, facets))
+    is_kept_by(it, filter) == (is_kept_by(it, scope.filter) and has_each(it, facets))
   }
 
   spec narrowed = Scope { ..scope, filter }

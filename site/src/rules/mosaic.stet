@@ -18,7 +18,7 @@ fn Lens.shade(self, package: Package) -> Shade {
 
   causes = @scope.notebook.causes
   cause = causes.find_where(it => it.covers(package))
-  if not @scope.filter.has(package) or (cause is not none and not @scope.includes_set_aside) {
+  if not @scope.filter.keeps(package) or (cause is not none and not @scope.includes_set_aside) {
     return if cause is some(at) { :set_aside(causes[at].color) } else { :elsewhere }
   }
 
