@@ -4,6 +4,7 @@ import router
 import ./archive/archive
 import ./notes
 import ./rules/counts { tally }
+import ./rules/files { File }
 import ./rules/groups { Condition, Group }
 import ./rules/listing { Scope, listing }
 import ./rules/progress { progress }
@@ -50,6 +51,10 @@ pub fn revisit(group: Group) { go_to(group, includes_set_aside: true) }
 pub fn include_set_aside(is_on: Bool) { go_to(@filter, includes_set_aside: is_on) }
 
 pub fn narrow(conditions: [Condition]) { show(@filter.narrowed_by(conditions)) }
+
+pub fn narrow_to_file(file: File) {
+  if not @filter.files.has(file) { show(@filter.with_file(file)) }
+}
 
 // Shows what's left once a group is set aside. If that was the whole list, it goes back out.
 pub fn move_on_from(group: Group) {

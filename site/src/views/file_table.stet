@@ -5,6 +5,7 @@ import ../browsing
 import ../rules/differences { what_differs }
 import ../rules/files { File }
 import ../rules/packages { Package }
+import ./tags { FileTag }
 
 data Row { file: File, failing: Int, alone: Int }
 Row is Fields
@@ -14,18 +15,38 @@ pub view WhatDiffers() {
     <hgroup>
       <h2 id="differs-heading">"What differs"</h2>
       <p>
-        "The files that come out differently in this list’s failures. A * is the package’s name."
+        "The files that come out differently in this list’s failures, with * for the package’s name. "
+        "Choose one to narrow the list to it."
       </p>
     </hgroup>
     if browsing.listed_tally.failing == 0 {
       <p class="nothing">"This list has no failures, so no file differs."</p>
     } else {
-      <FileTable packages={browsing.listed}/>
+      <FileTable packages={browsing.listed}>
+        view name(file) { <NarrowButton file={file}/> }
+      </FileTable>
     }
   </section>
 }
 
-view FileTable(packages: [Package]) {
+view NarrowButton(file: File) {
+  is_applied = browsing.filter.files.has(file)
+
+  // The rows move after a click, so the second click of a double one would land on another file.
+  // It's never `disabled`, which would drop the keyboard's focus.
+  <button
+    class="plain row-link choice"
+    aria-label="Narrow to {file.path}"
+    aria-disabled={is_applied}
+    on.click={if event.click_count <= 1 { browsing.narrow_to_file(file) }}
+  >
+    <FileTag file={file}/>
+    if is_applied { <span class="badge">"in the filter"</span> }
+  </button>
+}
+
+// `name` draws a row's first cell.
+view FileTable(packages: [Package], name: view(File)) {
   live columns = [
     column("file", "File", sortable: false),
     column("failing", "Differ in it", sortable: false),
@@ -38,8 +59,8 @@ view FileTable(packages: [Package]) {
   <data_table.Table table={@table} label="Files that differ" cards={false} class="files">
     view cell(row, field) {
       match field {
-        "file" => <code>{row.file.path}</code>
-        else => "{@table.cell_text(row, field)}"
+        "file" => name(row.file)
+        else => <span class="number">{@table.cell_text(row, field)}</span>
       }
     }
   </data_table.Table>

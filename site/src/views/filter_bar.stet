@@ -5,12 +5,15 @@ import unicode
 import widgets/combobox { MultiSelect, Option }
 import ../browsing
 import ../rules/facets { Facet }
-import ../rules/groups { Condition, Group }
+import ../rules/files { File }
+import ../rules/groups { Condition, Group, file_slug }
 import ./set_aside
 
 fn option_for(condition: Condition) -> Option {
   Option { value: condition.slug(), label: condition.label() }
 }
+
+fn option_for_file(file: File) -> Option { Option { value: file_slug(file), label: file.path } }
 
 // Enter picks the first option, so for "make", Make has to come before CMake.
 fn options_matching(search: Str) -> List<Option> {
@@ -29,7 +32,9 @@ pub view FilterBar() {
       <MultiSelect
         aria-label="Narrow the list"
         placeholder="Narrow by a tool, helper or symptom…"
-        chosen={browsing.filter.conditions.map(option_for)}
+        chosen={
+          browsing.filter.conditions.map(option_for) + browsing.filter.files.map(option_for_file)
+        }
         options={options_matching(@search)}
         on.search={@search = value}
         on.change={browsing.show(Group.from_slug(value.map(option => option.value).join(".")))}
@@ -57,7 +62,16 @@ pub view FilterBar() {
         </label>
       }
     </div>
+    if not browsing.filter.files.is_empty() { <FilesNote files={browsing.filter.files}/> }
   </section>
+}
+
+view FilesNote(files: [File]) {
+  <p class="muted files-note">
+    "Only failures that differ in {files.map(file => "{file.path}").join(" and ")} are listed. "
+    "Passing and untested packages stay, so the leads show what goes with "
+    if files.size == 1 { "that file." } else { "those files." }
+  </p>
 }
 
 view ListTotals() {

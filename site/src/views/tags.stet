@@ -1,6 +1,7 @@
 // The small labels that name a facet or a group.
 import icons { Icon }
 import ../rules/facets { Kind }
+import ../rules/files { File }
 import ../rules/groups { Condition, Group }
 import ../rules/packages { Outcome }
 
@@ -16,11 +17,19 @@ pub view Tag(condition: Condition) {
   <span class="tag"><KindIcon kind={condition.facet.kind}/>{condition.label()}</span>
 }
 
+pub view FileTag(file: File) {
+  <span class="tag"><Icon name={icons.file_diff}/>{file.path}</span>
+}
+
 pub view GroupTags(group: Group) {
   <span class="group">
     for at, condition in group.conditions key at {
       if at > 0 { <span class="muted">" + "</span> }
       <Tag condition={condition}/>
+    }
+    for at, file in group.files key at {
+      if at > 0 or not group.conditions.is_empty() { <span class="muted">" + "</span> }
+      <FileTag file={file}/>
     }
   </span>
 }
