@@ -61,7 +61,7 @@ test "a group with four conditions has its Put back button inside the panel" {
 
 // The panel and the dialogs scroll by themselves, so they can hide what the page's width doesn't.
 fn expect_nothing_cut_off(tab: BrowserTab) {
-  for box in ["html", ".progress", ".causes", "dialog"] {
+  for box in ["html", ".progress", ".causes", "dialog", ".differs .files", ".chooser .files"] {
     expect tab.count(css(box)) == 0 or not tab.overflows_horizontally(css(box))
   }
 }
@@ -84,6 +84,23 @@ test "the longest group and a long name fit wherever they're shown, at any width
     "Cancel",
     package.name,
     "Close",
+    css("[role=tab]:last-child"),
+  ] {
+    tab.click(target)
+    expect_nothing_cut_off(tab)
+  }
+}
+
+test "the files fit a phone, in their table, the dialog, the panel and the shortlist" {
+  set_time_limit(120s)
+  tab = open_tab("/")
+  tab.resize(each(320, 360), 740)
+  for target in [
+    "Narrow to doc/*/index.html",
+    "Set aside this list",
+    "Only those that differ in share/*/build-info",
+    "Set aside",
+    css(".entry .plain"),
     css("[role=tab]:last-child"),
   ] {
     tab.click(target)

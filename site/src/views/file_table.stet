@@ -1,9 +1,11 @@
 // The files that some failures differ in.
 import fields { Fields }
+import icons { Icon }
 import extra/data_table { column }
 import ../browsing
 import ../rules/differences { what_differs }
 import ../rules/files { File }
+import ../rules/groups { Group }
 import ../rules/packages { Package }
 import ./tags { FileTag }
 
@@ -42,6 +44,40 @@ view NarrowButton(file: File) {
   >
     <FileTag file={file}/>
     if is_applied { <span class="badge">"in the filter"</span> }
+  </button>
+}
+
+// The rows are of the group as it came, so they hold still while she tries one file and another.
+pub view FileChooser(group: Group, edit chosen: File?) {
+  <section class="chooser" aria-labelledby="chooser-heading">
+    <h3 id="chooser-heading">"What differs"</h3>
+    <p class="muted">
+      "These are the group’s failures in the whole archive. Choose a file to set aside only those "
+      "that differ in it, and choose it again to take that back."
+    </p>
+    <FileTable packages={group.members(browsing.all_packages)}>
+      view name(file) {
+        if group.files.has(file) {
+          <span class="choice fixed"><FileTag file={file}/><span class="badge">"in the group"</span></span>
+        } else {
+          <ChooseButton file={file} chosen={edit @chosen}/>
+        }
+      }
+    </FileTable>
+  </section>
+}
+
+view ChooseButton(file: File, edit chosen: File?) {
+  // A double click on the button that opens the dialog would otherwise choose a file.
+  <button
+    type="button"
+    class="plain row-link choice"
+    aria-label="Only those that differ in {file.path}"
+    aria-pressed={@chosen == file}
+    on.click={if event.click_count <= 1 { @chosen = if @chosen == file { none } else { file } }}
+  >
+    <FileTag file={file}/>
+    if @chosen == file { <Icon name={icons.check}/> }
   </button>
 }
 

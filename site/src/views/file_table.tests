@@ -4,7 +4,7 @@ import test_tabs { BrowserTab, css, open_tab }
 with test_tabs
 
 // Each row is its file, the failures that differ in it, and those that differ in it alone.
-fn rows(tab: BrowserTab, place: Str = ".differs") -> List<Text> {
+pub fn rows(tab: BrowserTab, place: Str = ".differs") -> List<Text> {
   tab.texts(css("{place} tbody :is(.tag, .number)")).chunks(3).map(cells => cells.join(" "))
 }
 
@@ -28,7 +28,7 @@ test "a list with no failures says that no file differs" {
   expect rows(tab) == [] and tab.is_visible("This list has no failures, so no file differs.")
 }
 
-fn totals(tab: BrowserTab) -> Text { tab.texts(css(".totals")).join("") }
+pub fn totals(tab: BrowserTab) -> Text { tab.texts(css(".totals")).join("") }
 
 const whole_archive = "4,000 packages: 929 failing, 2,706 passing, 365 untested"
 

@@ -5,9 +5,11 @@ import widgets/toasts
 import ../browsing
 import ../notes
 import ../rules/counts { tally }
+import ../rules/files { File }
 import ../rules/groups { Group }
 import ../rules/hunches { suggested_name }
 import ../rules/progress { newly_explained }
+import ./file_table { FileChooser }
 import ./tags { GroupTags, Swatch }
 
 var pending: Group? = none
@@ -20,32 +22,36 @@ pub fn ask_about(group: Group) {
 pub view SetAsideDialog() {
   if @pending is some(group) {
     <Dialog aria-label="Set a group aside" on.close={@pending = none}>
-      <CauseForm group={group}/>
+      <CauseForm offered={group}/>
     </Dialog>
   }
 }
 
-view CauseForm(group: Group) {
+view CauseForm(offered: Group) {
+  var chosen_file: File? = none
+  live group = if @chosen_file is some(file) { offered.with_file(file) } else { offered }
+
   // The field follows the suggestion until she changes it, since another tab may take that name.
   var own_name: Text? = none
-  live suggestion = suggested_name(group, browsing.all_packages, notes.notebook)
+  live suggestion = suggested_name(@group, browsing.all_packages, notes.notebook)
   live name = @own_name else @suggestion
   live is_unnamed = unicode.trim(@name).is_empty()
   live joined_at = notes.notebook.position_of(@name)
-  live fall = newly_explained(browsing.all_packages, notes.notebook, group)
+  live fall = newly_explained(browsing.all_packages, notes.notebook, @group)
 
   fn save() {
     if @is_unnamed { return }
     notes.catch_up()
     toasts.show("Set aside {@fall.with_noun("more failure", "more failures")}.", kind: :success)
-    notes.set_aside(group, @name)
-    browsing.move_on_from(group)
+    notes.set_aside(@group, @name)
+    browsing.move_on_from(@group)
     @pending = none
   }
 
   <form on.submit={save()}>
-    <h2>"Set aside " <GroupTags group={group}/></h2>
-    <Effect group={group} fall={@fall}/>
+    <h2>"Set aside " <GroupTags group={@group}/></h2>
+    <FileChooser group={offered} chosen={edit @chosen_file}/>
+    <Effect group={@group} fall={@fall}/>
     <label>
       "Suspected cause"
       <input
@@ -90,16 +96,24 @@ view Effect(group: Group, fall: Size) {
   before = browsing.totals.unexplained
 
   <div class="effect">
-    <p class="change">
+    <p class="change" role="status">
       "Unexplained failures: "
       <strong>"{before.with_commas()} → {(before - fall).with_commas()}"</strong>
     </p>
     <p class="muted detail">
-      "Of this group’s {members.size.with_noun("package", "packages")}, {failing.with_noun("fails", "fail")}. "
+      if group.files.is_empty() {
+        "Of this group’s {members.size.with_noun("package", "packages")}, {failing.with_noun("fails", "fail")}. "
+      } else {
+        "This group has {failing.with_noun("failure", "failures")}. "
+      }
       if failing > fall {
         "Of those, {(failing - fall).with_noun("is", "are")} set aside already, and won’t be subtracted again. "
       }
-      "The whole group leaves the list, so that the rest are compared fairly."
+      if group.files.is_empty() {
+        "The whole group leaves the list, so that the rest are compared fairly."
+      } else {
+        "Passing and untested packages stay in the list."
+      }
     </p>
   </div>
 }
