@@ -5,6 +5,7 @@ import ./archive/archive
 import ./notes
 import ./rules/counts { tally }
 import ./rules/files { File }
+import ./rules/fixes { would_pass_count }
 import ./rules/groups { Condition, Group }
 import ./rules/listing { Scope, listing }
 import ./rules/progress { progress }
@@ -15,6 +16,7 @@ pub type Screen = explore | shortlist
 
 pub live all_packages = archive.made_up_packages()
 pub live totals = progress(@all_packages, notes.notebook)
+pub live would_pass_in_all = would_pass_count(@all_packages, notes.notebook.causes)
 pub live errands = shortlist(@all_packages, notes.notebook)
 
 pub live screen = Screen.from_name(router.query("screen") else "") else :explore

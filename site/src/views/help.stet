@@ -50,4 +50,21 @@ view Explanation() {
     " is a warning sign from a scan of one build. A passing package can show one too, such as a date "
     "stamp that never changes."
   </p>
+  <p>
+    <strong>"A file"</strong>
+    " is a path that differs between a failure’s two builds, with * for the package’s name. Files "
+    "aren’t scored, since only failures differ in any."
+  </p>
+  <p>
+    <strong>"Unexplained"</strong>
+    " failures are under no cause. One that’s under a cause may still fail once that’s fixed, if "
+    "something else differs in it too."
+  </p>
+  <p>
+    "A failure " <strong>"would pass"</strong>
+    " only if every file that differs in it is accounted for. A group accounts for the files that it "
+    "names, in its own packages, so one that names no file accounts for none. A cause’s figure counts "
+    "just its own groups. The figure for every cause also counts failures that need several fixes, "
+    "and counts each failure once."
+  </p>
 }

@@ -19,6 +19,7 @@ header { display: flex; align-items: center; justify-content: space-between; mar
 .cause { padding: 0.45rem 0 0.2rem; border-top: 1px solid var(--border) }
 .title { display: grid; grid-template-columns: auto 1fr auto; align-items: baseline; gap: 0.45rem }
 .count { color: var(--muted-foreground); font-size: 0.78rem }
+.would-pass { font-size: 0.78rem; text-align: end }
 .entry { display: flex; align-items: center; justify-content: space-between; padding-inline-start: 1.15rem }
 .entry button { color: var(--muted-foreground); font-size: 0.8rem; text-align: start }
 .entry .plain { flex: 0 1 auto }

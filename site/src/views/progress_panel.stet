@@ -4,6 +4,7 @@ import widgets/dialog
 import ../browsing
 import ../notes
 import ../rules/causes { Cause }
+import ../rules/fixes { would_pass_count }
 import ../rules/groups { Group }
 import ../rules/progress { failing_under }
 import ./archive_map { ArchiveMap }
@@ -19,6 +20,12 @@ pub view ProgressPanel() {
         <strong class="failing">{totals.unexplained.with_commas()}</strong>
         " of {totals.failing.with_commas()} failures unexplained"
       </p>
+      if browsing.would_pass_in_all is some(count) {
+        <p class="all-fixed">
+          <strong class="passing">{count.with_commas()}</strong>
+          " would pass if every cause were fixed"
+        </p>
+      }
       <ArchiveMap/>
     </section>
     <Causes/>
@@ -109,6 +116,9 @@ view CauseEntry(cause: Cause) {
       </h3>
       <span class="count">"{failing.with_commas()} failing"</span>
     </div>
+    if would_pass_count(browsing.all_packages, [cause]) is some(count) {
+      <p class="would-pass passing">"{count.with_commas()} would pass"</p>
+    }
     for at, group in cause.groups key at { <GroupEntry group={group} cause_name={cause.name}/> }
   </div>
 }
