@@ -1,11 +1,13 @@
 // Picks a few small packages to investigate for each cause, and for what's still unexplained.
 import ./causes { Cause, Notebook, causes_over, is_set_aside, is_under }
+import ./fixes { is_mended_by, name_a_file, would_pass, would_pass_count }
 import ./packages { Package }
 
 const pick_count = 3
 
-// The errand for the unexplained failures has no cause.
-pub data Errand { cause: Cause?, failing: Size, picks: List<Package> }
+// The errand for the unexplained failures has no cause. `mended` is how many would pass, if its
+// cause names a file.
+pub data Errand { cause: Cause?, failing: Size, mended: Size?, picks: List<Package> }
 
 pub fn Errand.title(self) -> Text { @cause?.name else "Still unexplained" }
 
@@ -25,14 +27,30 @@ spec fn are_the_smallest(picks: [Package], candidates: [Package]) -> Bool {
     }
 }
 
-// It counts all of its cause's failures, and picks from those that have no other cause, if any do.
+// It counts all of its cause's failures, and those that it alone would make pass. It picks from the
+// latter if there are any, and otherwise from those that have no other cause, if any do.
 spec fn is_right(errand: Errand, packages: [Package], notebook: Notebook) -> Bool {
   opaque
 
   failures = packages.filter(it => belongs(it, errand.cause, notebook))
   unshared = failures.filter(it => causes_over(it, notebook) == 1)
+  mended = failures.filter(it => errand.cause is some(cause) and would_pass(it, [cause]))
   errand.failing == failures.size
-    and are_the_smallest(errand.picks, if unshared.is_empty() { failures } else { unshared })
+    and (if errand.cause is some(cause) and name_a_file([cause]) {
+      errand.mended is some(count) and count == packages.count(it => would_pass(it, [cause]))
+    } else {
+      errand.mended is none
+    })
+    and are_the_smallest(
+      errand.picks,
+      if not mended.is_empty() {
+        mended
+      } else if unshared.is_empty() {
+        failures
+      } else {
+        unshared
+      },
+    )
 }
 
 fn smallest_failures(packages: [Package]) -> List<Package> {
@@ -51,8 +69,8 @@ fn smallest_failures(packages: [Package]) -> List<Package> {
   by_size[..min(pick_count, by_size.size)]
 }
 
-// A package with two causes may go on failing after a good fix, so it's only picked as a last
-// resort.
+// A package that would pass is the fairest test of a fix. Failing that, one with two causes may go
+// on failing after a good fix, so it's only picked as a last resort.
 fn errand_for(cause: Cause, packages: [Package], notebook: Notebook) -> Errand {
   claim result.cause == cause and is_right(result, packages, notebook)
 
@@ -60,8 +78,13 @@ fn errand_for(cause: Cause, packages: [Package], notebook: Notebook) -> Errand {
   unshared = covered.filter(it => notebook.cause_count(it) == 1)
   prove identical(covered, packages.filter(it => belongs(it, cause, notebook)))
   proof filter_all(unshared, it => it.outcome == :failing)
-  picks = smallest_failures(if unshared.is_empty() { covered } else { unshared })
-  Errand { cause, failing: covered.size, picks }
+  causes = [cause]
+  mended = covered.filter(it => is_mended_by(it, causes))
+  proof filter_all(mended, it => it.outcome == :failing)
+  picks = smallest_failures(
+    if not mended.is_empty() { mended } else if unshared.is_empty() { covered } else { unshared }
+  )
+  Errand { cause, failing: covered.size, mended: would_pass_count(packages, causes), picks }
 }
 
 fn errand_for_the_rest(packages: [Package], notebook: Notebook) -> Errand {
@@ -69,10 +92,10 @@ fn errand_for_the_rest(packages: [Package], notebook: Notebook) -> Errand {
 
   left = packages.filter(it => it.is_failing() and not notebook.covers(it))
   proof filter_none(left, it => causes_over(it, notebook) == 1)
-  Errand { cause: none, failing: left.size, picks: smallest_failures(left) }
+  Errand { cause: none, failing: left.size, mended: none, picks: smallest_failures(left) }
 }
 
-// The cause whose fix would mend the most packages comes first.
+// The cause with the most failures comes first.
 pub fn shortlist(packages: [Package], notebook: Notebook) -> List<Errand> {
   claim every errand in result { is_right(errand, packages, notebook) }
 

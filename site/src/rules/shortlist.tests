@@ -1,5 +1,5 @@
 import ./groups { Group }
-import ./samples { names, sample }
+import ./samples { failure, names, sample }
 
 fn few_packages() -> List<Package> {
   [
@@ -37,4 +37,22 @@ test "a cause's picks come from all of its groups, and one with no failures isn'
   errands = shortlist(few_packages(), notebook)
   expect errands.map(it => "{it.title()} {it.failing}: {names(it.picks).join(" ")}")
     == ["Dates 6: both small other"]
+}
+
+test "a cause's picks are those that it alone would make pass, even if they're shared or few" {
+  packages = [
+    failure("needs more", [:sphinx], [:html_index, :jar], lines: 1),
+    failure("large", [:sphinx], [:html_index], lines: 900),
+    failure("shared", [:sphinx, :gzip], [:html_index], lines: 5),
+    failure("needs both", [:sphinx, :gzip], [:html_index, :man_page], lines: 2),
+    failure("unshared", [:gzip], [:man_page, :jar], lines: 70),
+  ]
+  var notebook = Notebook {}
+  notebook.set_aside(Group.having([:sphinx]).with_file(:html_index), "Dates")
+  notebook.set_aside(Group.having([:gzip]).with_file(:man_page), "Times")
+  notebook.set_aside(Group.having([:sphinx, :gzip]), "Other")
+  errands = shortlist(packages, notebook)
+  expect errands.map(it => "{it.title()}: {names(it.picks).join(", ")}")
+    == ["Dates: shared, large", "Times: unshared", "Other: needs both, shared"]
+  expect errands.map(it => it.mended) == [2, 0, none]
 }

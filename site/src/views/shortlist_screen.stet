@@ -10,7 +10,9 @@ import ./tags { Swatch }
 fn summary(errand: Errand) -> Text {
   failures = errand.failing.with_noun("failure", "failures")
   cause = errand.cause else return "{failures} with no suspected cause"
-  "{failures} with {cause.groups.map(group => group.label()).join(", or ")}"
+  described = "{failures} with {cause.groups.map(group => group.label()).join(", or ")}"
+  mended = errand.mended else return described
+  "{described}; {mended.with_commas()} would pass"
 }
 
 fn as_text(errand: Errand) -> Text {
@@ -34,8 +36,9 @@ pub view Shortlist() {
       <hgroup>
         <h2>"Small packages to start with"</h2>
         <p>
-          "These are the smallest failures under each cause. Where there’s a choice, they’re under no "
-          "other, so they make a fair test of one fix. Open one to see how its builds differ."
+          "These are the smallest failures under each cause. Where there’s a choice, they’re ones that "
+          "its fix alone would make pass, or else are under no other cause, so they make a fair test of "
+          "one fix. Open one to see how its builds differ."
         </p>
       </hgroup>
       <button class="primary" on.click={copy_shortlist()}>
