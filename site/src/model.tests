@@ -6,6 +6,8 @@ import ./archive/archive
 import ./rules/facets { Facet }
 import ./rules/packages { Outcome, Package }
 import ./rules/ranking { promoted }
+import ./views/file_table { rows }
+import ./views/set_aside { choose }
 
 with test_tabs
 
@@ -19,19 +21,22 @@ table Common | facet: Facet {
 
 type Name = dates | paths | order
 
+// Where a step has a `row`, it chooses that file in the dialog.
 type Step =
   | narrow(Common, is_present: Bool)
   | narrow_to_lead
+  | narrow_to_row(nth: u8)
+  | remove(nth: u8)
   | clear
-  | set_aside_lead(Name)
-  | set_aside_list(Name)
+  | set_aside_lead(Name, row: u8?)
+  | set_aside_list(Name, row: u8?)
   | put_back(nth: u8)
   | revisit(nth: u8)
   | toggle_set_aside
   | undo
   | reload
 
-data Term { facet: Facet, is_present: Bool }
+type Term = facet(Facet, is_present: Bool) | file(path: Text)
 
 // The model's notebook is a flat list, with the entries of each cause next to each other.
 data Entry { name: Name, terms: List<Term> }
@@ -44,12 +49,59 @@ data Model {
   history: List<List<Entry>> = [],
 }
 
+fn paths(package: Package) -> List<Text> { package.differences.map(it => "{it.file.path}") }
+
 fn meets(package: Package, terms: [Term]) -> Bool {
-  terms.all(term => package.facets.has(term.facet) == term.is_present)
+  terms.all(term => match term {
+    :facet(facet, is_present) => package.facets.has(facet) == is_present
+    :file(path) => package.outcome == :failing and paths(package).has(path)
+  })
 }
 
+fn gets_through(package: Package, filter: [Term]) -> Bool {
+  filter.all(term => meets(package, [term]) or (term is :file(_) and package.outcome != :failing))
+}
+
+// Facets are written before files.
 fn joined(terms: [Term], more: [Term]) -> List<Term> {
-  terms.filter(term => more.all(other => other.facet != term.facet)) + more
+  kept = terms.filter(term => {
+    :facet(facet, _) = term else return true
+    not more.has(:facet(facet, true)) and not more.has(:facet(facet, false))
+  })
+
+  (kept + more).sorted_by(term => term is :file(_))
+}
+
+// Each file that differs, with how many packages differ in it, and how many in it alone.
+fn file_rows(packages: [Package]) -> List<(Text, Int, Int)> {
+  var found = Map<Text, (Int, Int)>()
+  for package in packages {
+    for path in paths(package) {
+      edit counts = found.get_or_insert(path, (0, 0))
+      counts.0 += 1
+      if package.differences.size == 1 { counts.1 += 1 }
+    }
+  }
+
+  found.map((path, counts) => (path, counts.0, counts.1)).sorted().sorted_by(row => -row.1)
+}
+
+fn written(row: (Text, Int, Int)) -> Text { "{row.0} {row.1} {row.2}" }
+
+// Crosses off the files that each of its groups names, and sees whether any is left.
+fn would_pass(package: Package, entries: [Entry]) -> Bool {
+  var left = paths(package)
+  for entry in entries {
+    if meets(package, entry.terms) { left.retain(path => not entry.terms.has(:file(path))) }
+  }
+
+  package.outcome == :failing and left.is_empty()
+}
+
+// It's empty unless a file is named.
+fn would_pass_figure(packages: [Package], entries: [Entry]) -> List<Text> {
+  if entries.all(entry => entry.terms.all(term => term is not :file(_))) { return [] }
+  ["{packages.count(it => would_pass(it, entries))} would pass"]
 }
 
 fn are_same(first: [Term], second: [Term]) -> Bool {
@@ -57,10 +109,15 @@ fn are_same(first: [Term], second: [Term]) -> Bool {
 }
 
 fn label(terms: [Term]) -> Text {
-  terms.map(it => "{if it.is_present { "" } else { "no " }}{it.facet.label}").join(" + ")
+  words = terms.map(term => match term {
+    :facet(facet, is_present) => "{if is_present { "" } else { "no " }}{facet.label}"
+    :file(path) => path
+  })
+
+  words.join(" + ")
 }
 
-fn having(facets: [Facet]) -> List<Term> { facets.map(facet => Term { facet, is_present: true }) }
+fn having(facets: [Facet]) -> List<Term> { facets.map(facet => Term.facet(facet, true)) }
 
 fn number(packages: [Package], outcome: Outcome) -> Text {
   packages.count(it => it.outcome == outcome).with_commas()
@@ -75,6 +132,8 @@ fn Model.names(self) -> List<Name> {
   names
 }
 
+fn Model.entries_of(self, name: Name) -> List<Entry> { @entries.filter(it => it.name == name) }
+
 fn Model.is_under(self, package: Package, name: Name) -> Bool {
   @entries.any(entry => entry.name == name and meets(package, entry.terms))
 }
@@ -83,10 +142,12 @@ fn Model.depth(self, package: Package) -> Int { Name.all.count(name => @is_under
 
 fn Model.unexplained(self) -> Text { number(@archive.filter(it => @depth(it) == 0), :failing) }
 
-fn Model.hidden_count(self) -> Int { @archive.count(it => meets(it, @filter) and @depth(it) > 0) }
+fn Model.hidden_count(self) -> Int {
+  @archive.count(it => gets_through(it, @filter) and @depth(it) > 0)
+}
 
 fn Model.listed(self) -> List<Package> {
-  @archive.filter(it => meets(it, @filter) and (@shows_set_aside or @depth(it) == 0))
+  @archive.filter(it => gets_through(it, @filter) and (@shows_set_aside or @depth(it) == 0))
 }
 
 fn Model.top_lead(self) -> List<Term>? { having((try promoted(@listed()).first()).facets) }
@@ -95,7 +156,7 @@ fn Model.top_lead(self) -> List<Term>? { having((try promoted(@listed()).first()
 fn Model.perform(edit self, tab: BrowserTab, step: Step) {
   match step {
     :narrow(common, is_present) => {
-      term = Term { facet: common.facet, is_present }
+      term = Term.facet(common.facet, is_present)
       if @filter.has(term) { return }
       tab.type("Narrow the list", label([term]))
       tab.click(css("[role=option]", text: label([term])))
@@ -106,21 +167,34 @@ fn Model.perform(edit self, tab: BrowserTab, step: Step) {
       tab.click("Narrow to {label(lead)}")
       @filter = joined(@filter, lead)
     }
+    :narrow_to_row(nth) => {
+      offered = file_rows(@listed())
+      if offered.is_empty() { return }
+      (path, failing, _) = offered[nth % offered.size]
+      if @filter.has(:file(path)) { return }
+      tab.click("Narrow to {path}")
+      expect tab.texts(css(".totals .failing")) == ["{failing} failing"]
+      @filter = joined(@filter, [:file(path)])
+    }
+    :remove(nth) => if not @filter.is_empty() {
+      tab.click("Remove: {label([@filter.remove(nth % @filter.size)])}")
+      tab.press("escape")
+    }
     :clear => if not @filter.is_empty() {
       tab.click("Clear")
       @filter = []
       @shows_set_aside = false
     }
-    :set_aside_lead(name) => if @top_lead() is some(lead) {
+    :set_aside_lead(name, row) => if @top_lead() is some(lead) {
       tab.click("Set aside {label(lead)}")
-      @set_aside(tab, Entry { name, terms: joined(@filter, lead) })
+      @set_aside(tab, Entry { name, terms: joined(@filter, lead) }, row)
     }
-    :set_aside_list(name) => if not @filter.is_empty() {
+    :set_aside_list(name, row) => if not @filter.is_empty() {
       has_failures = @listed().any(it => it.outcome == :failing)
       expect tab.is_disabled("Set aside this list") != has_failures
       if not has_failures { return }
       tab.click("Set aside this list")
-      @set_aside(tab, Entry { name, terms: @filter })
+      @set_aside(tab, Entry { name, terms: @filter }, row)
     }
     :put_back(nth) => if not @entries.is_empty() {
       @history.push(@entries)
@@ -153,7 +227,17 @@ fn Model.perform(edit self, tab: BrowserTab, step: Step) {
 }
 
 // Finishes the dialog, which has to promise the total that follows.
-fn Model.set_aside(edit self, tab: BrowserTab, entry: Entry) {
+fn Model.set_aside(edit self, tab: BrowserTab, take entry: Entry, row: u8?) {
+  offered = file_rows(@archive.filter(it => meets(it, entry.terms)))
+  expect rows(tab, ".chooser") == offered.map(written)
+  if row is some(nth) {
+    path = offered[nth % offered.size].0
+    if not entry.terms.has(:file(path)) {
+      choose(tab, path)
+      entry.terms.push(:file(path))
+    }
+  }
+
   before = @unexplained()
   line = if @names().has(entry.name) {
     "Joins your cause {entry.name.name}"
@@ -185,6 +269,11 @@ fn Model.expect_the_panel(self, tab: BrowserTab) {
   expect tab.texts(css(".cause .count"))
     == @names().map(name => "{failures.count(it => @is_under(it, name))} failing")
 
+  expect tab.texts(css(".cause .would-pass"))
+    == @names().flat_map(name => would_pass_figure(@archive, @entries_of(name)))
+  expect tab.texts(css(".all-fixed"))
+    == would_pass_figure(@archive, @entries).map(it => "{it} if every cause were fixed")
+
   explained = failures.count(it => @depth(it) > 0)
   shared = failures.count(it => @depth(it) > 1)
   note = "That’s {explained} in all, since {shared.with_noun("failure is", "failures are")} under "
@@ -206,6 +295,9 @@ fn Model.expect_the_list(self, tab: BrowserTab) {
   expect tab.is_visible("Include {@hidden_count().with_commas()} set aside")
     == (@hidden_count() > 0)
 
+  expect rows(tab) == file_rows(listed).map(written)
+  expect tab.count(css(".files-note")) == min(1, @filter.count(term => term is :file(_)))
+
   // The ranking is proved, so the model borrows it. The counts are its own.
   leads = promoted(listed).map(lead => having(lead.facets))
   shown = leads[..min(4, leads.size)]
@@ -217,24 +309,29 @@ fn Model.expect_the_list(self, tab: BrowserTab) {
   expect tab.texts(css(".facet .failing, .facet .passing"))
     == facets.flat_map(facet => four_counts(listed, having([facet])))
 
-  rows = tab.texts(css(".packages .name"))
-  expect rows.size == min(25, listed.size)
-  if rows.size > 0 {
-    expect tab.is_visible("1–{rows.size} of {listed.size.with_commas()}")
+  names = tab.texts(css(".packages .name"))
+  expect names.size == min(25, listed.size)
+  if names.size > 0 {
+    expect tab.is_visible("1–{names.size} of {listed.size.with_commas()}")
   }
 
-  expect rows.all(name => listed.any(it => it.name == name))
+  expect names.all(name => listed.any(it => it.name == name))
 }
 
 fn Model.expect_the_shortlist(self, tab: BrowserTab) {
   failures = @archive.filter(it => it.outcome == :failing).sorted_by(it => it.lines)
-  var errands = @names().map(name => ("{name.name}", failures.filter(it => @is_under(it, name))))
+  var errands = @names()
+    .map(name => ("{name.name}", failures.filter(it => @is_under(it, name)), @entries_of(name)))
   errands.sort_by(errand => -errand.1.size)
-  errands.push(("Still unexplained", failures.filter(it => @depth(it) == 0)))
+  errands.push(("Still unexplained", failures.filter(it => @depth(it) == 0), []))
   errands.retain(errand => not errand.1.is_empty())
   picks = errands.flat_map(errand => {
     is_all_shared = errand.1.all(it => @depth(it) > 1)
-    candidates = errand.1.filter(it => is_all_shared or @depth(it) <= 1)
+    var candidates = failures.filter(it => would_pass(it, errand.2))
+    if candidates.is_empty() {
+      candidates = errand.1.filter(it => is_all_shared or @depth(it) <= 1)
+    }
+
     candidates[..min(3, candidates.size)].map(it => it.name)
   })
 
@@ -242,6 +339,8 @@ fn Model.expect_the_shortlist(self, tab: BrowserTab) {
   expect tab.texts(css(".errand h3")) == errands.map(errand => errand.0)
   expect tab.texts(css(".errand .summary")).map(it => it.cut(' ').0.to_int())
     == errands.map(errand => some(Int(errand.1.size)))
+  expect tab.texts(css(".errand .summary")).map(it => it.split_text("; ").list()[1..].join(""))
+    == errands.map(errand => would_pass_figure(@archive, errand.2).join(""))
   expect tab.texts(css(".errand .name")) == picks
 }
 
@@ -261,14 +360,14 @@ test "the page agrees with a plain model while causes pile up on the same packag
   set_time_limit(240s)
   expect_agreement([
     :narrow(:cmake, true),
-    :set_aside_lead(:paths),
+    :set_aside_lead(:paths, none),
     :narrow(:sphinx, true),
     :toggle_set_aside,
-    :set_aside_list(:order),
+    :set_aside_list(:order, none),
     :narrow(:date_stamp, true),
-    :set_aside_list(:dates),
-    :set_aside_lead(:dates),
-    :set_aside_lead(:paths),
+    :set_aside_list(:dates, none),
+    :set_aside_lead(:dates, none),
+    :set_aside_lead(:paths, none),
     :revisit(0),
     :put_back(0),
     :narrow(:build_path, false),
@@ -280,12 +379,34 @@ test "the page agrees with a plain model while causes pile up on the same packag
   ])
 }
 
+test "the page agrees with a plain model while groups with and without files overlap" {
+  set_time_limit(240s)
+  expect_agreement([
+    :narrow(:sphinx, true),
+    :set_aside_list(:dates, 0),
+    :toggle_set_aside,
+    :narrow_to_row(1),
+    :narrow_to_row(0),
+    :set_aside_list(:paths, 2),
+    :narrow_to_row(0),
+    :set_aside_lead(:paths, none),
+    :remove(0),
+    :set_aside_lead(:order, 1),
+    :set_aside_lead(:dates, none),
+    :revisit(0),
+    :remove(1),
+    :put_back(0),
+    :undo,
+    :reload,
+  ])
+}
+
 fn some_step(edit rng: Rng) -> Step {
   name = Name.all[rng.below(Name.all.size)]
   match rng.below(14) {
     0..=2 => :narrow(Common.all[rng.below(Common.all.size)], rng.chance(0.7))
-    3..=4 => :set_aside_lead(name)
-    5..=6 => :set_aside_list(name)
+    3..=4 => :set_aside_lead(name, none)
+    5..=6 => :set_aside_list(name, none)
     7 => :narrow_to_lead
     8 => :clear
     9 => :put_back(u8(rng.below(256)))
@@ -301,7 +422,26 @@ fn some_step(edit rng: Rng) -> Step {
 test "the page agrees with a plain model on random walks" {
   set_time_limit(240s)
   var rng = random.new(each(1..=4))
-  var steps: List<Step> = [:set_aside_lead(:dates)]
+  var steps: List<Step> = [:set_aside_lead(:dates, none)]
   for _ in 0..12 { steps.push(some_step(edit rng)) }
+  expect_agreement(steps)
+}
+
+fn some_step_with_files(edit rng: Rng) -> Step {
+  (name, nth) = (Name.all[rng.below(Name.all.size)], u8(rng.below(3)))
+  match rng.below(10) {
+    0..=1 => :narrow_to_row(nth)
+    2 => :remove(nth)
+    3 => :set_aside_lead(name, nth)
+    4 => :set_aside_list(name, nth)
+    else => some_step(edit rng)
+  }
+}
+
+test "the page agrees with a plain model on random walks that name files" {
+  set_time_limit(240s)
+  var rng = random.new(each(1..=4))
+  var steps: List<Step> = [:set_aside_lead(:dates, 0)]
+  for _ in 0..12 { steps.push(some_step_with_files(edit rng)) }
   expect_agreement(steps)
 }
