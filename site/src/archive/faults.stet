@@ -39,12 +39,7 @@ pub const faults: List<Fault> = [
   Fault {
     needs: [:maven, :file_times],
     chance: 0.9,
-    difference: differ(
-      :jar,
-      "Modified  Name\nVALUE  META-INF/MANIFEST.MF",
-      "09:14:02",
-      "15:37:48",
-    ),
+    difference: differ(:jar, "Modified  Name\nVALUE  META-INF/MANIFEST.MF", "09:14:02", "15:37:48"),
   },
   Fault {
     needs: [:gettext, :help2man],

@@ -28,6 +28,7 @@ pub spec fn name_a_file(causes: [Cause]) -> Bool {
 
 pub fn is_mended_by(package: Package, causes: [Cause]) -> Bool {
   claim result == would_pass(package, causes)
+  claim if result { name_a_file(causes) }
 
   package.is_failing() and not package.differences.is_empty() and package.differences.all(it => {
     causes.any(cause => cause.groups.any(group => group.files.has(it.file) and group.has(package)))

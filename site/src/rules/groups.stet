@@ -81,6 +81,19 @@ pub fn Group.keeps(self, package: Package) -> Bool {
   if package.is_failing() { @has(package) } else { @is_met_by(package) }
 }
 
+// A file never takes a passing or an untested package out of the list, and with no file, only the
+// facets matter.
+pub proof fn files_only_touch_failures(group: Group, package: Package) {
+  spec has_the_facets = meets(package, group.conditions)
+  claim if package.outcome != :failing and group.files.size > 0 {
+    not group.has(package) and group.keeps(package) == has_the_facets
+  }
+
+  claim if group.files.size == 0 {
+    group.has(package) == has_the_facets and group.keeps(package) == has_the_facets
+  }
+}
+
 pub fn Group.members(self, packages: [Package]) -> List<Package> {
   claim result == packages.filter(package => is_in(package, self))
 

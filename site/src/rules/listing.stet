@@ -4,7 +4,7 @@ import ./counts { Counts, are_exact, has_each, tally }
 import ./differences { what_differs }
 import ./facets { Facet }
 import ./files { File }
-import ./groups { Group, is_in, is_kept_by }
+import ./groups { Group, is_in, is_kept_by, meets }
 import ./packages { Outcome, Package, fails_in }
 import ./progress { progress }
 
@@ -83,12 +83,41 @@ pub proof fn list_agrees_with_the_total(archive: [Package], notebook: Notebook) 
 // Narrowing to a row of "What differs" leaves as many failures as it said, and drops nothing else.
 pub proof fn narrowing_to_a_file_keeps_its_count(archive: [Package], scope: Scope, file: File) {
   spec before = listing(archive, scope).packages
-  spec after = listing(archive, Scope { ..scope, filter: scope.filter.with_file(file) }).packages
-  claim every row in what_differs(before) {
-    if row.file == file { tally(after).failing == row.failing }
+  claim if scope.filter.with_file(file) returns filter {
+    after = listing(archive, Scope { ..scope, filter }).packages
+    after == before.filter(it => it.outcome != :failing or fails_in(it, file))
+      and every row in what_differs(before) {
+        if row.file == file { tally(after).failing == row.failing }
+      }
   }
 
+  if scope.filter.with_file(file) returns filter { list_with_a_file(archive, scope, filter, file) }
+}
+
+proof fn list_with_a_file(archive: [Package], scope: Scope, filter: Group, file: File) {
+  require every it: Package {
+    is_kept_by(it, filter)
+      == (is_kept_by(it, scope.filter) and (it.outcome != :failing or fails_in(it, file)))
+  }
+
+  spec narrowed = Scope { ..scope, filter }
+  spec before = listing(archive, scope).packages
+  spec after = listing(archive, narrowed).packages
   claim after == before.filter(it => it.outcome != :failing or fails_in(it, file))
+  claim tally(after).failing == before.count(it => fails_in(it, file))
+
+  filter_twice(
+    archive,
+    it => is_listed(it, scope),
+    it => it.outcome != :failing or fails_in(it, file),
+  )
+  filter_same(
+    archive,
+    it => is_listed(it, narrowed),
+    it => is_listed(it, scope) and (it.outcome != :failing or fails_in(it, file)),
+  )
+  counts_in_the_list(archive, narrowed, it => it.outcome == :failing)
+  counts_in_the_list(archive, scope, it => fails_in(it, file))
 }
 
 // Narrowing to a lead lists just the packages that it was counted with. That's also the group that
@@ -112,6 +141,10 @@ pub proof fn narrowing_keeps_the_counts(
   }
 
   claim tally(listing(archive, Scope { ..scope, filter }).packages) == counts.having
+
+  prove every it: Package {
+    meets(it, filter.conditions) == (meets(it, scope.filter.conditions) and has_each(it, facets))
+  }
 
   narrowed_count(archive, scope, filter, facets, :failing)
   narrowed_count(archive, scope, filter, facets, :passing)

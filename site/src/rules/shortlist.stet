@@ -27,30 +27,30 @@ spec fn are_the_smallest(picks: [Package], candidates: [Package]) -> Bool {
     }
 }
 
-// It counts all of its cause's failures, and those that it alone would make pass. It picks from the
-// latter if there are any, and otherwise from those that have no other cause, if any do.
+// Of a cause's failures, those that it alone would make pass, if there are any. Otherwise it's
+// those that have no other cause, if any do.
+spec fn best_tests(failures: [Package], cause: Cause, notebook: Notebook) -> [Package] {
+  mended = failures.filter(it => would_pass(it, [cause]))
+  unshared = failures.filter(it => causes_over(it, notebook) == 1)
+  if not mended.is_empty() { mended } else if not unshared.is_empty() { unshared } else { failures }
+}
+
+// It counts all of its cause's failures and those that would pass, and picks from the best tests.
 spec fn is_right(errand: Errand, packages: [Package], notebook: Notebook) -> Bool {
   opaque
 
   failures = packages.filter(it => belongs(it, errand.cause, notebook))
-  unshared = failures.filter(it => causes_over(it, notebook) == 1)
-  mended = failures.filter(it => errand.cause is some(cause) and would_pass(it, [cause]))
   errand.failing == failures.size
-    and (if errand.cause is some(cause) and name_a_file([cause]) {
-      errand.mended is some(count) and count == packages.count(it => would_pass(it, [cause]))
+    and if errand.cause is some(cause) {
+      are_the_smallest(errand.picks, best_tests(failures, cause, notebook))
+        and if name_a_file([cause]) {
+          errand.mended is some(count) and count == packages.count(it => would_pass(it, [cause]))
+        } else {
+          errand.mended is none
+        }
     } else {
-      errand.mended is none
-    })
-    and are_the_smallest(
-      errand.picks,
-      if not mended.is_empty() {
-        mended
-      } else if unshared.is_empty() {
-        failures
-      } else {
-        unshared
-      },
-    )
+      are_the_smallest(errand.picks, failures) and errand.mended is none
+    }
 }
 
 fn smallest_failures(packages: [Package]) -> List<Package> {
@@ -71,27 +71,36 @@ fn smallest_failures(packages: [Package]) -> List<Package> {
 
 // A package that would pass is the fairest test of a fix. Failing that, one with two causes may go
 // on failing after a good fix, so it's only picked as a last resort.
+fn picks_for(cause: Cause, failures: [Package], notebook: Notebook) -> List<Package> {
+  proved require every it in failures { it.outcome == :failing }
+  claim are_the_smallest(result, best_tests(failures, cause, notebook))
+
+  causes = [cause]
+  mended = failures.filter(it => is_mended_by(it, causes))
+  prove identical(mended, failures.filter(it => would_pass(it, [cause])))
+  proof filter_all(mended, it => it.outcome == :failing)
+  if not mended.is_empty() { return smallest_failures(mended) }
+
+  unshared = failures.filter(it => notebook.cause_count(it) == 1)
+  prove identical(unshared, failures.filter(it => causes_over(it, notebook) == 1))
+  proof filter_all(unshared, it => it.outcome == :failing)
+  proof filter_all(failures, it => it.outcome == :failing)
+  smallest_failures(if unshared.is_empty() { failures } else { unshared })
+}
+
 fn errand_for(cause: Cause, packages: [Package], notebook: Notebook) -> Errand {
   claim result.cause == cause and is_right(result, packages, notebook)
 
   covered = packages.filter(it => it.is_failing() and cause.covers(it))
-  unshared = covered.filter(it => notebook.cause_count(it) == 1)
   prove identical(covered, packages.filter(it => belongs(it, cause, notebook)))
-  proof filter_all(unshared, it => it.outcome == :failing)
-  causes = [cause]
-  mended = covered.filter(it => is_mended_by(it, causes))
-  proof filter_all(mended, it => it.outcome == :failing)
-  picks = smallest_failures(
-    if not mended.is_empty() { mended } else if unshared.is_empty() { covered } else { unshared }
-  )
-  Errand { cause, failing: covered.size, mended: would_pass_count(packages, causes), picks }
+  mended = would_pass_count(packages, [cause])
+  Errand { cause, failing: covered.size, mended, picks: picks_for(cause, covered, notebook) }
 }
 
 fn errand_for_the_rest(packages: [Package], notebook: Notebook) -> Errand {
   claim result.cause is none and is_right(result, packages, notebook)
 
   left = packages.filter(it => it.is_failing() and not notebook.covers(it))
-  proof filter_none(left, it => causes_over(it, notebook) == 1)
   Errand { cause: none, failing: left.size, mended: none, picks: smallest_failures(left) }
 }
 

@@ -58,7 +58,9 @@ pub view FileChooser(group: Group, edit chosen: File?) {
     <FileTable packages={group.members(browsing.all_packages)}>
       view name(file) {
         if group.files.has(file) {
-          <span class="choice fixed"><FileTag file={file}/><span class="badge">"in the group"</span></span>
+          <span class="choice fixed">
+            <FileTag file={file}/><span class="badge">"in the group"</span>
+          </span>
         } else {
           <ChooseButton file={file} chosen={edit @chosen}/>
         }
@@ -74,7 +76,11 @@ view ChooseButton(file: File, edit chosen: File?) {
     class="plain row-link choice"
     aria-label="Only those that differ in {file.path}"
     aria-pressed={@chosen == file}
-    on.click={if event.click_count <= 1 { @chosen = if @chosen == file { none } else { file } }}
+    on.click={
+      if event.click_count <= 1 {
+        @chosen = if @chosen == file { none } else { file }
+      }
+    }
   >
     <FileTag file={file}/>
     if @chosen == file { <Icon name={icons.check}/> }

@@ -44,7 +44,10 @@ pub view PackageDialog() {
       <Facts package={package}/>
       <p class="muted">{explanation(package.outcome)}</p>
       if package.is_failing() {
-        <diff_view.Files files={package.differences.map(it => compared(it, package.name))} layout={:inline}/>
+        <diff_view.Files
+          files={package.differences.map(it => compared(it, package.name))}
+          layout={:inline}
+        />
       }
     </div>
   </Dialog>
