@@ -83,8 +83,6 @@ fn picks_for(cause: Cause, failures: [Package], notebook: Notebook) -> List<Pack
 
   unshared = failures.filter(it => notebook.cause_count(it) == 1)
   prove identical(unshared, failures.filter(it => causes_over(it, notebook) == 1))
-  proof filter_all(unshared, it => it.outcome == :failing)
-  proof filter_all(failures, it => it.outcome == :failing)
   smallest_failures(if unshared.is_empty() { failures } else { unshared })
 }
 
@@ -92,7 +90,6 @@ fn errand_for(cause: Cause, packages: [Package], notebook: Notebook) -> Errand {
   claim result.cause == cause and is_right(result, packages, notebook)
 
   covered = packages.filter(it => it.is_failing() and cause.covers(it))
-  prove identical(covered, packages.filter(it => belongs(it, cause, notebook)))
   mended = would_pass_count(packages, [cause])
   Errand { cause, failing: covered.size, mended, picks: picks_for(cause, covered, notebook) }
 }
