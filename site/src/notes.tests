@@ -282,6 +282,20 @@ test "a notebook that was saved before keeps its names, colors and groups" {
   expect tab.texts(css(".cause .count")) == ["162 failing"]  // That's 162 - 6, and Jam's 6.
 }
 
+test "a saved group keeps its files, and one with an unknown file isn't read as a wider group" {
+  tab = open_tab("/")
+  group = `{"conditions": [{"facet": "pdftex"}], "files": ["pdf_manual"]}`
+  text = `{"causes": [{"name": "IDs", "color": 0, "groups": [` + group + `]}]}`
+  tab.store(:local, "notebook", text)
+  tab.reload()
+  expect tab.texts(css(".cause .group")) == ["pdfTeX + doc/*/manual.pdf"]
+  expect unexplained(tab) == "829"
+
+  tab.store(:local, "notebook", text.replace("pdf_manual", "epub_manual"))
+  tab.reload()
+  expect tab.has_text(css(".causes"), "Your saved causes couldn’t be read")
+}
+
 test "a change that can't be saved is reported, and is saved along with the next" {
   tab = open_tab("/")
   tab.set_storage_full(true)
