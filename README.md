@@ -3,8 +3,9 @@
 A package browser for volunteers who check that software builds identically twice. It lists 4,000 made-up packages, and promotes the build tools, helpers and symptoms that go most with failure, alone or in pairs. Nine faults are planted in the archive, and the ranking has to find them without being told.
 
 1. **Read the leads.** Point at one to see its packages on the map, or narrow the list to it. Back undoes a narrowing, and a link keeps it.
-2. **Set a group aside** under a suspected cause, and see what stands out next. Click a cause to rename it, or its group to list it again. Causes are saved in your browser.
-3. **Open the shortlist** for up to three small packages per cause. Each shows how its two builds differ.
+2. **See what differs.** Choose a file to list only the failures that differ in it.
+3. **Set a group aside** under a suspected cause, and see what stands out next. Name a file to see how many packages its fix would make pass. Click a cause to rename it, or its group to list it again. Causes are saved in your browser.
+4. **Open the shortlist** for up to three small packages per cause. Each shows how its two builds differ.
 
 It's written in Stet, whose pages are experimental, and it has only been tried in Chromium. It has no server.
 
@@ -35,7 +36,12 @@ It's written in Stet, whose pages are experimental, and it has only been tried i
 - **A symptom comes from a scan of one build,** so a passing package can show one. Otherwise every symptom would go perfectly with failure.
 - **A score** is the failure rate with a facet minus the rate without it, in points, times n / (n + 30). Here n is the number of tested packages on the smaller side. A lead scores at least 10, and a pair has to outscore both of its halves. This ranks hunches, and isn't a test of significance.
 - **An open dialog follows another tab's changes.** “Put everything back” asks again if the number of causes changes, and stops asking if there are none. A suggestion that hasn't been edited is renumbered. Rename gives its warning as soon as this tab hears of the change, and also stays open if another tab has taken the new name.
-- **If the saved causes can't be read,** the page says so and starts with none. At the next save, their text is kept in the browser's storage as "notebook.unread".
+- **The dialog's rows hold still** when a file is chosen there, so that she can switch to another. They count the group as it came, including failures that are set aside already. A list that's set aside with one more file stays open, to show what's left of it.
+- **A file that's in the filter keeps its row,** which is marked, and choosing it again does nothing. Files are chosen from their rows, and aren't offered in the filter's field.
+- **Listing a group that names files** makes it the filter, so the passing and untested packages that meet its facets are listed too.
+- **A failure with no known difference never counts as “would pass”.** The made-up archive has none.
+- **The shortlist's causes are in order of their failures,** and not of how many would pass.
+- **If the saved causes can't be read,** the page says so and starts with none. At the next save, their text is kept in the browser's storage as "notebook.unread". That includes a saved file that the page doesn't know. A release from before files ignores them, and so reads such a group as a wider one.
 
 ## The rules, and how they're checked
 
@@ -43,10 +49,19 @@ These are proved for any packages and causes, and of the functions in site/src/r
 
 **The list and its counts**
 
-- The list has just the packages that meet the filter, less those that are set aside, unless they're included.
+- The list has just the packages that meet the filter, less those that are set aside, unless they're included. The filter's files drop only failures.
 - Every lead and every ranked facet has its exact failing and passing counts in the list that it's given, both with it and without it. An untested package changes none of those counts.
 - Narrowing to a lead keeps the filter, and gives a list with the lead's “With” counts.
 - The map marks as many squares as the list has packages, and lights as many as are both listed and in the lead.
+
+**Files**
+
+- “What differs” has one row for each file that a failure differs in, and no other. Both of its counts are exact, and the rows go by the first count and then by path.
+- Narrowing to a row leaves exactly as many failures as the row said, and drops no passing or untested package.
+- A group that names files has just the failures that meet its facets and differ in all of them. Groups are the same only if their files are.
+- A “would pass” figure counts just the failures whose every differing file is accounted for by the causes that it's given, each once. There's a figure just when one of those names a file.
+- A cause's figure is no more than its failures, or than the figure for every cause. That in turn is no more than the number explained.
+- With no file, a group or a filter goes by its facets alone, and nothing would pass. That the page's figures are then the same as before files is only tested.
 
 **Leads and facets**
 
@@ -70,17 +85,18 @@ These are proved for any packages and causes, and of the functions in site/src/r
 **The shortlist**
 
 - Every pick fails, and is under the cause that it's listed for, or under none if it's listed as unexplained.
-- A cause's picks are the three smallest of its failures that have no other cause, or all of those if there are fewer. Only if there are none do they come from its shared failures. None is picked twice for a cause.
-- Each cause that has a failure is listed with its exact count, and so are the unexplained failures.
+- A cause's picks are the three smallest of the failures that it alone would make pass, or all of those if there are fewer. If it would make none pass, they're picked in the same way from its failures that have no other cause. Only if there are none do they come from its shared failures. None is picked twice for a cause.
+- Each cause that has a failure is listed with its exact count, and so are the unexplained failures. One that names a file also has its exact “would pass” figure.
 
 **Where the proofs stop**
 
 - They cover calls that return. A score's arithmetic could overflow at tens of millions of packages.
-- They don't cover what browsing.stet, notes.stet and the views pass to the rules, or what's drawn from the answers. site/src/model.tests checks that. It narrows, sets aside, puts back, undoes and reloads, and after each step compares the totals, causes, leads, facet counts and table with a plain model. It ends by comparing the shortlist.
+- They don't cover what browsing.stet, notes.stet and the views pass to the rules, or what's drawn from the answers. site/src/model.tests checks that. It narrows and sets aside, with and without files, and puts back, undoes and reloads. After each step it compares the totals, causes, “would pass” figures, leads, facet counts and tables with a plain model. It ends by comparing the shortlist.
 
 These are only tested:
 
 - Undo, what putting everything back does, saving, two tabs at once, addresses, finding a facet by its name, the words of a suggested name and the made-up archive.
+- Choosing a file in the dialog, and that a package's diff shows each file under its own path.
 - What the dialogs say, where their focus starts, and that Rename stays open when it's refused.
 - The order of the shortlist's causes, and that each comes once.
 - The order and colors of the map's squares, how rates, gaps and negative scores are rounded, and how numbers and groups are written.
@@ -90,7 +106,7 @@ No rule is left to a check at run time.
 
 ## The code
 
-In site/src, rules/ has the plain functions and their claims, and archive/ makes up the packages. browsing.stet and notes.stet hold the state, and views/ draws it.
+In site/src, rules/ has the plain functions and their claims, and archive/ makes up the packages. rules/files.stet lists the files that can differ, whose names are in links and saved causes. browsing.stet and notes.stet hold the state, and views/ draws it.
 
 The page uses Stet's look, data table, diff view, undo, icons, dialogs, toasts, tabs, tooltips and MultiSelect. It leaves these parts out:
 
