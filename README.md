@@ -27,6 +27,9 @@ It's written in Stet, whose pages are experimental, and it has only been tried i
 - **A group that names files has only failures:** those that meet its facets and differ in all of its files. The filter's files go with a list or a lead that's set aside, and the dialog lets her choose one more. Groups that differ only in their files are different groups.
 - **A failure “would pass” when every file that differs in it is accounted for.** A group accounts for the files that it names, in its own packages only. A cause that names a file shows how many would pass by its own groups, and the panel then shows how many would by all groups together. “Unexplained” still means under no cause.
 - **If a cause alone would make some failures pass, its picks are the three smallest of those,** whatever other causes they're under.
+- **A failure can be taken out of a cause,** by “Not this cause” in its details, which asks nothing. It's then no longer under that cause, whichever of the cause's groups it's in, now or added later. The groups don't change, and nor do the causes that any other package is under. “Return it” leaves everything as it was before. Each is one step of Undo, and changes nothing if another tab has removed or renamed the cause.
+- **A cause shows “N taken out”,** with their names from A to Z on the panel, and at the end of its summary on the shortlist. With every failure taken out, it stays on the panel with 0 failing, and isn't on the shortlist.
+- **A taking out is forgotten** once putting back leaves the cause no group that the package is in. Otherwise it lasts through a rename and a reload, and shows in other tabs.
 
 ## What the spec left open
 
