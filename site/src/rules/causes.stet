@@ -1,19 +1,25 @@
-// The volunteer's suspected causes, and the groups that she has set aside under each.
+// The volunteer's suspected causes, the groups that she has set aside under each, and the failures
+// that she has taken out again.
 import json { Json }
 import unicode
 import ./groups { Group, are_alike, is_in }
 import ./packages { Package }
 
 // A cause keeps its `color` when others are removed, so that it can be recognized on the map.
-pub data Cause { name: Text, color: Size, groups: List<Group> }
+// `taken_out` has the names of failures that aren't under it, whichever of its groups they're in.
+pub data Cause { name: Text, color: Size, groups: List<Group>, taken_out: List<Text> = [] }
 pub Cause is Json
 
 pub data Notebook { causes: List<Cause> = [] }
 pub Notebook is Json
 
 // The claims use these, and not the methods below, so a slip in a method can't change them.
+pub spec fn is_taken_out(package: Package, cause: Cause) -> Bool {
+  package.outcome == :failing and any name in cause.taken_out { name == package.name }
+}
+
 pub spec fn is_under(package: Package, cause: Cause) -> Bool {
-  any group in cause.groups { is_in(package, group) }
+  not is_taken_out(package, cause) and any group in cause.groups { is_in(package, group) }
 }
 
 pub spec fn is_set_aside(package: Package, notebook: Notebook) -> Bool {
@@ -24,10 +30,16 @@ pub spec fn causes_over(package: Package, notebook: Notebook) -> Int {
   notebook.causes.count(cause => is_under(package, cause))
 }
 
+pub fn Cause.leaves_out(self, package: Package) -> Bool {
+  claim result == is_taken_out(package, self)
+
+  package.is_failing() and @taken_out.has(package.name)
+}
+
 pub fn Cause.covers(self, package: Package) -> Bool {
   claim result == is_under(package, self)
 
-  @groups.any(group => group.has(package))
+  @groups.any(group => group.has(package)) and not @leaves_out(package)
 }
 
 pub fn Notebook.covers(self, package: Package) -> Bool {
@@ -57,6 +69,11 @@ pub fn Notebook.position_of(self, name: Str) -> Size? {
 
   wanted = unicode.name_key(name)
   @causes.find_where(cause => unicode.name_key(cause.name) == wanted)
+}
+
+// Whether the package would stay out if one of its groups were set aside under this name.
+pub spec fn is_kept_out(package: Package, notebook: Notebook, name: Str) -> Bool {
+  notebook.position_of(name) is some(named) and is_taken_out(package, notebook.causes[named])
 }
 
 // A proof's text has no limit, but no cause could have a name that's too long to hold.
@@ -109,11 +126,13 @@ pub fn Notebook.from_saved(text: Str) -> Notebook? {
   notebook
 }
 
+// Joining two that have taken out different packages would change what's set aside, so the second
+// of those is numbered instead.
 fn Notebook.merge(edit self, cause: Cause) {
-  if @position_of(cause.name) is some(at) {
+  if @position_of(cause.name) is some(at) and @causes[at].taken_out == cause.taken_out {
     @causes[at].groups.extend(cause.groups)
   } else {
-    @causes.push(cause)
+    @causes.push(Cause { ..cause, name: @unused_name(cause.name) })
   }
 }
 
@@ -138,7 +157,8 @@ fn Notebook.unused_color(self) -> Size {
 // Adds the group to the cause that has this name, or else to a new one.
 pub fn Notebook.set_aside(edit self, group: Group, name: Str) {
   claim every package: Package {
-    is_set_aside(package, self) == (is_set_aside(package, old self) or is_in(package, group))
+    is_added = is_in(package, group) and not is_kept_out(package, old self, name)
+    is_set_aside(package, self) == (is_set_aside(package, old self) or is_added)
   }
 
   // The group goes under the cause that was named, once, and no other cause changes.
@@ -155,6 +175,7 @@ pub fn Notebook.set_aside(edit self, group: Group, name: Str) {
       and @causes == before + [added]
       and added.name == unicode.trim(name)
       and added.groups == [group]
+      and added.taken_out.is_empty()
       and every other in before { other.color != added.color }
   }
 
@@ -237,4 +258,86 @@ pub fn Notebook.rename(edit self, name: Str, new_name: Str) {
   at = @position_of(name) else fail RenameRefused {}
   if @is_name_taken(new_name, name) { fail RenameRefused {} }
   @causes[at].name = unicode.trim(new_name)
+}
+
+// The cause has gone or been renamed, or there's nothing to take out of it or to return.
+pub data NothingToChange {}
+
+spec fn is_still(cause: Cause, seen: Cause) -> Bool {
+  cause.name == seen.name and cause.color == seen.color
+}
+
+// Finds a cause that she was shown. The color tells it from another that has since taken its name.
+fn Notebook.position_of_seen(self, seen: Cause) -> Size? {
+  claim result == @causes.find_where(cause => is_still(cause, seen))
+
+  @causes.find_where(cause => cause.name == seen.name and cause.color == seen.color)
+}
+
+// Each cause has the same packages under it as before, apart from this one.
+spec fn spares_the_others(package: Package, before: [Cause], after: [Cause]) -> Bool {
+  after.size == before.size and every at in 0..before.size {
+    every other: Package {
+      other.name == package.name or is_under(other, after[at]) == is_under(other, before[at])
+    }
+  }
+}
+
+pub fn Notebook.take_out(edit self, package: Package, seen: Cause) {
+  spec before = old @causes
+  claim if old @position_of_seen(seen) is some(at)
+      and package.outcome == :failing
+      and is_under(package, before[at]) {
+    taken_out = before[at].taken_out + [package.name]
+    succeeds
+      and @causes == before.with_item_at(at, Cause { ..before[at], taken_out })
+      and not is_under(package, @causes[at])
+  } else {
+    fails and @causes == before
+  }
+
+  claim spares_the_others(package, before, @causes)
+  claim if has_distinct_names(old self) { has_distinct_names(self) }
+
+  at = @position_of_seen(seen) else fail NothingToChange {}
+  if not package.is_failing() or not @causes[at].covers(package) { fail NothingToChange {} }
+  @causes[at].taken_out.push(package.name)
+}
+
+pub fn Notebook.return_package(edit self, package: Package, seen: Cause) {
+  spec before = old @causes
+  claim if old @position_of_seen(seen) is some(at) and is_taken_out(package, before[at]) {
+    taken_out = before[at].taken_out.filter(name => name != package.name)
+    succeeds
+      and @causes == before.with_item_at(at, Cause { ..before[at], taken_out })
+      and not is_taken_out(package, @causes[at])
+  } else {
+    fails and @causes == before
+  }
+
+  claim spares_the_others(package, before, @causes)
+  claim if has_distinct_names(old self) { has_distinct_names(self) }
+
+  at = @position_of_seen(seen) else fail NothingToChange {}
+  if not @causes[at].leaves_out(package) { fail NothingToChange {} }
+  @causes[at].taken_out.retain(name => name != package.name)
+}
+
+// A claim can't call a method that edits, so it calls these.
+fn after_taking_out(notebook: Notebook, package: Package, seen: Cause) -> Notebook? {
+  var after = notebook
+  after.take_out(package, seen) catch NothingToChange(_) { return none }
+  after
+}
+
+fn after_returning(notebook: Notebook, package: Package, seen: Cause) -> Notebook? {
+  var after = notebook
+  after.return_package(package, seen) catch NothingToChange(_) { return none }
+  after
+}
+
+pub proof fn returning_reverses_taking_out(notebook: Notebook, package: Package, seen: Cause) {
+  claim if after_taking_out(notebook, package, seen) is some(after) {
+    after_returning(after, package, seen) == notebook
+  }
 }

@@ -1,3 +1,5 @@
+import ./samples { sample }
+
 const sphinx = Group.having([:sphinx])
 const gzip = Group.having([:gzip])
 
@@ -56,4 +58,57 @@ test "saved causes that share a name are read as the first, with the groups of b
 
   expect Notebook.from_saved(json.encode(saved))
     == Notebook { causes: [Cause { name: "Dates", color: 4, groups: [sphinx, gzip] }, paths] }
+}
+
+const page = sample("page", :failing, [:sphinx])
+const zipped = sample("zipped", :failing, [:sphinx, :gzip])
+
+fn with_sphinx_under(names: [Str]) -> Notebook {
+  var notebook = Notebook {}
+  for name in names { notebook.set_aside(sphinx, name) }
+  notebook
+}
+
+test "a failure is taken out of one cause, with its later groups, until it's returned" {
+  var notebook = with_sphinx_under(["Dates", "Paths"])
+  dates = copy notebook.causes[0]
+  notebook.take_out(zipped, dates)
+  notebook.set_aside(gzip, "Dates")
+  expect notebook.causes.map(cause => cause.covers(zipped)) == [false, true]
+  expect notebook.cause_count(page) == 2
+
+  notebook.return_package(zipped, dates)
+  expect notebook.causes[0] == Cause { name: "Dates", color: 0, groups: [sphinx, gzip] }
+}
+
+test "only a failure that's under the cause can be taken out, and only such a one returned" {
+  var notebook = with_sphinx_under(["Dates"])
+  dates = copy notebook.causes[0]
+  notebook.take_out(page, dates)
+  for package in [
+    page,
+    sample("passes", :passing, [:sphinx]),
+    sample("unknown", :untested, [:sphinx]),
+    sample("elsewhere", :failing, [:gzip]),
+  ] {
+    expect notebook.take_out(package, dates) fails NothingToChange {}
+  }
+
+  expect notebook.return_package(zipped, dates) fails NothingToChange {}
+  expect notebook.causes == [Cause { ..dates, taken_out: ["page"] }]
+}
+
+test "a cause that has taken another's name isn't mistaken for it" {
+  var notebook = with_sphinx_under(["Dates", "Paths"])
+  dates = copy notebook.causes[0]
+  notebook.rename("Dates", "Times")
+  notebook.rename("Paths", "Dates")
+  expect notebook.take_out(page, dates) fails NothingToChange {}
+}
+
+test "saved causes that share a name stay apart if they've taken out different packages" {
+  first = Cause { name: "Dates", color: 0, groups: [sphinx], taken_out: ["zipped"] }
+  second = Cause { name: "dates", color: 1, groups: [gzip] }
+  expect Notebook.from_saved(json.encode(Notebook { causes: [first, second] }))
+    == Notebook { causes: [first, Cause { ..second, name: "dates 2" }] }
 }

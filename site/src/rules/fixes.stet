@@ -1,13 +1,15 @@
 // Which failures would pass if some causes were fixed.
-import ./causes { Cause, Notebook, is_set_aside, is_under }
+import ./causes { Cause, Notebook, is_set_aside, is_taken_out, is_under }
 import ./files { File }
 import ./groups { is_in }
 import ./packages { Package }
 
-// A group accounts for the files that it names, in its own packages only.
+// A group accounts for the files that it names, in its own packages only. Those leave out any that
+// were taken out of its cause.
 spec fn is_accounted_for(file: File, package: Package, causes: [Cause]) -> Bool {
   any cause in causes {
-    any group in cause.groups { group.files.has(file) and is_in(package, group) }
+    not is_taken_out(package, cause)
+      and any group in cause.groups { group.files.has(file) and is_in(package, group) }
   }
 }
 
@@ -31,7 +33,10 @@ pub fn is_mended_by(package: Package, causes: [Cause]) -> Bool {
   claim if result { name_a_file(causes) }
 
   package.is_failing() and not package.differences.is_empty() and package.differences.all(it => {
-    causes.any(cause => cause.groups.any(group => group.files.has(it.file) and group.has(package)))
+    causes.any(cause => {
+      cause.groups.any(group => group.files.has(it.file) and group.has(package))
+        and not cause.leaves_out(package)
+    })
   })
 }
 

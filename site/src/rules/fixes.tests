@@ -39,3 +39,9 @@ test "there's a figure just when a file is named, even if it's zero" {
   expect would_pass_count(few_packages(), [cause_of([Group {}, Group { files: [:jar] }])]) == 0
   expect would_pass_count([], [cause_of([pages])]) == 0
 }
+
+test "a cause accounts for nothing in a failure that's taken out of it, though another may" {
+  without_both = Cause { ..cause_of([pages]), taken_out: ["both"] }
+  expect mended([without_both, cause_of([manuals])]) == ["page", "manual"]
+  expect mended([without_both, cause_of([pages, manuals])]) == ["page", "both", "manual"]
+}

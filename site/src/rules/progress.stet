@@ -1,5 +1,7 @@
 // How many failures have a suspected cause, and how many are still unexplained.
-import ./causes { Cause, Notebook, after_setting_aside, causes_over, is_set_aside, is_under }
+import ./causes {
+  Cause, Notebook, after_setting_aside, causes_over, is_set_aside, is_taken_out, is_under,
+}
 import ./groups { Group, is_in }
 import ./packages { Package }
 
@@ -8,7 +10,7 @@ pub data Progress { failing: Size, explained: Size, unexplained: Size, shared: S
 
 spec fn is_unexplained(package: Package, notebook: Notebook) -> Bool {
   package.outcome == :failing and every cause in notebook.causes {
-    every group in cause.groups { not is_in(package, group) }
+    is_taken_out(package, cause) or every group in cause.groups { not is_in(package, group) }
   }
 }
 
