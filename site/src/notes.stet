@@ -3,6 +3,7 @@ import storage
 import extra/undo
 import ./rules/causes { Notebook }
 import ./rules/groups { Group }
+import ./rules/packages { Package }
 
 var history = undo.History<Notebook>.new()
 
@@ -20,7 +21,9 @@ pub live can_undo = @history.can_undo()
 
 pub fn set_aside(group: Group, name: Str) { change(it => it.set_aside(group, name)) }
 
-pub fn put_back(group: Group, name: Str) { change(it => it.put_back(group, name)) }
+pub fn put_back(group: Group, name: Str, archive: [Package]) {
+  change(it => it.put_back(group, name, archive))
+}
 
 pub fn rename(name: Str, new_name: Str) { change(it => it.rename(name, new_name)) }
 

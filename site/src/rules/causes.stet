@@ -196,36 +196,54 @@ pub fn after_setting_aside(notebook: Notebook, group: Group, name: Str) -> Noteb
   after
 }
 
-// A cause goes when its last group does.
-pub fn Notebook.put_back(edit self, group: Group, name: Str) {
+spec fn is_in_a_group(name: Str, groups: [Group], archive: [Package]) -> Bool {
+  any package in archive {
+    package.name == name and any group in groups { is_in(package, group) }
+  }
+}
+
+fn Cause.has_a_group_for(self, name: Str, archive: [Package]) -> Bool {
+  claim result == is_in_a_group(name, @groups, archive)
+
+  archive.any(package => package.name == name and @groups.any(group => group.has(package)))
+}
+
+// A cause goes when its last group does, and a taking out when the package's last group does.
+pub fn Notebook.put_back(edit self, group: Group, name: Str, archive: [Package]) {
   spec before = old @causes
   claim if old @position_of(name) is some(named) {
     kept = before[named].groups.filter(other => not are_alike(other, group))
     if kept.is_empty() {
       @causes == before.without(named)
     } else {
-      @causes == before.with_item_at(named, Cause { ..before[named], groups: kept })
+      taken_out = before[named].taken_out.filter(it => is_in_a_group(it, kept, archive))
+      @causes == before.with_item_at(named, Cause { ..before[named], groups: kept, taken_out })
     }
   } else {
     @causes == before
   }
 
-  // Nothing comes back into the list unless it's in this group, and nothing leaves the list.
+  // Nothing comes back into the list unless it's in this group, and nothing leaves the list. A
+  // taking out is only remembered for a package that's in the archive.
   claim every package: Package {
-    if is_in(package, group) {
-      causes_over(package, old self) - 1
-        <= causes_over(package, self)
-        <= causes_over(package, old self)
-    } else {
-      is_set_aside(package, self) == is_set_aside(package, old self)
+    if archive.has(package) or not is_kept_out(package, old self, name) {
+      if is_in(package, group) {
+        causes_over(package, old self) - 1
+          <= causes_over(package, self)
+          <= causes_over(package, old self)
+      } else {
+        is_set_aside(package, self) == is_set_aside(package, old self)
+      }
     }
   }
 
   claim if has_distinct_names(old self) { has_distinct_names(self) }
 
   at = @position_of(name) else return
-  @causes[at].groups.retain(other => not other.is_same_as(group))
-  if @causes[at].groups.is_empty() { _ = @causes.remove(at) }
+  edit cause = @causes[at]
+  cause.groups.retain(other => not other.is_same_as(group))
+  cause.taken_out = cause.taken_out.filter(it => cause.has_a_group_for(it, archive))
+  if cause.groups.is_empty() { _ = @causes.remove(at) }
 }
 
 // A cause is found by its name, so two can't share one.

@@ -15,8 +15,8 @@ test "putting a group back takes it from just one cause, and frees an empty caus
   var notebook = Notebook {}
   notebook.set_aside(sphinx, "Dates")
   notebook.set_aside(sphinx, "Paths")
-  notebook.put_back(sphinx, "Dates")
-  notebook.put_back(sphinx, "Dates")
+  notebook.put_back(sphinx, "Dates", [])
+  notebook.put_back(sphinx, "Dates", [])
   notebook.set_aside(gzip, "Times")
   expect notebook.causes == [
     Cause { name: "Paths", color: 1, groups: [sphinx] },
@@ -38,11 +38,11 @@ test "putting back one group leaves its cause's others, even a wider or a narrow
   both = Group.having([:sphinx, :gzip])
   var notebook = Notebook {}
   for group in [sphinx, both, gzip] { notebook.set_aside(group, "Dates") }
-  notebook.put_back(Group.having([:gzip, :sphinx]), "dates")
+  notebook.put_back(Group.having([:gzip, :sphinx]), "dates", [])
   expect notebook.causes == [Cause { name: "Dates", color: 0, groups: [sphinx, gzip] }]
 
   notebook.set_aside(both, "Dates")
-  notebook.put_back(sphinx, "Dates")
+  notebook.put_back(sphinx, "Dates", [])
   expect notebook.causes == [Cause { name: "Dates", color: 0, groups: [gzip, both] }]
 }
 
@@ -111,4 +111,17 @@ test "saved causes that share a name stay apart if they've taken out different p
   second = Cause { name: "dates", color: 1, groups: [gzip] }
   expect Notebook.from_saved(json.encode(Notebook { causes: [first, second] }))
     == Notebook { causes: [first, Cause { ..second, name: "dates 2" }] }
+}
+
+test "a taking out is forgotten just when the cause has no group left that the package is in" {
+  var notebook = with_sphinx_under(["Dates", "Paths"])
+  notebook.set_aside(gzip, "Dates")
+  for cause in copy notebook.causes {
+    for package in [page, zipped] { notebook.take_out(package, cause) }
+  }
+
+  notebook.put_back(sphinx, "Dates", [page, zipped])
+  expect notebook.causes.map(cause => cause.taken_out) == [["zipped"], ["page", "zipped"]]
+  notebook.set_aside(sphinx, "Dates")
+  expect notebook.cause_count(page) == 1 and notebook.cause_count(zipped) == 0
 }

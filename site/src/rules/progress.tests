@@ -16,7 +16,7 @@ test "a failure under two causes is subtracted once, and stays explained while o
   expect progress(packages, notebook)
     == Progress { failing: 133, explained: 33, unexplained: 100, shared: 3 }
 
-  notebook.put_back(sphinx, "Dates")
+  notebook.put_back(sphinx, "Dates", packages)
   expect progress(packages, notebook).unexplained == 110
 }
 

@@ -132,7 +132,9 @@ view GroupEntry(group: Group, cause_name: Str) {
       class="ghost icon small"
       aria-label="Put back {group.label()} from {cause_name}"
       data-tip="Put back"
-      on.click={if event.click_count <= 1 { notes.put_back(group, cause_name) }}
+      on.click={
+        if event.click_count <= 1 { notes.put_back(group, cause_name, browsing.all_packages) }
+      }
     >
       <Icon name={icons.x}/>
     </button>
