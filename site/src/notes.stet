@@ -1,7 +1,7 @@
 // The volunteer's notebook of causes, which is kept in her browser.
 import storage
 import extra/undo
-import ./rules/causes { Notebook }
+import ./rules/causes { Cause, Notebook, NothingToChange }
 import ./rules/groups { Group }
 import ./rules/packages { Package }
 
@@ -26,6 +26,15 @@ pub fn put_back(group: Group, name: Str, archive: [Package]) {
 }
 
 pub fn rename(name: Str, new_name: Str) { change(it => it.rename(name, new_name)) }
+
+// A click that comes too late saves nothing, and leaves this tab showing what the other one did.
+pub fn take_out(package: Package, cause: Cause) {
+  change(it => it.take_out(package, cause)) catch NothingToChange(_) { return }
+}
+
+pub fn return_package(package: Package, cause: Cause) {
+  change(it => it.return_package(package, cause)) catch NothingToChange(_) { return }
+}
 
 pub fn put_everything_back() { change(it => it.causes.clear()) }
 

@@ -4,6 +4,7 @@ import extra/viewers/diffs
 import widgets/dialog { Dialog }
 import ../browsing
 import ../notes
+import ../rules/causes { Cause }
 import ../rules/facets { Kind }
 import ../rules/groups { Group }
 import ../rules/packages { Difference, Outcome, Package }
@@ -54,9 +55,10 @@ pub view PackageDialog() {
 }
 
 view Facts(package: Package) {
-  causes = notes.notebook.causes.filter(cause => cause.covers(package))
+  under = notes.notebook.causes.filter(cause => cause.covers(package))
+  out_of = notes.notebook.causes.filter(cause => cause.leaves_out(package))
 
-  <dl>
+  <dl tabindex="-1">
     for kind in Kind.all {
       facets = package.facets_of(kind)
       <dt>{kind.heading}</dt>
@@ -66,11 +68,39 @@ view Facts(package: Package) {
     }
     <dt>"Size"</dt>
     <dd>"{package.lines.with_commas()} lines"</dd>
-    if not causes.is_empty() {
-      <dt>"Set aside under"</dt>
-      <dd>
-        for at, cause in causes key at { <div><Swatch color={cause.color}/>" {cause.name}"</div> }
-      </dd>
-    }
+    if not under.is_empty() { <dt>"Set aside under"</dt> }
+    for cause in under key cause.name { <CauseRow package={package} cause={cause}/> }
+    if not out_of.is_empty() { <dt>"Taken out of"</dt> }
+    for cause in out_of key cause.name { <CauseRow package={package} cause={cause}/> }
   </dl>
+}
+
+view CauseRow(package: Package, cause: Cause) {
+  is_out = cause.leaves_out(package)
+
+  // The row moves to the other heading, and the focus goes with it.
+  fn reverse_it() {
+    if cause.leaves_out(package) {
+      notes.return_package(package, cause)
+    } else {
+      notes.take_out(package, cause)
+    }
+
+    Window.focus("verdict-{cause.color}")
+  }
+
+  // Another button may land under the pointer, so the second click of a double one is ignored.
+  <dd class="verdict">
+    <div id="suspect-{cause.color}"><Swatch color={cause.color}/>" {cause.name}"</div>
+    if package.is_failing() {
+      <button
+        class="small"
+        id="verdict-{cause.color}"
+        aria-describedby="suspect-{cause.color}"
+        on.click={if event.click_count <= 1 { reverse_it() }}
+      >
+        if is_out { "Return it" } else { "Not this cause" }
+      </button>
+    }
+  </dd>
 }
