@@ -41,6 +41,13 @@ pub fn failing_under(packages: [Package], cause: Cause) -> Size {
   packages.count(it => it.is_failing() and cause.covers(it))
 }
 
+pub fn taken_out_of(packages: [Package], cause: Cause) -> List<Package> {
+  claim is_permutation(result, packages.filter(it => is_taken_out(it, cause)))
+  claim every at in 1..result.size { result[at - 1].name <= result[at].name }
+
+  packages.filter(it => cause.leaves_out(it)).sorted_by(it => it.name[..])
+}
+
 // Someone who adds up the causes' counts gets the number explained, unless the page says that some
 // failures are shared. In that case she gets more, by at least that many.
 pub proof fn causes_add_up(packages: [Package], notebook: Notebook) {

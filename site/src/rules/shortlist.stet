@@ -1,5 +1,5 @@
 // Picks a few small packages to investigate for each cause, and for what's still unexplained.
-import ./causes { Cause, Notebook, causes_over, is_set_aside, is_under }
+import ./causes { Cause, Notebook, causes_over, is_set_aside, is_taken_out, is_under }
 import ./fixes { is_mended_by, name_a_file, would_pass, would_pass_count }
 import ./packages { Package }
 
@@ -7,7 +7,13 @@ const pick_count = 3
 
 // The errand for the unexplained failures has no cause. `mended` is how many would pass, if its
 // cause names a file.
-pub data Errand { cause: Cause?, failing: Size, mended: Size?, picks: List<Package> }
+pub data Errand {
+  cause: Cause?,
+  failing: Size,
+  mended: Size?,
+  taken_out: Size,
+  picks: List<Package>,
+}
 
 pub fn Errand.title(self) -> Text { @cause?.name else "Still unexplained" }
 
@@ -35,7 +41,8 @@ spec fn best_tests(failures: [Package], cause: Cause, notebook: Notebook) -> [Pa
   if not mended.is_empty() { mended } else if not unshared.is_empty() { unshared } else { failures }
 }
 
-// It counts all of its cause's failures and those that would pass, and picks from the best tests.
+// It counts all of its cause's failures, those that would pass and those that were taken out, and
+// picks from the best tests.
 spec fn is_right(errand: Errand, packages: [Package], notebook: Notebook) -> Bool {
   opaque
 
@@ -43,13 +50,14 @@ spec fn is_right(errand: Errand, packages: [Package], notebook: Notebook) -> Boo
   errand.failing == failures.size
     and if errand.cause is some(cause) {
       are_the_smallest(errand.picks, best_tests(failures, cause, notebook))
+        and errand.taken_out == packages.count(it => is_taken_out(it, cause))
         and if name_a_file([cause]) {
           errand.mended is some(count) and count == packages.count(it => would_pass(it, [cause]))
         } else {
           errand.mended is none
         }
     } else {
-      are_the_smallest(errand.picks, failures) and errand.mended is none
+      are_the_smallest(errand.picks, failures) and errand.mended is none and errand.taken_out == 0
     }
 }
 
@@ -91,14 +99,22 @@ fn errand_for(cause: Cause, packages: [Package], notebook: Notebook) -> Errand {
 
   covered = packages.filter(it => it.is_failing() and cause.covers(it))
   mended = would_pass_count(packages, [cause])
-  Errand { cause, failing: covered.size, mended, picks: picks_for(cause, covered, notebook) }
+  taken_out = packages.count(it => cause.leaves_out(it))
+  picks = picks_for(cause, covered, notebook)
+  Errand { cause, failing: covered.size, mended, taken_out, picks }
 }
 
 fn errand_for_the_rest(packages: [Package], notebook: Notebook) -> Errand {
   claim result.cause is none and is_right(result, packages, notebook)
 
   left = packages.filter(it => it.is_failing() and not notebook.covers(it))
-  Errand { cause: none, failing: left.size, mended: none, picks: smallest_failures(left) }
+  Errand {
+    cause: none,
+    failing: left.size,
+    mended: none,
+    taken_out: 0,
+    picks: smallest_failures(left),
+  }
 }
 
 // The cause with the most failures comes first.

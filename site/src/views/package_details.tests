@@ -1,13 +1,15 @@
 // Taking a package out of a cause, and returning it.
 import json
 import test_tabs { BrowserTab, css, open_tab }
+import ../archive/archive
 import ../rules/causes { Notebook }
 import ./file_table { rows }
 import ./progress_panel { set_aside_as }
+import ./shortlist_screen { picks }
 
 with test_tabs
 
-pub fn open_with_jars() -> BrowserTab {
+fn open_with_jars() -> BrowserTab {
   tab = open_tab("/")
   set_aside_as(tab, "maven", "Jars")
   expect figures(tab) == ["837", "92 failing"]
@@ -15,12 +17,10 @@ pub fn open_with_jars() -> BrowserTab {
 }
 
 // The unexplained total, and then each cause's count.
-pub fn figures(tab: BrowserTab) -> List<Text> {
-  tab.texts(css(".unexplained strong, .cause .count"))
-}
+fn figures(tab: BrowserTab) -> List<Text> { tab.texts(css(".unexplained strong, .cause .count")) }
 
 // Opens a pick from the shortlist, and takes it out of its only cause.
-pub fn take_out(tab: BrowserTab, name: Str) {
+fn take_out(tab: BrowserTab, name: Str) {
   tab.click(css("[role=tab]:last-child"))
   tab.click(css(".errand .name", text: name))
   tab.click("Not this cause")
@@ -139,4 +139,140 @@ test "two tabs keep each other's takings out, even one that hasn't been heard of
   tab.click("Not this cause")
   expect verdicts(tab) == out_of_jars
   expect figures(tab)[0] == if name == "java-loamchart" { "839" } else { "838" }
+}
+
+// The panel's "N taken out" for each cause that has one, followed by the names.
+fn taken_out(tab: BrowserTab) -> List<Text> { tab.texts(css(".taken-out :is(summary, .name)")) }
+
+test "a taking out is shown and copied, lasts through a rename and a reload, and is in other tabs" {
+  set_time_limit(180s)
+  tab = open_with_jars()
+  second = open_tab("/")
+  take_out(tab, "java-ambertrace")
+  expect taken_out(second) == ["1 taken out", "java-ambertrace"]
+  tab.click("Copy as text")
+  expect tab.copied()?.starts_with("Jars (91 failures with Maven; 1 taken out)\n") == true
+
+  tab.click("Rename Jars")
+  tab.type("Suspected cause", "Times")
+  tab.click("Rename")
+  tab.reload()
+  for it in [tab, second] {
+    expect figures(it) == ["838", "91 failing"] and it.texts(css(".cause h3")) == ["Times"]
+    expect picks(it) == ["java-loamchart", "java-hollycache", "java-marshstack"]
+    expect it.texts(css(".summary"))[0] == "91 failures with Maven; 1 taken out"
+    expect taken_out(it) == ["1 taken out", "java-ambertrace"]
+  }
+}
+
+test "the names go from A to Z, and Undo returns the one that was taken out last" {
+  set_time_limit(120s)
+  tab = open_with_jars()
+  for name in ["java-loamchart", "java-ambertrace"] { take_out(tab, name) }
+  expect figures(tab) == ["839", "90 failing"]
+  expect taken_out(tab) == ["2 taken out", "java-ambertrace", "java-loamchart"]
+  expect picks(tab) == ["java-hollycache", "java-marshstack", "java-maplebell"]
+  expect picks(tab, nth: 2) == ["python-plumpath", "java-loamchart", "node-fernclock"]
+  tab.click("Undo")
+  expect figures(tab)[0] == "838" and taken_out(tab) == ["1 taken out", "java-loamchart"]
+}
+
+fn return_from_the_panel(tab: BrowserTab, name: Str) {
+  tab.click(css(".taken-out .name", text: name))
+  tab.click("Return it")
+  tab.click("Close")
+}
+
+test "a name on the panel opens its package, and returning that leaves no trace" {
+  set_time_limit(120s)
+  tab = open_with_jars()
+  take_out(tab, "java-ambertrace")
+  expect tab.has_text(css("body"), "taken out")
+  return_from_the_panel(tab, "java-ambertrace")
+  expect figures(tab) == ["837", "92 failing"] and not tab.has_text(css("body"), "taken out")
+  expect picks(tab).has("java-ambertrace")
+  tab.click("Undo")
+  expect figures(tab) == ["838", "91 failing"]
+}
+
+test "a cause that's put back and set aside again has nothing taken out" {
+  set_time_limit(120s)
+  tab = open_with_jars()
+  take_out(tab, "java-ambertrace")
+  tab.click("Put back Maven from Jars")
+  expect figures(tab) == ["929"]
+  set_aside_as(tab, "maven", "Jars")
+  expect figures(tab) == ["837", "92 failing"] and taken_out(tab) == []
+}
+
+test "one click takes a package out of both of a cause's groups, until neither is left" {
+  set_time_limit(180s)
+  tab = open_tab("/")
+  for slug in ["sphinx.date_stamp", "sphinx"] { set_aside_as(tab, slug, "Dates") }
+  expect figures(tab) == ["684", "245 failing"]
+  take_out(tab, "python-wrenmesh")
+  expect figures(tab) == ["685", "244 failing"]
+  take_out(tab, "python-plumpath")
+  expect figures(tab) == ["686", "243 failing"]
+  expect picks(tab) == ["libmoonbrush", "rookmesh", "python-larklink"]
+
+  tab.click("Put back Sphinx from Dates")
+  expect figures(tab) == ["748", "181 failing"]
+  expect taken_out(tab) == ["1 taken out", "python-wrenmesh"]
+  tab.click("Undo")
+  expect figures(tab) == ["686", "243 failing"]
+  expect taken_out(tab) == ["2 taken out", "python-plumpath", "python-wrenmesh"]
+}
+
+test "a cause with every failure taken out stays on the panel, and leaves the shortlist" {
+  set_time_limit(240s)
+  tab = open_tab("/")
+  set_aside_as(tab, "jam", "User names")
+  expect figures(tab)[0] == "923"
+  for name in ["cedarflow", "plumscope", "flintwave", "fenbox", "wrenbrush", "flintgate"] {
+    take_out(tab, name)
+  }
+
+  expect figures(tab) == ["929", "0 failing"] and tab.texts(css(".cause h3")) == ["User names"]
+  expect taken_out(tab)
+    == ["6 taken out", "cedarflow", "fenbox", "flintgate", "flintwave", "plumscope", "wrenbrush"]
+  expect tab.texts(css(".errand h3")) == ["Still unexplained"]
+  return_from_the_panel(tab, "fenbox")
+  expect figures(tab)[0] == "928" and picks(tab) == ["fenbox"]
+}
+
+test "a failure that's taken out no longer counts as one that would pass" {
+  set_time_limit(120s)
+  tab = open_tab("/")
+  set_aside_as(tab, "pdftex", "IDs", file: "doc/*/manual.pdf")
+  take_out(tab, "node-fernclock")
+  expect tab.texts(css(".summary"))[0]
+    == "99 failures with pdfTeX + doc/*/manual.pdf; 70 would pass; 1 taken out"
+  expect tab.texts(css(".all-fixed strong, .would-pass")) == ["70", "70 would pass"]
+  expect picks(tab)[..2] == ["dawnglass", "libotterdeck"]
+}
+
+test "a long list of names is folded, and fits a phone once it's opened" {
+  set_time_limit(120s)
+  jars = Group.having([:maven])
+  failures = jars.members(archive.made_up_packages()).filter(it => it.is_failing())
+  names = failures[..11].map(it => it.name)
+  cause = Cause { name: "jar".repeat(30), color: 0, groups: [jars], taken_out: names }
+  tab = open_tab("/")
+  tab.resize(320, 740)
+  tab.store(:local, "notebook", json.encode(Notebook { causes: [cause] }))
+  expect taken_out(tab) == ["11 taken out"]
+  tab.press_in(css(".taken-out summary"), "enter")
+  expect taken_out(tab)[1..] == names.sorted()
+  tab.click(css(".taken-out .name", text: names[0]))
+  for box in ["html", ".causes", "dialog"] { expect not tab.overflows_horizontally(css(box)) }
+}
+
+test "the focus isn't lost when the name that opened the details has gone" {
+  set_time_limit(120s)
+  tab = open_with_jars()
+  take_out(tab, "java-ambertrace")
+  expect tab.is_focused(css("[role=tabpanel]"))
+  return_from_the_panel(tab, "java-ambertrace")
+  expect tab.is_focused(css(".causes"))
 }

@@ -25,6 +25,10 @@ header { display: flex; align-items: center; justify-content: space-between; mar
 .entry .plain { flex: 0 1 auto }
 h3 button { font: inherit; text-align: start }
 .cause .plain:hover { color: var(--foreground); text-decoration: underline }
+.taken-out { margin: 0 0 0.25rem; padding: 0; padding-inline-start: 1.15rem; border: 0; font-size: 0.8rem }
+.taken-out summary { padding-block: 0.2rem; color: var(--muted-foreground); font-weight: normal }
+.taken-out ul { display: flex; flex-wrap: wrap; gap: 0.25rem 0.75rem; margin: 0; padding: 0; list-style: none }
+.taken-out li { margin: 0 }
 .overlap { padding-top: 0.5rem; border-top: 1px solid var(--border); font-size: 0.8rem }
 .reset { margin-top: 0.5rem; font-size: 0.8rem }
 

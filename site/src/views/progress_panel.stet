@@ -6,10 +6,13 @@ import ../notes
 import ../rules/causes { Cause }
 import ../rules/fixes { would_pass_count }
 import ../rules/groups { Group }
-import ../rules/progress { failing_under }
+import ../rules/progress { failing_under, taken_out_of }
 import ./archive_map { ArchiveMap }
+import ./package_details { PackageButton }
 import ./rename_dialog { ask_to_rename }
 import ./tags { GroupTags, Swatch }
+
+const most_unfolded = 10
 
 pub view ProgressPanel() {
   totals = browsing.totals
@@ -120,7 +123,21 @@ view CauseEntry(cause: Cause) {
       <p class="would-pass passing">"{count.with_commas()} would pass"</p>
     }
     for at, group in cause.groups key at { <GroupEntry group={group} cause_name={cause.name}/> }
+    <TakenOut cause={cause}/>
   </div>
+}
+
+view TakenOut(cause: Cause) {
+  packages = taken_out_of(browsing.all_packages, cause)
+
+  if packages.is_empty() { return }
+
+  <details class="taken-out" open={packages.size <= most_unfolded}>
+    <summary>"{packages.size.with_commas()} taken out"</summary>
+    <ul>
+      for package in packages { <li><PackageButton name={package.name}/></li> }
+    </ul>
+  </details>
 }
 
 view GroupEntry(group: Group, cause_name: Str) {

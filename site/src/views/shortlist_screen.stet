@@ -10,9 +10,13 @@ import ./tags { Swatch }
 fn summary(errand: Errand) -> Text {
   failures = errand.failing.with_noun("failure", "failures")
   cause = errand.cause else return "{failures} with no suspected cause"
-  described = "{failures} with {cause.groups.map(group => group.label()).join(", or ")}"
-  mended = errand.mended else return described
-  "{described}; {mended.with_commas()} would pass"
+  var described = "{failures} with {cause.groups.map(group => group.label()).join(", or ")}"
+  if errand.mended is some(mended) { described.add("; {mended.with_commas()} would pass") }
+  if errand.taken_out > 0 {
+    described.add("; {errand.taken_out.with_commas()} taken out")
+  }
+
+  described
 }
 
 fn as_text(errand: Errand) -> Text {

@@ -44,7 +44,7 @@ test "following the top lead each time ends at the shortlist" {
   expect tab.texts(css(".summary")).last() == "83 failures with no suspected cause"
 }
 
-fn picks(tab: BrowserTab, nth: Int = 1) -> List<Text> {
+pub fn picks(tab: BrowserTab, nth: Int = 1) -> List<Text> {
   tab.click(css("[role=tab]:last-child"))
   tab.texts(css(".errand:nth-of-type({nth}) .name"))
 }
