@@ -76,6 +76,14 @@ pub spec fn is_kept_out(package: Package, notebook: Notebook, name: Str) -> Bool
   notebook.position_of(name) is some(named) and is_taken_out(package, notebook.causes[named])
 }
 
+pub fn Notebook.cause_named(self, name: Str) -> Cause? {
+  claim every package: Package {
+    (result is some(cause) and is_taken_out(package, cause)) == is_kept_out(package, self, name)
+  }
+
+  @causes[try @position_of(name)]
+}
+
 // A proof's text has no limit, but no cause could have a name that's too long to hold.
 spec fn is_in_use(name: Str, notebook: Notebook) -> Bool {
   name.size <= Size.max_items() and any cause in notebook.causes { is_named(cause, name) }

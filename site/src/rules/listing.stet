@@ -1,5 +1,5 @@
 // Makes the list that the volunteer is looking at, which the leads and the facets are counted in.
-import ./causes { Notebook, after_setting_aside, is_set_aside }
+import ./causes { Notebook, after_setting_aside, is_kept_out, is_set_aside }
 import ./counts { Counts, are_exact, has_each, tally }
 import ./differences { what_differs }
 import ./facets { Facet }
@@ -54,20 +54,25 @@ proof fn counts_in_the_list(archive: [Package], scope: Scope, is_counted: fn(Pac
     == archive.count(it => is_listed(it, scope) and is_counted(it))
 }
 
+spec fn stays(package: Package, group: Group, notebook: Notebook, name: Str) -> Bool {
+  not is_in(package, group) or is_kept_out(package, notebook, name)
+}
+
 // Setting a group aside takes all of it out of the list, whatever its results, and nothing else.
+// Only the failures that were taken out of the cause that it joins stay.
 pub proof fn group_leaves_the_list(archive: [Package], scope: Scope, group: Group, name: Str) {
   require not scope.includes_set_aside
   claim if after_setting_aside(scope.notebook, group, name) returns notebook {
     listing(archive, Scope { ..scope, notebook }).packages
-      == listing(archive, scope).packages.filter(it => not is_in(it, group))
+      == listing(archive, scope).packages.filter(it => stays(it, group, scope.notebook, name))
   }
 
-  filter_twice(archive, it => is_listed(it, scope), it => not is_in(it, group))
+  filter_twice(archive, it => is_listed(it, scope), it => stays(it, group, scope.notebook, name))
   if after_setting_aside(scope.notebook, group, name) returns notebook {
     filter_same(
       archive,
       it => is_listed(it, Scope { ..scope, notebook }),
-      it => is_listed(it, scope) and not is_in(it, group),
+      it => is_listed(it, scope) and stays(it, group, scope.notebook, name),
     )
   }
 }

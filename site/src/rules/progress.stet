@@ -1,6 +1,7 @@
 // How many failures have a suspected cause, and how many are still unexplained.
 import ./causes {
-  Cause, Notebook, after_setting_aside, causes_over, is_set_aside, is_taken_out, is_under,
+  Cause, Notebook, after_setting_aside, causes_over, is_kept_out, is_set_aside, is_taken_out,
+  is_under,
 }
 import ./groups { Group, is_in }
 import ./packages { Package }
@@ -65,11 +66,23 @@ pub proof fn causes_add_up(packages: [Package], notebook: Notebook) {
   )
 }
 
-// Returns how far the unexplained total would fall if the group were set aside.
-pub fn newly_explained(packages: [Package], notebook: Notebook, group: Group) -> Size {
-  claim result == packages.count(it => is_unexplained(it, notebook) and is_in(it, group))
+// Of a group's unexplained failures, the total would `fall` by those that setting it aside
+// explains. The rest are `kept_out`, since they were taken out of the cause that it joins.
+pub data Forecast { fall: Size, kept_out: Size }
 
-  packages.count(it => it.is_failing() and group.has(it) and not notebook.covers(it))
+pub fn forecast(packages: [Package], notebook: Notebook, group: Group, joined: Cause?) -> Forecast {
+  claim result.fall == packages.count(it => {
+    is_unexplained(it, notebook)
+      and is_in(it, group)
+      and not (joined is some(cause) and is_taken_out(it, cause))
+  })
+
+  claim result.fall + result.kept_out
+    == packages.count(it => is_unexplained(it, notebook) and is_in(it, group))
+
+  left = packages.filter(it => it.is_failing() and group.has(it) and not notebook.covers(it))
+  kept_out = left.count(it => joined is some(cause) and cause.leaves_out(it))
+  Forecast { fall: left.size - kept_out, kept_out }
 }
 
 // The fall that the dialog promises is the one that happens, whichever cause the group goes under.
@@ -81,11 +94,12 @@ pub proof fn total_falls_as_promised(
 ) {
   claim if after_setting_aside(before, group, name) returns after {
     progress(packages, after).unexplained
-      == progress(packages, before).unexplained - newly_explained(packages, before, group)
+      == progress(packages, before).unexplained
+        - forecast(packages, before, group, before.cause_named(name)).fall
   }
 
   if after_setting_aside(before, group, name) returns after {
-    total_falls_by_the_newly_covered(packages, before, group, after)
+    total_falls_by_the_newly_covered(packages, before, group, name, after)
   }
 }
 
@@ -93,12 +107,15 @@ proof fn total_falls_by_the_newly_covered(
   packages: [Package],
   before: Notebook,
   group: Group,
+  name: Str,
   after: Notebook,
 ) {
   require every it in packages {
-    is_set_aside(it, after) == (is_set_aside(it, before) or is_in(it, group))
+    is_set_aside(it, after)
+      == (is_set_aside(it, before) or (is_in(it, group) and not is_kept_out(it, before, name)))
   }
 
   claim progress(packages, after).unexplained
-    == progress(packages, before).unexplained - newly_explained(packages, before, group)
+    == progress(packages, before).unexplained
+      - forecast(packages, before, group, before.cause_named(name)).fall
 }

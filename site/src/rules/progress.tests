@@ -10,7 +10,7 @@ test "a failure under two causes is subtracted once, and stays explained while o
   var notebook = Notebook {}
   notebook.set_aside(sphinx, "Dates")
   expect progress(packages, notebook).unexplained == 120
-  expect newly_explained(packages, notebook, gzip) == 20
+  expect forecast(packages, notebook, gzip, none) == Forecast { fall: 20, kept_out: 0 }
 
   notebook.set_aside(gzip, "Times")
   expect progress(packages, notebook)

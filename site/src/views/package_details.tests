@@ -276,3 +276,30 @@ test "the focus isn't lost when the name that opened the details has gone" {
   return_from_the_panel(tab, "java-ambertrace")
   expect tab.is_focused(css(".causes"))
 }
+
+// Sphinx has 63 failures with no date stamp, and python-wrenmesh makes 64 that are unexplained.
+test "the dialog doesn't promise a failure that was taken out of the cause that a group joins" {
+  set_time_limit(120s)
+  tab = open_tab("/")
+  set_aside_as(tab, "sphinx.date_stamp", "Dates")
+  take_out(tab, "python-wrenmesh")
+  tab.visit("/?list=sphinx")
+  tab.click("Set aside this list")
+  counts = "Of this group’s 312 packages, 245 fail. Of those, 181 are set aside already, and won’t "
+    + "be subtracted again."
+  tab.type("Suspected cause", "Other")
+  expect tab.texts(css(".change strong, .detail")) == [
+    "748 → 684",
+    "{counts} The whole group leaves the list, so that the rest are compared fairly.",
+  ]
+
+  tab.type("Suspected cause", "dates")
+  expect tab.texts(css(".change strong, .detail")) == [
+    "748 → 685",
+    "{counts} 1 failure was taken out of this cause, and will stay unexplained. The rest of the "
+      + "group leaves the list.",
+  ]
+
+  tab.click("Set aside")
+  expect tab.is_visible("Set aside 63 more failures.") and figures(tab) == ["685", "244 failing"]
+}

@@ -8,7 +8,7 @@ import ../rules/counts { tally }
 import ../rules/files { File }
 import ../rules/groups { Group }
 import ../rules/hunches { suggested_name }
-import ../rules/progress { newly_explained }
+import ../rules/progress { Forecast, forecast }
 import ./file_table { FileChooser }
 import ./tags { GroupTags, Swatch }
 
@@ -37,12 +37,16 @@ view CauseForm(offered: Group) {
   live name = @own_name else @suggestion
   live is_unnamed = unicode.trim(@name).is_empty()
   live joined_at = notes.notebook.position_of(@name)
-  live fall = newly_explained(browsing.all_packages, notes.notebook, @group)
+  live joined = notes.notebook.cause_named(@name)
+  live expected = forecast(browsing.all_packages, notes.notebook, @group, @joined)
 
   fn save() {
     if @is_unnamed { return }
     notes.catch_up()
-    toasts.show("Set aside {@fall.with_noun("more failure", "more failures")}.", kind: :success)
+    toasts.show(
+      "Set aside {@expected.fall.with_noun("more failure", "more failures")}.",
+      kind: :success,
+    )
     notes.set_aside(@group, @name)
     browsing.move_on_from(@group)
     @pending = none
@@ -51,7 +55,7 @@ view CauseForm(offered: Group) {
   <form on.submit={save()}>
     <h2>"Set aside " <GroupTags group={@group}/></h2>
     <FileChooser group={offered} chosen={edit @chosen_file}/>
-    <Effect group={@group} fall={@fall}/>
+    <Effect group={@group} expected={@expected}/>
     <label>
       "Suspected cause"
       <input
@@ -90,15 +94,16 @@ view CauseForm(offered: Group) {
   </form>
 }
 
-view Effect(group: Group, fall: Size) {
+view Effect(group: Group, expected: Forecast) {
   members = group.members(browsing.all_packages)
   failing = tally(members).failing
+  already = failing - expected.fall - expected.kept_out
   before = browsing.totals.unexplained
 
   <div class="effect">
     <p class="change" role="status">
       "Unexplained failures: "
-      <strong>"{before.with_commas()} → {(before - fall).with_commas()}"</strong>
+      <strong>"{before.with_commas()} → {(before - expected.fall).with_commas()}"</strong>
     </p>
     <p class="muted detail">
       if group.files.is_empty() {
@@ -106,13 +111,18 @@ view Effect(group: Group, fall: Size) {
       } else {
         "This group has {failing.with_noun("failure", "failures")}. "
       }
-      if failing > fall {
-        "Of those, {(failing - fall).with_noun("is", "are")} set aside already, and won’t be subtracted again. "
+      if already > 0 {
+        "Of those, {already.with_noun("is", "are")} set aside already, and won’t be subtracted again. "
       }
-      if group.files.is_empty() {
-        "The whole group leaves the list, so that the rest are compared fairly."
-      } else {
+      if expected.kept_out > 0 {
+        "{expected.kept_out.with_noun("failure was", "failures were")} taken out of this cause, and will stay unexplained. "
+      }
+      if not group.files.is_empty() {
         "Passing and untested packages stay in the list."
+      } else if expected.kept_out > 0 {
+        "The rest of the group leaves the list."
+      } else {
+        "The whole group leaves the list, so that the rest are compared fairly."
       }
     </p>
   </div>
