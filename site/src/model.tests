@@ -31,6 +31,8 @@ type Step =
   | set_aside_lead(Name, row: u8?)
   | set_aside_list(Name, row: u8?)
   | put_back(nth: u8)
+  | take_out(nth: u8)
+  | return_package(nth: u8)
   | revisit(nth: u8)
   | toggle_set_aside
   | undo
@@ -41,12 +43,16 @@ type Term = facet(Facet, is_present: Bool) | file(path: Text)
 // The model's notebook is a flat list, with the entries of each cause next to each other.
 data Entry { name: Name, terms: List<Term> }
 
+// A package's name, and a cause that it's taken out of.
+data Exception { name: Name, package: Text }
+
 data Model {
   archive: List<Package>,
   filter: List<Term> = [],
   shows_set_aside: Bool = false,
   entries: List<Entry> = [],
-  history: List<List<Entry>> = [],
+  exceptions: List<Exception> = [],
+  history: List<(List<Entry>, List<Exception>)> = [],
 }
 
 fn paths(package: Package) -> List<Text> { package.differences.map(it => "{it.file.path}") }
@@ -89,19 +95,19 @@ fn file_rows(packages: [Package]) -> List<(Text, Int, Int)> {
 fn written(row: (Text, Int, Int)) -> Text { "{row.0} {row.1} {row.2}" }
 
 // Crosses off the files that each of its groups names, and sees whether any is left.
-fn would_pass(package: Package, entries: [Entry]) -> Bool {
+fn Model.would_pass(self, package: Package, entries: [Entry]) -> Bool {
   var left = paths(package)
   for entry in entries {
-    if meets(package, entry.terms) { left.retain(path => not entry.terms.has(:file(path))) }
+    if @holds(entry, package) { left.retain(path => not entry.terms.has(:file(path))) }
   }
 
   package.outcome == :failing and left.is_empty()
 }
 
 // It's empty unless a file is named.
-fn would_pass_figure(packages: [Package], entries: [Entry]) -> List<Text> {
+fn Model.would_pass_figure(self, entries: [Entry]) -> List<Text> {
   if entries.all(entry => entry.terms.all(term => term is not :file(_))) { return [] }
-  ["{packages.count(it => would_pass(it, entries))} would pass"]
+  ["{@archive.count(it => @would_pass(it, entries))} would pass"]
 }
 
 fn are_same(first: [Term], second: [Term]) -> Bool {
@@ -134,8 +140,27 @@ fn Model.names(self) -> List<Name> {
 
 fn Model.entries_of(self, name: Name) -> List<Entry> { @entries.filter(it => it.name == name) }
 
+fn Model.taken_out(self, name: Name) -> List<Text> {
+  @exceptions.filter(it => it.name == name).map(it => it.package).sorted()
+}
+
+// It's empty if there are none.
+fn Model.taken_out_figure(self, name: Name) -> List<Text> {
+  count = @taken_out(name).size
+  if count == 0 { [] } else { ["{count} taken out"] }
+}
+
+fn Model.holds(self, entry: Entry, package: Package) -> Bool {
+  meets(package, entry.terms)
+    and not @exceptions.any(it => it.name == entry.name and it.package == package.name)
+}
+
+fn Model.package(self, name: Str) -> Package {
+  @archive.first_where(it => it.name == name) else panic("no such package")
+}
+
 fn Model.is_under(self, package: Package, name: Name) -> Bool {
-  @entries.any(entry => entry.name == name and meets(package, entry.terms))
+  @entries.any(entry => entry.name == name and @holds(entry, package))
 }
 
 fn Model.depth(self, package: Package) -> Int { Name.all.count(name => @is_under(package, name)) }
@@ -197,9 +222,19 @@ fn Model.perform(edit self, tab: BrowserTab, step: Step) {
       @set_aside(tab, Entry { name, terms: @filter }, row)
     }
     :put_back(nth) => if not @entries.is_empty() {
-      @history.push(@entries)
+      @remember()
       entry = @entries.remove(nth % @entries.size)
       tab.click("Put back {label(entry.terms)} from {entry.name.name}")
+      @exceptions = @exceptions.filter(exception => {
+        @entries_of(exception.name).any(it => meets(@package(exception.package), it.terms))
+      })
+    }
+    :take_out(nth) => @take_out_a_pick(tab, nth)
+    :return_package(nth) => if not @exceptions.is_empty() {
+      exception = copy @exceptions[nth % @exceptions.size]
+      cause = ".cause:has([aria-label='Rename {exception.name.name}'])"
+      tab.click(css("{cause} .name", text: exception.package))
+      @press_in_the_details(tab, exception)
     }
     :revisit(nth) => if not @entries.is_empty() {
       entry = copy @entries[nth % @entries.size]
@@ -217,12 +252,51 @@ fn Model.perform(edit self, tab: BrowserTab, step: Step) {
     }
     :undo => if @history.pop() is some(earlier) {
       tab.click("Undo")
-      @entries = earlier
+      @entries = earlier.0
+      @exceptions = earlier.1
     }
     :reload => {
       tab.reload()
       @history = []
     }
+  }
+}
+
+fn Model.remember(edit self) { @history.push((@entries, @exceptions)) }
+
+// Takes the first pick of one of the shortlist's causes out of that cause.
+fn Model.take_out_a_pick(edit self, tab: BrowserTab, nth: u8) {
+  tab.click(css("[role=tab]:last-child"))
+  names = tab.texts(css(".errand h3")).filter_map(title => Name.from_name(title))
+  if not names.is_empty() {
+    at = nth % names.size
+    pick = css(".errand:nth-of-type({at + 1}) li:first-child .name")
+    exception = Exception { name: names[at], package: tab.texts(pick)[0] }
+    tab.click(pick)
+    @press_in_the_details(tab, exception)
+  }
+
+  tab.click("Explore")
+}
+
+// Checks the causes in a package's open details, presses the button beside one, and closes them.
+fn Model.press_in_the_details(edit self, tab: BrowserTab, exception: Exception) {
+  package = @package(exception.package)
+  under = @names().filter(name => @is_under(package, name))
+  out_of = @names().filter(name => @taken_out(name).has(package.name))
+  expect tab.texts(css(".verdict div")) == (under + out_of).map(name => "{name.name}")
+  expect tab.texts(css(".verdict button"))
+    == List<Text>.filled(under.size, "Not this cause") + List<Text>.filled(out_of.size, "Return it")
+
+  // The four facts come before the causes.
+  row = (under + out_of).find(exception.name) else panic("that cause isn't shown")
+  tab.click(css(".verdict:nth-of-type({row + 5}) button"))
+  tab.click("Close")
+  @remember()
+  if row < under.size {
+    @exceptions.push(exception)
+  } else {
+    @exceptions.retain(it => it != exception)
   }
 }
 
@@ -246,13 +320,13 @@ fn Model.set_aside(edit self, tab: BrowserTab, take entry: Entry, row: u8?) {
   }
 
   if not @entries.any(it => it.name == entry.name and are_same(it.terms, entry.terms)) {
-    @history.push(@entries)
+    @remember()
     last = @entries.find_last_where(it => it.name == entry.name) else (@entries.size - 1)
     @entries.insert(last + 1, entry)
   }
 
-  expect tab.texts(css(".change strong")) == ["{before} → {@unexplained()}"]
   tab.type("Suspected cause", entry.name.name)
+  expect tab.texts(css(".change strong")) == ["{before} → {@unexplained()}"]
   expect tab.texts(css(".destination")) == [line]
   tab.click("Set aside")
   if are_same(entry.terms, @filter) { @filter = [] }
@@ -270,9 +344,11 @@ fn Model.expect_the_panel(self, tab: BrowserTab) {
     == @names().map(name => "{failures.count(it => @is_under(it, name))} failing")
 
   expect tab.texts(css(".cause .would-pass"))
-    == @names().flat_map(name => would_pass_figure(@archive, @entries_of(name)))
+    == @names().flat_map(name => @would_pass_figure(@entries_of(name)))
   expect tab.texts(css(".all-fixed"))
-    == would_pass_figure(@archive, @entries).map(it => "{it} if every cause were fixed")
+    == @would_pass_figure(@entries).map(it => "{it} if every cause were fixed")
+  expect tab.texts(css(".taken-out :is(summary, .name)"))
+    == @names().flat_map(name => @taken_out_figure(name) + @taken_out(name))
 
   explained = failures.count(it => @depth(it) > 0)
   shared = failures.count(it => @depth(it) > 1)
@@ -327,7 +403,7 @@ fn Model.expect_the_shortlist(self, tab: BrowserTab) {
   errands.retain(errand => not errand.1.is_empty())
   picks = errands.flat_map(errand => {
     is_all_shared = errand.1.all(it => @depth(it) > 1)
-    var candidates = failures.filter(it => would_pass(it, errand.2))
+    var candidates = failures.filter(it => @would_pass(it, errand.2))
     if candidates.is_empty() {
       candidates = errand.1.filter(it => is_all_shared or @depth(it) <= 1)
     }
@@ -340,7 +416,11 @@ fn Model.expect_the_shortlist(self, tab: BrowserTab) {
   expect tab.texts(css(".errand .summary")).map(it => it.cut(' ').0.to_int())
     == errands.map(errand => some(Int(errand.1.size)))
   expect tab.texts(css(".errand .summary")).map(it => it.split_text("; ").list()[1..].join(""))
-    == errands.map(errand => would_pass_figure(@archive, errand.2).join(""))
+    == errands.map(errand => {
+      taken_out = if Name.from_name(errand.0) is some(name) { @taken_out_figure(name) } else { [] }
+      (@would_pass_figure(errand.2) + taken_out).join("")
+    })
+
   expect tab.texts(css(".errand .name")) == picks
 }
 
@@ -401,6 +481,26 @@ test "the page agrees with a plain model while groups with and without files ove
   ])
 }
 
+test "the page agrees with a plain model while shared failures are taken out and returned" {
+  set_time_limit(240s)
+  expect_agreement([
+    :set_aside_lead(:dates, 0),
+    :revisit(0),
+    :set_aside_list(:paths, none),
+    :take_out(0),
+    :take_out(1),
+    :take_out(1),
+    :narrow(:sphinx, true),
+    :set_aside_list(:dates, none),
+    :take_out(0),
+    :put_back(1),
+    :undo,
+    :return_package(0),
+    :put_back(0),
+    :reload,
+  ])
+}
+
 fn some_step(edit rng: Rng) -> Step {
   name = Name.all[rng.below(Name.all.size)]
   match rng.below(14) {
@@ -443,5 +543,21 @@ test "the page agrees with a plain model on random walks that name files" {
   var rng = random.new(each(1..=4))
   var steps: List<Step> = [:set_aside_lead(:dates, 0)]
   for _ in 0..12 { steps.push(some_step_with_files(edit rng)) }
+  expect_agreement(steps)
+}
+
+fn some_step_with_takings_out(edit rng: Rng) -> Step {
+  match rng.below(10) {
+    0..=2 => :take_out(u8(rng.below(3)))
+    3 => :return_package(u8(rng.below(3)))
+    else => some_step_with_files(edit rng)
+  }
+}
+
+test "the page agrees with a plain model on random walks that take packages out" {
+  set_time_limit(240s)
+  var rng = random.new(each(1..=3))
+  var steps: List<Step> = [:set_aside_lead(:dates, 0), :take_out(0)]
+  for _ in 0..10 { steps.push(some_step_with_takings_out(edit rng)) }
   expect_agreement(steps)
 }
