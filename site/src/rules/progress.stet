@@ -1,7 +1,6 @@
 // How many failures have a suspected cause, and how many are still unexplained.
 import ./causes {
-  Cause, Notebook, after_setting_aside, causes_over, is_kept_out, is_set_aside, is_taken_out,
-  is_under,
+  Cause, Notebook, after_setting_aside, causes_over, is_set_aside, is_taken_out, is_under,
 }
 import ./groups { Group, is_in }
 import ./packages { Package }
@@ -70,12 +69,13 @@ pub proof fn causes_add_up(packages: [Package], notebook: Notebook) {
 // explains. The rest are `kept_out`, since they were taken out of the cause that it joins.
 pub data Forecast { fall: Size, kept_out: Size }
 
+spec fn is_covered_by(package: Package, group: Group, joined: Cause?) -> Bool {
+  is_in(package, group) and not (joined is some(cause) and is_taken_out(package, cause))
+}
+
 pub fn forecast(packages: [Package], notebook: Notebook, group: Group, joined: Cause?) -> Forecast {
-  claim result.fall == packages.count(it => {
-    is_unexplained(it, notebook)
-      and is_in(it, group)
-      and not (joined is some(cause) and is_taken_out(it, cause))
-  })
+  claim result.fall
+    == packages.count(it => is_unexplained(it, notebook) and is_covered_by(it, group, joined))
 
   claim result.fall + result.kept_out
     == packages.count(it => is_unexplained(it, notebook) and is_in(it, group))
@@ -99,7 +99,7 @@ pub proof fn total_falls_as_promised(
   }
 
   if after_setting_aside(before, group, name) returns after {
-    total_falls_by_the_newly_covered(packages, before, group, name, after)
+    total_falls_by_the_newly_covered(packages, before, group, before.cause_named(name), after)
   }
 }
 
@@ -107,15 +107,14 @@ proof fn total_falls_by_the_newly_covered(
   packages: [Package],
   before: Notebook,
   group: Group,
-  name: Str,
+  joined: Cause?,
   after: Notebook,
 ) {
   require every it in packages {
-    is_set_aside(it, after)
-      == (is_set_aside(it, before) or (is_in(it, group) and not is_kept_out(it, before, name)))
+    is_set_aside(it, after) == (is_set_aside(it, before) or is_covered_by(it, group, joined))
   }
 
   claim progress(packages, after).unexplained
     == progress(packages, before).unexplained
-      - forecast(packages, before, group, before.cause_named(name)).fall
+      - packages.count(it => is_unexplained(it, before) and is_covered_by(it, group, joined))
 }
