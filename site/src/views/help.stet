@@ -58,7 +58,8 @@ view Explanation() {
   <p>
     <strong>"Unexplained"</strong>
     " failures are under no cause. One that’s under a cause may still fail once that’s fixed, if "
-    "something else differs in it too."
+    "something else differs in it too. If a cause is wrong for one failure, open that package and "
+    "take it out. That cause then neither explains it nor accounts for its files."
   </p>
   <p>
     "A failure " <strong>"would pass"</strong>

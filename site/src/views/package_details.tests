@@ -256,16 +256,21 @@ test "a long list of names is folded, and fits a phone once it's opened" {
   set_time_limit(120s)
   jars = Group.having([:maven])
   failures = jars.members(archive.made_up_packages()).filter(it => it.is_failing())
-  names = failures[..11].map(it => it.name)
+  names = failures[..12].map(it => it.name)
   cause = Cause { name: "jar".repeat(30), color: 0, groups: [jars], taken_out: names }
   tab = open_tab("/")
   tab.resize(320, 740)
   tab.store(:local, "notebook", json.encode(Notebook { causes: [cause] }))
-  expect taken_out(tab) == ["11 taken out"]
+  expect taken_out(tab) == ["12 taken out"]
   tab.press_in(css(".taken-out summary"), "enter")
   expect taken_out(tab)[1..] == names.sorted()
   tab.click(css(".taken-out .name", text: names[0]))
   for box in ["html", ".causes", "dialog"] { expect not tab.overflows_horizontally(css(box)) }
+
+  // It stays open while she works through it.
+  tab.click("Return it")
+  tab.click("Close")
+  expect taken_out(tab)[1..] == names[1..].sorted()
 }
 
 test "the focus isn't lost when the name that opened the details has gone" {
@@ -275,6 +280,13 @@ test "the focus isn't lost when the name that opened the details has gone" {
   expect tab.is_focused(css("[role=tabpanel]"))
   return_from_the_panel(tab, "java-ambertrace")
   expect tab.is_focused(css(".causes"))
+
+  tab.click("Undo")
+  tab.visit("/?list=maven")
+  tab.click(css(".packages .name"))
+  tab.click("Return it")
+  tab.press("escape")
+  expect tab.count(css(".packages .name")) == 0 and tab.count(css("main :focus")) == 1
 }
 
 // Sphinx has 63 failures with no date stamp, and python-wrenmesh makes 64 that are unexplained.
