@@ -5,7 +5,7 @@ A package browser for volunteers who check that software builds identically twic
 1. **Read the leads.** Point at one to see its packages on the map, or narrow the list to it. Back undoes a narrowing, and a link keeps it.
 2. **See what differs.** Choose a file to list only the failures that differ in it.
 3. **Set a group aside** under a suspected cause, and see what stands out next. Name a file to see how many packages its fix would make pass. Click a cause to rename it, or its group to list it again. Causes are saved in your browser.
-4. **Open the shortlist** for up to three small packages per cause. Each shows how its two builds differ.
+4. **Open the shortlist** for up to three small packages per cause. Each shows how its two builds differ. If that shows a cause to be wrong for it, choose “Not this cause” to get the next one.
 
 It's written in Stet, whose pages are experimental, and it has only been tried in Chromium. It has no server.
 
@@ -33,7 +33,7 @@ It's written in Stet, whose pages are experimental, and it has only been tried i
 
 ## What the spec left open
 
-- **Setting aside takes the whole group out of the list,** with its passing and untested packages, unless it names a file. Taking only its failures would make related facets look healthier than they are. Only failures lower the unexplained total.
+- **Setting aside takes the whole group out of the list,** with its passing and untested packages, unless it names a file. Only failures that were taken out of its cause stay. Taking only its failures would make related facets look healthier than they are. Only failures lower the unexplained total.
 - **A lead in a narrowed list is set aside along with the filter,** so "build path" under CMake is "CMake + build path". A group covers the whole archive, which is how two causes can overlap.
 - **Counts are of the current list,** but the unexplained total is of the whole archive. The package table's own search and result filter change neither.
 - **A symptom comes from a scan of one build,** so a passing package can show one. Otherwise every symptom would go perfectly with failure.
@@ -44,11 +44,15 @@ It's written in Stet, whose pages are experimental, and it has only been tried i
 - **Listing a group that names files** makes it the filter, so the passing and untested packages that meet its facets are listed too.
 - **A failure with no known difference never counts as “would pass”.** The made-up archive has none.
 - **The shortlist's causes are in order of their failures,** and not of how many would pass.
-- **If the saved causes can't be read,** the page says so and starts with none. At the next save, their text is kept in the browser's storage as "notebook.unread". That includes a saved file that the page doesn't know. A release from before files ignores them, and so reads such a group as a wider one.
+- **A cause accounts for no file in a failure that's taken out of it,** in its own “would pass” figure or in the one for every cause.
+- **The dialog's total follows the cause that's named.** If a group joins a cause, the failures that were taken out of it stay unexplained, and the dialog says how many.
+- **A click in the details is late unless the cause still has the very same name and color,** so it doesn't land on a cause that has been renamed to that name. It also changes nothing if the package has already been moved, or has left the cause's groups. The details then show how things stand, with no message. A cause that's removed and made again with the same name and color can't be told from the first.
+- **More than ten names are folded** on the panel. After “Not this cause” or “Return it”, the focus goes to the button that reverses it.
+- **If the saved causes can't be read,** the page says so and starts with none. At the next save, their text is kept in the browser's storage as "notebook.unread". That includes a saved file that the page doesn't know. A release from before files ignores them, and so reads such a group as a wider one. One from before takings out ignores those, and drops them at its next save.
 
 ## The rules, and how they're checked
 
-These are proved for any packages and causes, and of the functions in site/src/rules unless they say otherwise. The claims have their own definitions of being in a group, under a cause and in the list, which share no code with the page.
+These are proved for any packages and causes, and of the functions in site/src/rules unless they say otherwise. The claims have their own definitions of being in a group, under a cause and in the list, which share no code with the page. A failure that's taken out of a cause isn't under it.
 
 **The list and its counts**
 
@@ -77,13 +81,21 @@ These are proved for any packages and causes, and of the functions in site/src/r
 **Causes and the unexplained total**
 
 - The unexplained total is the number of failures under no cause, so one that's under several is subtracted once. It's also the number of failures in the unfiltered list, while what's set aside is left out.
-- A cause's count is of the failures in any of its groups, each once. The number “under more than one cause” is of those under two or more, and if there are none, the causes' counts add up to the number explained.
-- Setting a group aside puts it under the cause that's named, and changes no other. It takes that group's packages out of the list, and no others. The total falls by just the failures that weren't covered before.
-- Putting back a group takes just that group from just that cause, which goes if it has no other. No package outside the group comes back.
+- A cause's count is of the failures in any of its groups, each once, less those that are taken out. The number “under more than one cause” is of those under two or more, and if there are none, the causes' counts add up to the number explained.
+- Setting a group aside puts it under the cause that's named, and changes no other. It removes that group's packages from the list, and no others, though any that were taken out of that cause stay. The total falls by just the failures that weren't covered before and now are.
+- Putting back a group takes just that group from just that cause, which goes if it has no other. No package of the archive that's outside the group comes back.
 - Renaming changes only that cause's name. It's refused, and changes nothing, just when no cause has the old name or another has the new one. None of these three changes gives two causes the same name.
 - Setting a group aside under a suggestion that begins with “Something” adds a new cause to the notebook that it was suggested for, and changes no other. A name that's numbered gets the lowest number that's free. That the dialog suggests from the newest notebook is only tested.
 - Anywhere on the page, `notes.put_everything_back` is called only after a yes in a confirmation dialog. This rests on Stet's experimental model of pages.
-- Saved causes are read as they are, unless an edit by hand gave two the same name. Even then, what's read has no name twice, and sets aside the same packages. That the two are joined under the first is only tested.
+- Saved causes are read as they are, unless an edit by hand gave two the same name. Even then, what's read has no name twice, and sets aside the same packages. That the two are joined under the first is only tested, and so is that the second is numbered instead if their lists of takings out differ.
+
+**Taking a package out**
+
+- Taking out works just when the package fails and is under the cause that she was shown. It's then not under that cause, and nothing changes but that cause's list of names. Returning works just when it's taken out of that cause. Otherwise neither changes anything.
+- Neither changes which causes any other package is under. Packages are told apart by name, and that the archive has no name twice is only tested.
+- Taking a package out and then returning it gives exactly the notebook that there was before.
+- Setting a group aside and renaming keep every taking out. Putting back keeps just those whose package is in one of the cause's remaining groups.
+- The packages that are listed as taken out of a cause are just those that are, in order of name, and the shortlist has their exact count.
 
 **The shortlist**
 
@@ -94,12 +106,13 @@ These are proved for any packages and causes, and of the functions in site/src/r
 **Where the proofs stop**
 
 - They cover calls that return. A score's arithmetic could overflow at tens of millions of packages.
-- They don't cover what browsing.stet, notes.stet and the views pass to the rules, or what's drawn from the answers. site/src/model.tests checks that. It narrows and sets aside, with and without files, and puts back, undoes and reloads. After each step it compares the totals, causes, “would pass” figures, leads, facet counts and tables with a plain model. It ends by comparing the shortlist.
+- They don't cover what browsing.stet, notes.stet and the views pass to the rules, or what's drawn from the answers. site/src/model.tests checks that. It narrows and sets aside, with and without files, and takes out, returns, puts back, undoes and reloads. After each step it compares the totals, causes, takings out, “would pass” figures, leads, facet counts and tables with a plain model. It ends by comparing the shortlist.
 
 These are only tested:
 
 - Undo, what putting everything back does, saving, two tabs at once, addresses, finding a facet by its name, the words of a suggested name and the made-up archive.
 - Choosing a file in the dialog, and that a package's diff shows each file under its own path.
+- Which packages get “Not this cause” and “Return it”, where the focus goes after them, and that a late click saves nothing.
 - What the dialogs say, where their focus starts, and that Rename stays open when it's refused.
 - The order of the shortlist's causes, and that each comes once.
 - The order and colors of the map's squares, how rates, gaps and negative scores are rounded, and how numbers and groups are written.
@@ -109,10 +122,11 @@ No rule is left to a check at run time.
 
 ## The code
 
-In site/src, rules/ has the plain functions and their claims, and archive/ makes up the packages. rules/files.stet lists the files that can differ, whose names are in links and saved causes. browsing.stet and notes.stet hold the state, and views/ draws it.
+In site/src, rules/ has the plain functions and their claims, and archive/ makes up the packages. rules/files.stet lists the files that can differ, whose names are in links and saved causes. Takings out are saved by package name, so the archive's names have to stay as they are. browsing.stet and notes.stet hold the state, and views/ draws it.
 
 The page uses Stet's look, data table, diff view, undo, icons, dialogs, toasts, tabs, tooltips and MultiSelect. It leaves these parts out:
 
 - extra/data_table isn't used for a lead's four counts. They're a fixed grid with row headings, which shouldn't be sorted or turned into cards.
 - A cause is named in a plain field, and not a combobox. The field starts with a suggestion, so earlier causes are buttons that stay in view.
+- The names that are taken out of a cause fold in the browser's own `<details>`. They're a few words in a row, and not a table.
 - There's no use for extra/sortable, since the counts decide each order, or for extra/panes, since the columns stack on a small screen.
