@@ -52,11 +52,13 @@ It's written in Stet, whose pages are experimental, and it has only been tried i
 
 ## The rules, and how they're checked
 
-These are proved for any packages and causes, and of the functions in site/src/rules unless they say otherwise. The claims have their own definitions of being in a group, under a cause and in the list, which share no code with the page. A failure that's taken out of a cause isn't under it.
+These rules are proved for any packages and causes, except where a line says “only tested”. The proofs are about the functions that work out the answers, mostly in site/src/rules. Showing and saving those answers is only tested.
+
+A package is “under” a cause if it's in one of the cause's groups and hasn't been taken out. The claims have their own definitions of that, of being in a group and of being in the list, which share no code with the page.
 
 **The list and its counts**
 
-- The list has just the packages that meet the filter, less those that are set aside, unless they're included. The filter's files drop only failures.
+- The list has just the packages that meet the filter. Those that are set aside are left out, unless she chooses to include them. The filter's files drop only failures.
 - Every lead and every ranked facet has its exact failing and passing counts in the list that it's given, both with it and without it. An untested package changes none of those counts.
 - Narrowing to a lead keeps the filter, and gives a list with the lead's “With” counts.
 - The map marks as many squares as the list has packages, and lights as many as are both listed and in the lead.
@@ -66,14 +68,14 @@ These are proved for any packages and causes, and of the functions in site/src/r
 - “What differs” has one row for each file that a failure differs in, and no other. Both of its counts are exact, and the rows go by the first count and then by path.
 - Narrowing to a row leaves exactly as many failures as the row said, and drops no passing or untested package.
 - A group that names files has just the failures that meet its facets and differ in all of them. Groups are the same only if their files are.
-- A “would pass” figure counts just the failures whose every differing file is accounted for by the causes that it's given, each once. There's a figure just when one of those names a file.
-- A cause's figure is no more than its failures, or than the figure for every cause. That in turn is no more than the number explained.
+- A cause's “would pass” figure counts a failure, once, just when the cause accounts for every file that differs in it. The figure for all causes together is counted in the same way. There's a figure just when one of the groups names a file.
+- A cause's figure is no more than its failures, or than the figure for all causes. That in turn is no more than the number explained.
 - With no file, a group or a filter goes by its facets alone, and nothing would pass. That the page's figures are then the same as before files is only tested.
 
 **Leads and facets**
 
 - A score follows the formula above, to within two hundredths of a point. More evidence for the same positive gap never scores less.
-- A score, as views/wording.stet writes it, reads 10 or more just when it's enough for a lead, and 20 or more just when it's firm. It has a minus sign only at −1 or below. That the cards and the sidebar draw their figures and labels from these is only tested.
+- A score is written as 10 or more just when it's enough for a lead, and as 20 or more just when it's enough to lose the label “may be chance”. It has a minus sign only at −1 or below. That the page draws the highlight and the label to match is only tested.
 - The leads are just the facets that score at least 10, and the pairs that do and also outscore both halves. Each comes once, in order of score.
 - A lead has a larger share of the failures than of the passes, and more than three tested packages on each side.
 - The sidebar's facets are those that some of the list has and some lacks, each once, in order of score.
@@ -82,35 +84,38 @@ These are proved for any packages and causes, and of the functions in site/src/r
 
 - The unexplained total is the number of failures under no cause, so one that's under several is subtracted once. It's also the number of failures in the unfiltered list, while what's set aside is left out.
 - A cause's count is of the failures in any of its groups, each once, less those that are taken out. The number “under more than one cause” is of those under two or more, and if there are none, the causes' counts add up to the number explained.
-- Setting a group aside puts it under the cause that's named, and changes no other. It removes that group's packages from the list, and no others, though any that were taken out of that cause stay. The total falls by just the failures that weren't covered before and now are.
+- Setting a group aside puts it under the cause that's named, and changes no other. The group's packages leave the list, apart from any that were taken out of that cause, and no others do. The total falls by exactly the number that's worked out for the dialog.
 - Putting back a group takes just that group from just that cause, which goes if it has no other. No package of the archive that's outside the group comes back.
-- Renaming changes only that cause's name. It's refused, and changes nothing, just when no cause has the old name or another has the new one. None of these three changes gives two causes the same name.
-- Setting a group aside under a suggestion that begins with “Something” adds a new cause to the notebook that it was suggested for, and changes no other. A name that's numbered gets the lowest number that's free. That the dialog suggests from the newest notebook is only tested.
-- Anywhere on the page, `notes.put_everything_back` is called only after a yes in a confirmation dialog. This rests on Stet's experimental model of pages.
-- Saved causes are read as they are, unless an edit by hand gave two the same name. Even then, what's read has no name twice, and sets aside the same packages. That the two are joined under the first is only tested, and so is that the second is numbered instead if their lists of takings out differ.
+- Renaming changes only the name of the cause that has the old name. It's refused, and changes nothing, just when no cause has the old name or another has the new one.
+- Setting aside, putting back and renaming never give two causes the same name.
+- Accepting a suggestion that begins with “Something” adds a new cause, and changes no other. If it needs a number, it gets the lowest that's free. That the suggestion keeps up with another tab's causes is only tested.
+- “Put everything back” runs only after a yes in a confirmation dialog. This rests on Stet's experimental model of pages, and says nothing of other ways to lose a cause.
+- Once a save has been parsed, its causes are kept as they are, unless an edit by hand gave two the same name. Even then, no name is kept twice, and the same packages are set aside. How that's done is only tested: the two are joined, or the second is numbered if their takings out differ.
 
 **Taking a package out**
 
-- Taking out works just when the package fails and is under the cause that she was shown. It's then not under that cause, and nothing changes but that cause's list of names. Returning works just when it's taken out of that cause. Otherwise neither changes anything.
+- Taking out works just when the package fails and is under the cause. It's then not under that cause, and nothing else about the causes changes. Returning works just when it's taken out of the cause. Otherwise neither changes anything.
 - Neither changes which causes any other package is under. Packages are told apart by name, and that the archive has no name twice is only tested.
-- Taking a package out and then returning it gives exactly the notebook that there was before.
+- Taking a package out and then returning it leaves the causes exactly as they were.
 - Setting a group aside and renaming keep every taking out. Putting back keeps just those whose package is in one of the cause's remaining groups.
 - The packages that are listed as taken out of a cause are just those that are, in order of name, and the shortlist has their exact count.
 
 **The shortlist**
 
 - Every pick fails, and is under the cause that it's listed for, or under none if it's listed as unexplained.
-- A cause's picks are the three smallest of the failures that it alone would make pass, or all of those if there are fewer. If it would make none pass, they're picked in the same way from its failures that have no other cause. Only if there are none do they come from its shared failures. None is picked twice for a cause.
+- A cause's picks are the three smallest of the failures that would pass with its fix alone, or all of those if there are fewer. If there are none, they're picked in the same way from its failures that have no other cause, or failing that, from all of its failures. None is picked twice for a cause.
 - Each cause that has a failure is listed with its exact count, and so are the unexplained failures. One that names a file also has its exact “would pass” figure.
 
 **Where the proofs stop**
 
 - They cover calls that return. A score's arithmetic could overflow at tens of millions of packages.
+- They don't show that a change lands on the cause that she was looking at. A cause is found by its name, and for taking out and returning by its color too. So if another tab has given that name to a different cause, the change can land on that one.
+- They don't show that her work is kept. Saving, Undo and two tabs at once are only tested, and have a known bug: after a failed save, Undo can erase what another tab has saved since (REVIEWS.md).
 - They don't cover what browsing.stet, notes.stet and the views pass to the rules, or what's drawn from the answers. site/src/model.tests checks that. It narrows and sets aside, with and without files, and takes out, returns, puts back, undoes and reloads. After each step it compares the totals, causes, takings out, “would pass” figures, leads, facet counts and tables with a plain model. It ends by comparing the shortlist.
 
-These are only tested:
+These are only tested too:
 
-- Undo, what putting everything back does, saving, two tabs at once, addresses, finding a facet by its name, the words of a suggested name and the made-up archive.
+- What putting everything back does, addresses, finding a facet by its name, the words of a suggested name and the made-up archive.
 - Choosing a file in the dialog, and that a package's diff shows each file under its own path.
 - Which packages get “Not this cause” and “Return it”, where the focus goes after them, and that a late click saves nothing.
 - What the dialogs say, where their focus starts, and that Rename stays open when it's refused.
