@@ -49,3 +49,54 @@ All of this was in Chromium, on the site that `stet release` wrote.
 - **Saved work:** damaged and hand-edited saves, full storage, restarting the browser, leaving the page and coming Back, and two older releases.
 - **Odd input:** names with markup, emoji and combining accents, contradictory and malformed links, Back with a dialog open, the table's search and last page, the copied text, and a screen 320 px wide.
 - **Size:** with 61 causes, one of which had all 929 failures taken out, taking out and putting back each took about 0.4 s.
+
+## 2027-01-08, at dbd8f29
+
+The code is the same as in the review above, so I looked where that one didn't. I found one more bug, which also loses causes only after a save has failed. I found no wrong figure.
+
+### Bug: once its warning is dismissed, a tab can lose all later work without a word
+
+1. With no saved causes, set the list Maven aside as “Jars” in tab A.
+2. Fill the site's local storage. In A, set aside the top lead, Sphinx + date stamp. The page says “Your changes couldn't be saved on this device.”
+3. Click Dismiss on that warning, and free the storage.
+4. Open tab B, and set the list Jam aside as “Users”. That's saved.
+5. In A, set aside the top lead twice more: CMake + build path, and then pdfTeX.
+6. Reload A.
+
+**The right answer:** step 5's causes are saved, or else A says that they aren't. There's room for them, she has put right what the warning was about, and the page says “Your causes are saved in this browser.” Without step 4, A does save again once there's room.
+
+**What it did:** step 5 gave no warning, only “Set aside 158 more failures.” and “Set aside 92 more failures.” A showed four causes and 405 unexplained. After the reload it had only Jars and Users, with 831 unexplained. The other three causes were gone, with no message and no copy in storage.
+
+This starts like the bug above, but needs no Undo, and it's this tab's work that's lost. I saw it in Chromium, on the released site with its storage really full. It also fails as a test in site/src/notes.tests:
+
+    first = open_tab("/")
+    first.set_storage_full(true)
+    set_aside_as(first, "Sphinx", "Dates")
+    first.click(css("[role=alert] button"))
+    first.set_storage_full(false)
+    second = open_tab("/")
+    set_aside_as(second, "pdfTeX", "IDs")
+    set_aside_as(first, "CMake + build path", "Paths")
+    is_warned = first.texts(css("[role=alert]")).any(it => it.contains("saved"))
+    first.reload()
+    expect is_warned or first.texts(css(".cause h3")).has("Paths")  // There's only IDs.
+
+### For the owner to decide
+
+I saw each of these. They may be deliberate, but could hurt a volunteer.
+
+- **A dismissed warning stays away while saves go on failing,** even with one tab. In a browser that blocks site data, I dismissed it after the first cause. Two more were announced as set aside with no warning, and a reload lost all three. It only comes back if a save works and a later one fails.
+- **On a phone, a toast can cover the next dialog's buttons.** At 390 × 664, set aside the top lead and open the next one at once. “Set aside 182 more failures.” lies over Cancel and Set aside for several seconds, and a tap on Set aside does nothing.
+- **Typing “make” and Enter adds CMake if Make is in the filter already,** which leaves an empty list. Enter in the empty field adds Autotools. The chips show what was added.
+- **The released site is blank in a subfolder,** such as /x/y/. That's Stet's default, but README.md doesn't say that it has to be at the top of its host.
+
+### What I tried
+
+All of this was in Chromium, on the site that `stet release` wrote.
+
+- **Stale figures:** 260 random steps, with Back, Forward, the filter's chips, “Include set aside” and both screens among the changes to causes. After each, I compared the page with a fresh load of its address: the map, the package table, the top leads and facets, the files, the panel and the shortlist. They always agreed, and the total always fell as the dialog had promised.
+- **A second tap that lands on something else:** at 14 screen sizes, I found which controls lie under the dialogs' buttons. On a phone, Close can be over Undo, and Rename over Put back. A double tap on either did no harm, and a held Enter set nothing aside.
+- **Storage:** blocked, full, and unreadable twice over or while full. The unreadable text was kept each time. Undo still reversed “Put everything back” after Back, a frozen tab, and a second tab that only looked.
+- **Typing:** the filter's field, editing in the middle of a name, an input method, and a selection dragged out of the dialog. Names with a null, half of a surrogate pair, invisible characters or 20,000 letters did the other causes no harm.
+- **Reading:** a diff for each of the ten files, the side-by-side layout, and the table's sorting and search.
+- **Other setups:** plain HTTP, dark mode, forced colors, print styles and a phone on its side. With the processor slowed six times, the page loaded in about 2 s.
