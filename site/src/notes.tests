@@ -4,13 +4,13 @@ import ./archive/archive
 
 with test_tabs
 
-fn set_aside_as(tab: BrowserTab, lead: Str, cause: Str) {
+pub fn set_aside_as(tab: BrowserTab, lead: Str, cause: Str) {
   tab.click("Set aside {lead}")
   tab.type("Suspected cause", cause)
   tab.click("Set aside")
 }
 
-fn unexplained(tab: BrowserTab) -> Text { tab.texts(css(".unexplained strong")).join("") }
+pub fn unexplained(tab: BrowserTab) -> Text { tab.texts(css(".unexplained strong")).join("") }
 
 test "setting a group aside lowers the total, shows what's next and outlasts a reload" {
   tab = open_tab("/")
