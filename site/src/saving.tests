@@ -61,3 +61,28 @@ test "unsaved changes give way to another tab's, she's told so, and her next cha
     expect names(tab) == ["Jars", "Users", "Paths"] and unexplained(tab) == "669"
   }
 }
+
+test "after a failed save, Undo leaves what another tab has saved" {
+  set_time_limit(180s)
+  first = open_and_set_aside("maven", "Jars")
+  first.set_storage_full(true)
+  first.click("Shortlist (6)")
+  first.click("java-ambertrace")
+  first.click("Not this cause")
+  expect unexplained(first) == "838" and warnings(first) == [not_saved]
+  first.click("Close")
+  first.set_storage_full(false)
+  second = open_and_set_aside("sphinx", "Dates")
+  expect unexplained(second) == "592"
+
+  if first.is_enabled("Undo") { first.click("Undo") }
+  expect names(second) == ["Jars", "Dates"]
+  expect warnings(first) == [dropped] and first.is_disabled("Undo")
+  for tab in [first, second] {
+    for _ in 0..2 {
+      expect tab.texts(css(".unexplained strong, .cause :is(h3, .count, summary)"))
+        == ["592", "Jars", "92 failing", "Dates", "245 failing"]
+      tab.reload()
+    }
+  }
+}
