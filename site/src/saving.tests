@@ -1,6 +1,10 @@
 // What becomes of her work when a save fails, with one tab or several.
+import json
+import random { Rng }
 import test_tabs { BrowserTab, css, open_tab }
 import ./notes { set_aside_as, unexplained }
+import ./rules/causes { Notebook }
+import ./rules/groups { Group }
 
 with test_tabs
 
@@ -85,4 +89,168 @@ test "after a failed save, Undo leaves what another tab has saved" {
       tab.reload()
     }
   }
+}
+
+// The rest of this file walks two tabs through changes and failed saves, beside a plain model in
+// which a cause is just its name.
+type Change = set_aside | rename | put_back | undo
+
+type Step =
+  | change(who: Size, Change)
+  | dismiss(who: Size)
+  | reload(who: Size)
+  | fill
+  | free
+  | save_unheard  // A third tab adds a cause, and neither of these hears of it.
+
+data ModelTab {
+  tab: BrowserTab,
+  shown: List<Text>,
+  history: List<List<Text>> = [],
+  is_behind: Bool = false,
+  has_unsaved: Bool = false,
+  is_warned: Bool = false,
+  is_told_of_drop: Bool = false,
+}
+
+data Model { tabs: List<ModelTab>, saved: List<Text>, is_full: Bool = false, names_used: Int = 0 }
+
+fn stored(tab: BrowserTab) -> Notebook {
+  Notebook.from_saved(tab.stored(:local, "notebook") else "") else panic("not saved")
+}
+
+fn ModelTab.hear_of(edit self, saved: [Text]) {
+  is_told_of_drop = @is_told_of_drop or @has_unsaved
+  self = ModelTab { tab: @tab, shown: copy saved, is_told_of_drop }
+}
+
+fn Model.new_name(edit self) -> Text {
+  @names_used += 1
+  "Cause {@names_used}"
+}
+
+// Makes the change on the page, and returns the causes that should follow, or none if it's late.
+fn ModelTab.make(edit self, change: Change, saved: [Text], name: Str) -> List<Text>? {
+  chosen = copy (@shown.last() else "")
+  match change {
+    :set_aside => set_aside_as(@tab, @tab.texts(css(".lead h3"))[0], name)
+    :rename => {
+      @tab.click("Rename {chosen}")
+      @tab.type("Suspected cause", name)
+      @tab.click("Rename")
+    }
+    :put_back => @tab.click(css("[aria-label^='Put back'][aria-label$=' from {chosen}']"))
+    :undo => @tab.click("Undo")
+  }
+
+  if @is_behind { @hear_of(saved) }
+  if change == :undo { return @history.pop() }
+  if change != :set_aside and not @shown.has(chosen) {
+    if change == :rename { @tab.click("Cancel") }
+    return none
+  }
+
+  @history.push(@shown)
+  match change {
+    :set_aside => @shown + [Text(name)]
+    :rename => @shown.map(it => if it == chosen { Text(name) } else { it })
+    else => @shown.filter(it => it != chosen)
+  }
+}
+
+fn Model.change(edit self, who: Size, change: Change) {
+  if change == :undo and @tabs[who].history.is_empty() { return }
+  if change is :rename | :put_back and @tabs[who].shown.is_empty() { return }
+  name = @new_name()
+  wanted = @tabs[who].make(change, @saved, name) else return
+
+  // Full storage may still have room for a change that adds nothing.
+  is_saved = not @is_full or stored(@tabs[who].tab).causes.map(it => it.name) == wanted
+  @tabs[who].shown = copy wanted
+  @tabs[who].has_unsaved = not is_saved
+  @tabs[who].is_warned = not is_saved
+  if is_saved and wanted != @saved {
+    @saved = wanted
+    @tabs[1 - who].hear_of(@saved)
+  }
+}
+
+fn Model.perform(edit self, step: Step) {
+  match step {
+    :change(who, change) => @change(who, change)
+    :dismiss(who) => if @tabs[who].is_warned != @tabs[who].is_told_of_drop {
+      dismiss(@tabs[who].tab)
+      @tabs[who].is_warned = false
+      @tabs[who].is_told_of_drop = false
+    }
+    :reload(who) => {
+      @tabs[who].tab.reload()
+      @tabs[who] = ModelTab { tab: @tabs[who].tab, shown: @saved }
+    }
+    :fill | :free => {
+      @is_full = step == :fill
+      for it in @tabs { it.tab.set_storage_full(@is_full) }
+    }
+    :save_unheard => if not @is_full {
+      var theirs = stored(@tabs[0].tab)
+      name = @new_name()
+      theirs.set_aside(Group.having([:jam]), name)
+      @tabs[0].tab.store(:local, "notebook", json.encode(theirs), is_heard: false)
+      @saved.push(name)
+      for edit it in @tabs { it.is_behind = true }
+    }
+  }
+}
+
+fn expect_no_work_lost(steps: [Step]) {
+  tabs = [open_and_set_aside("maven", "Jars"), open_tab("/")]
+  var model = Model { tabs: tabs.map(tab => ModelTab { tab, shown: ["Jars"] }), saved: ["Jars"] }
+  model.tabs[0].history.push([])
+  for step in steps {
+    model.perform(step)
+    expect stored(tabs[0]).causes.map(it => it.name) == model.saved
+    for it in model.tabs {
+      expect names(it.tab) == it.shown and it.tab.is_enabled("Undo") != it.history.is_empty()
+      expect warnings(it.tab).has(not_saved) == it.is_warned
+      expect warnings(it.tab).has(dropped) == it.is_told_of_drop
+    }
+  }
+}
+
+test "whatever follows a failed save, each change is saved or reported, and loses no other tab's" {
+  set_time_limit(240s)
+  meanwhile: List<Step> = each(
+    [:dismiss(0)],
+    [:free],
+    [:free, :change(1, :rename)],
+    [:free, :save_unheard],
+    [:free, :save_unheard, :fill],
+  )
+
+  next = each(Change.set_aside, Change.rename, Change.put_back, Change.undo)
+  expect_no_work_lost(
+    [Step.fill, :change(0, :set_aside)] + meanwhile + [:change(0, next), :free, :change(0, :rename)]
+  )
+}
+
+fn some_step(edit rng: Rng) -> Step {
+  who = Size(rng.below(2))
+  match rng.below(16) {
+    0..=2 => :change(who, :set_aside)
+    3..=7 => :change(who, Change.all[rng.below(Change.all.size)])
+    8..=9 => :fill
+    10..=11 => :free
+    12..=13 => :dismiss(who)
+    14 => :save_unheard
+    else => :reload(who)
+  }
+}
+
+// For a longer search, widen the range of seeds.
+test "two tabs lose no work on random walks, while the storage fills and is freed" {
+  set_time_limit(240s)
+  var rng = random.new(each(1..=6))
+  var steps: List<Step> = [:fill, :change(0, :set_aside)]
+  for _ in 0..20 { steps.push(some_step(edit rng)) }
+  expect_no_work_lost(steps)
 }
