@@ -30,6 +30,8 @@ It's written in Stet, whose pages are experimental, and it has only been tried i
 - **A failure can be taken out of a cause,** by “Not this cause” in its details, which asks nothing. It's then no longer under that cause, whichever of the cause's groups it's in, now or added later. The groups don't change, and nor do the causes that any other package is under. “Return it” leaves everything as it was before. Each is one step of Undo, and changes nothing if another tab has removed or renamed the cause.
 - **A cause shows “N taken out”,** with their names from A to Z on the panel, and at the end of its summary on the shortlist. With every failure taken out, it stays on the panel with 0 failing, and isn't on the shortlist.
 - **A taking out is forgotten** once putting back leaves the cause no group that the package is in. Otherwise it lasts through a rename and a reload, and shows in other tabs.
+- **Every change that isn't saved brings back the warning** “Your changes couldn't be saved on this device.”, however often she has dismissed it. Once there's room, her next change is saved, and the unsaved ones with it.
+- **Another tab's save outranks unsaved changes.** This tab then shows what's saved, as soon as it hears and by its next change or Undo at the latest. It says “Changes that couldn't be saved here were dropped, because another tab has saved since.” until she dismisses that. Another tab's save always ends this tab's Undo.
 
 ## What the spec left open
 
@@ -48,6 +50,7 @@ It's written in Stet, whose pages are experimental, and it has only been tried i
 - **The dialog's total follows the cause that's named.** If a group joins a cause, the failures that were taken out of it stay unexplained, and the dialog says how many.
 - **A click in the details is late unless the cause still has the very same name and color,** so it doesn't land on a cause that has been renamed to that name. It also changes nothing if the package has already been moved, or has left the cause's groups. The details then show how things stand, with no message. A cause that's removed and made again with the same name and color can't be told from the first.
 - **More than ten names are folded** on the panel. After “Not this cause” or “Return it”, the focus goes to the button that reverses it.
+- **Storage that's cleared or damaged isn't another tab's save,** so unsaved changes are kept, and saved with the next. The warning about them goes by itself once nothing is unsaved, as after an Undo back to what's saved.
 - **If the saved causes can't be read,** the page says so and starts with none. At the next save, their text is kept in the browser's storage as "notebook.unread". That includes a saved file that the page doesn't know. A release from before files ignores them, and so reads such a group as a wider one. One from before takings out ignores those, and drops them at its next save.
 
 ## The rules, and how they're checked
@@ -110,7 +113,7 @@ A package is “under” a cause if it's in one of the cause's groups and hasn't
 
 - They cover calls that return. A score's arithmetic could overflow at tens of millions of packages.
 - They don't show that a change lands on the cause that she was looking at. A cause is found by its name, and for taking out and returning by its color too. So if another tab has given that name to a different cause, the change can land on that one.
-- They don't show that her work is kept. Saving, Undo and two tabs at once are only tested, and have a known bug: after a failed save, Undo can erase what another tab has saved since (REVIEWS.md).
+- They don't show that her work is kept. Saving, Undo and two tabs at once are only tested. site/src/saving.tests walks two tabs through changes, failed saves and saves that go unheard, and after each step compares the storage, the causes, Undo and the warnings with a plain model. A browser has no lock on its storage, so if two tabs save within a few milliseconds, one change can still be lost.
 - They don't cover what browsing.stet, notes.stet and the views pass to the rules, or what's drawn from the answers. site/src/model.tests checks that. It narrows and sets aside, with and without files, and takes out, returns, puts back, undoes and reloads. After each step it compares the totals, causes, takings out, “would pass” figures, leads, facet counts and tables with a plain model. It ends by comparing the shortlist.
 
 These are only tested too:

@@ -56,6 +56,9 @@ section[tabindex="-1"] { outline: none }
 /* In their usual corner, the toasts would cover the causes that they announce. */
 .toasts { --toasts-inset: auto auto 1rem 1rem }
 
+/* A warning has a Dismiss button of its own. */
+.toast[data-kind=warning] .toast-dismiss { display: none }
+
 .nothing {
   margin: 0;
   padding: 1rem;

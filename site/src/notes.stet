@@ -1,21 +1,31 @@
 // The volunteer's notebook of causes, which is kept in her browser.
 import storage
 import extra/undo
+import widgets/toasts
 import ./rules/causes { Cause, Notebook, NothingToChange }
 import ./rules/groups { Group }
 import ./rules/packages { Package }
 
+const storage_key = "notebook"
+
 var history = undo.History<Notebook>.new()
 
-// Undo would erase another tab's work, so a change there ends this tab's history.
+// The notebook with this tab's changes, while those couldn't be saved.
+var unsaved: Notebook? = none
+var is_saving = false
+
+// A slot stops hearing other tabs once its save has failed, so the one that's read never saves.
+live writer =
+  storage.slot(storage_key, Notebook {}, from_text: Notebook.from_saved, shows_notice: false)
+
 live saved = storage.slot(
-  "notebook",
+  storage_key,
   Notebook {},
   from_text: Notebook.from_saved,
-  on.outside_change: @history.clear(),
+  on.outside_change: if not @is_saving { give_way() },
 )
 
-pub live notebook = @saved.value
+pub live notebook = @unsaved else @saved.value
 pub live is_unreadable = @saved.is_unreadable
 pub live can_undo = @history.can_undo()
 
@@ -42,14 +52,64 @@ pub fn put_everything_back() { change(it => it.causes.clear()) }
 pub fn catch_up() { @saved.read_again() }
 
 fn change<E>(make_change: pure fn(edit Notebook) fails E) {
-  @saved.read_again()
-  before = copy @notebook
-  @saved.change(make_change)
-  if @notebook != before { @history.record(before) }
+  catch_up()
+  var changed = copy @notebook
+  make_change(edit changed)
+  if changed != @notebook { @history.record(@notebook) }
+  save(changed)
 }
 
 pub fn undo_change() {
-  @saved.read_again()  // This ends the history if another tab's change hasn't been heard yet.
+  catch_up()
   var earlier = copy @notebook
-  if @history.undo(edit earlier) { @saved.set(earlier) }
+  if @history.undo(edit earlier) { save(earlier) }
+}
+
+// This replaces whatever is saved, so catch up before working out the new notebook.
+fn save(changed: Notebook) {
+  @is_saving = true
+  @writer.set(changed)
+  @saved.read_again()
+  @is_saving = false
+
+  if @writer.has_failed and changed != @saved.value {
+    @unsaved = changed
+    warn_of_unsaved()
+  } else {
+    forget_unsaved()
+  }
+}
+
+// Undo would erase what another tab has saved, and so would saving this tab's earlier changes.
+// Those are kept if the storage was only cleared, as it may be to make room.
+fn give_way() {
+  @history.clear()
+  if @unsaved is not none and @saved.found is not none {
+    forget_unsaved()
+    warn_of_dropped()
+  }
+}
+
+fn forget_unsaved() {
+  @unsaved = none
+  warn_of_unsaved.stop()
+}
+
+action warn_of_unsaved() {
+  restart if running
+
+  await warn("Your changes couldn't be saved on this device.")
+}
+
+action warn_of_dropped() {
+  restart if running
+
+  await warn(
+    "Changes that couldn't be saved here were dropped, because another tab has saved since."
+  )
+}
+
+// The warning stays until she dismisses it, or its action is stopped.
+fn warn(text: Str) {
+  _ = await toasts.show_with_button(text, "Dismiss", kind: :warning, duration: 0s)
 }

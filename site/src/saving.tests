@@ -1,7 +1,7 @@
 // What becomes of her work when a save fails, with one tab or several.
 import json
 import random { Rng }
-import test_tabs { BrowserTab, css, open_tab }
+import test_tabs { BrowserTab, css, open_tab, wait }
 import ./notes { set_aside_as, unexplained }
 import ./rules/causes { Notebook }
 import ./rules/groups { Group }
@@ -58,6 +58,7 @@ test "unsaved changes give way to another tab's, she's told so, and her next cha
   expect unexplained(second) == "831"
 
   set_aside_as(first, "CMake + build path", "Paths")
+  wait(10m)
   expect warnings(first) == [dropped] and warnings(second) == []
   for tab in [first, second] {
     expect names(tab) == ["Jars", "Users", "Paths"] and unexplained(tab) == "669"
@@ -91,6 +92,35 @@ test "after a failed save, Undo leaves what another tab has saved" {
   }
 }
 
+test "the warning goes once Undo leaves nothing unsaved, and then nothing is said to be dropped" {
+  set_time_limit(120s)
+  first = open_and_set_aside("maven", "Jars")
+  first.set_storage_full(true)
+  set_aside_as(first, "Sphinx", "Dates")
+  first.click("Undo")
+  expect warnings(first) == []
+  first.set_storage_full(false)
+  _ = open_and_set_aside("jam", "Users")
+  expect names(first) == ["Jars", "Users"] and warnings(first) == []
+}
+
+test "unsaved changes outlast storage that's cleared or damaged, and their warning outlasts a wait" {
+  set_time_limit(120s)
+  tab = open_and_set_aside("maven", "Jars")
+  tab.set_storage_full(true)
+  set_aside_as(tab, "Sphinx", "Dates")
+  tab.set_storage_full(false)
+  text: Text? = each(none, "not JSON")
+  tab.store(:local, "notebook", text, is_heard: each(true, false))
+  wait(10m)
+  expect warnings(tab) == [not_saved]
+
+  set_aside_as(tab, "pdfTeX", "IDs")
+  expect warnings(tab) == [] and tab.stored(:local, "notebook.unread") == text
+  tab.reload()
+  expect names(tab) == ["Jars", "Dates", "IDs"]
+}
+
 // The rest of this file walks two tabs through changes and failed saves, beside a plain model in
 // which a cause is just its name.
 type Change = set_aside | rename | put_back | undo
@@ -101,7 +131,7 @@ type Step =
   | reload(who: Size)
   | fill
   | free
-  | save_unheard  // A third tab adds a cause, and neither of these hears of it.
+  | save_unheard(who: Size)  // A third tab adds a cause, and this one doesn't hear of it.
 
 data ModelTab {
   tab: BrowserTab,
@@ -191,13 +221,14 @@ fn Model.perform(edit self, step: Step) {
       @is_full = step == :fill
       for it in @tabs { it.tab.set_storage_full(@is_full) }
     }
-    :save_unheard => if not @is_full {
-      var theirs = stored(@tabs[0].tab)
+    :save_unheard(who) => if not @is_full {
+      var theirs = stored(@tabs[who].tab)
       name = @new_name()
       theirs.set_aside(Group.having([:jam]), name)
-      @tabs[0].tab.store(:local, "notebook", json.encode(theirs), is_heard: false)
+      @tabs[who].tab.store(:local, "notebook", json.encode(theirs), is_heard: false)
       @saved.push(name)
-      for edit it in @tabs { it.is_behind = true }
+      @tabs[who].is_behind = true
+      @tabs[1 - who].hear_of(@saved)
     }
   }
 }
@@ -223,8 +254,8 @@ test "whatever follows a failed save, each change is saved or reported, and lose
     [:dismiss(0)],
     [:free],
     [:free, :change(1, :rename)],
-    [:free, :save_unheard],
-    [:free, :save_unheard, :fill],
+    [:free, :save_unheard(0)],
+    [:free, :save_unheard(0), :fill],
   )
 
   next = each(Change.set_aside, Change.rename, Change.put_back, Change.undo)
@@ -241,7 +272,7 @@ fn some_step(edit rng: Rng) -> Step {
     8..=9 => :fill
     10..=11 => :free
     12..=13 => :dismiss(who)
-    14 => :save_unheard
+    14 => :save_unheard(who)
     else => :reload(who)
   }
 }
