@@ -328,7 +328,7 @@ test "renaming a cause that another tab has put back changes no other" {
   for tab in [first, second] { expect tab.texts(css(".cause h3")) == ["Paths"] }
 }
 
-const too_late = "This cause was renamed or removed in another tab."
+pub const too_late = "This cause was renamed or removed in another tab."
 
 test "a rename that comes too late keeps what was typed, and says why" {
   set_time_limit(120s)

@@ -1,0 +1,66 @@
+// Changes that she asks for after another tab has changed the cause that she was shown.
+import json
+import test_tabs { BrowserTab, css, open_tab }
+import ./notes { set_aside_as, too_late }
+import ./rules/causes { Cause, Notebook }
+import ./rules/groups { Group }
+import ./saving { open_and_set_aside }
+
+with test_tabs
+
+// The unexplained total, and then each cause's name, count and number taken out.
+fn panel(tab: BrowserTab) -> List<Text> {
+  tab.texts(css(".unexplained strong, .cause :is(h3, .count, summary)"))
+}
+
+fn begin_renaming(tab: BrowserTab, name: Str, new_name: Str) {
+  tab.click("Rename {name}")
+  tab.type("Suspected cause", new_name)
+}
+
+fn cause(name: Str, color: Size, slugs: [Str], taken_out: List<Text> = []) -> Cause {
+  Cause { name, color, groups: slugs.map(slug => Group.from_slug(slug)), taken_out }
+}
+
+fn text_of(causes: [Cause]) -> Text { json.encode(Notebook { causes }) }
+
+test "a late rename doesn't land on a cause that has taken the old name" {
+  set_time_limit(180s)
+  first = open_and_set_aside("maven", "Jars")
+  set_aside_as(first, "Sphinx", "Dates")
+  begin_renaming(first, "Jars", "Jar times")
+  second = open_tab("/")
+  for (name, new_name) in [("Jars", "Times"), ("Dates", "Jars")] {
+    begin_renaming(second, name, new_name)
+    second.click("Rename")
+    expect first.is_visible(too_late) and first.value("Suspected cause") == "Jar times"
+  }
+
+  first.click("Rename")
+  expect first.is_visible(too_late) and first.value("Suspected cause") == "Jar times"
+  for tab in [first, second] {
+    expect panel(tab) == ["592", "Times", "92 failing", "Jars", "245 failing"]
+  }
+}
+
+test "a late taking out doesn't land on a new cause that has the same name and color" {
+  set_time_limit(120s)
+  tab = open_and_set_aside("maven", "Jars")
+  tab.click("Shortlist (6)")
+  tab.click("java-ambertrace")
+  theirs = text_of([cause("Jars", 0, ["gzip"])])
+  tab.store(:local, "notebook", theirs, is_heard: false)
+  tab.click("Not this cause")
+  expect tab.stored(:local, "notebook") == theirs and panel(tab) == ["730", "Jars", "199 failing"]
+}
+
+test "a cause that another tab has added a group to can still be renamed" {
+  set_time_limit(120s)
+  first = open_and_set_aside("maven", "Jars")
+  begin_renaming(first, "Jars", "Jar times")
+  second = open_tab("/")
+  set_aside_as(second, "Sphinx", "Jars")
+  expect not first.is_visible(too_late)
+  first.click("Rename")
+  for tab in [first, second] { expect panel(tab) == ["592", "Jar times", "337 failing"] }
+}
