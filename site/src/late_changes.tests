@@ -1,6 +1,6 @@
 // Changes that she asks for after another tab has changed the cause that she was shown.
 import json
-import test_tabs { BrowserTab, css, open_tab }
+import test_tabs { BrowserTab, css, open_blank_tab, open_tab }
 import ./notes { set_aside_as, too_late }
 import ./rules/causes { Cause, Notebook }
 import ./rules/groups { Group }
@@ -63,4 +63,47 @@ test "a cause that another tab has added a group to can still be renamed" {
   expect not first.is_visible(too_late)
   first.click("Rename")
   for tab in [first, second] { expect panel(tab) == ["592", "Jar times", "337 failing"] }
+}
+
+fn open_with(causes: [Cause]) -> BrowserTab {
+  tab = open_blank_tab()
+  tab.store(:local, "notebook", text_of(causes))
+  tab.visit("/?list=maven&aside=shown")
+  tab
+}
+
+// The claims cover the rules. This covers the views, which have to remember what she was shown.
+test "whatever has its name now, a change lands on the cause that she was shown, or on none" {
+  set_time_limit(240s)
+  button = each("Rename", "Not this cause", "Return it")
+  taken_out: List<Text> = if button == "Return it" { ["java-ambertrace"] } else { [] }
+  tab = open_with([cause("Jars", 0, ["maven"], taken_out)])
+  if button == "Rename" {
+    begin_renaming(tab, "Jars", "Times")
+  } else {
+    tab.click(css(".packages .name", text: "java-ambertrace"))
+  }
+
+  // The package is in each of these groups. Her cause is away for a moment in between.
+  (is_hers, color, slugs) = each(
+    (true, Size(0), "gzip maven"),
+    (false, Size(1), "maven"),
+    (false, Size(0), "gzip maven.gzip"),
+  )
+  var expected = cause("Jars", color, slugs.words().list(), taken_out)
+  is_heard = each(true, false)
+  for theirs in [text_of([]), text_of([expected])] {
+    tab.store(:local, "notebook", theirs, is_heard: is_heard)
+  }
+
+  tab.click(button)
+  if is_hers {
+    match button {
+      "Rename" => expected.name = "Times"
+      "Return it" => expected.taken_out = []
+      else => expected.taken_out = ["java-ambertrace"]
+    }
+  }
+
+  expect tab.stored(:local, "notebook") == text_of([expected])
 }

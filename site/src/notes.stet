@@ -35,7 +35,7 @@ pub fn put_back(group: Group, name: Str, archive: [Package]) {
   change(it => it.put_back(group, name, archive))
 }
 
-pub fn rename(name: Str, new_name: Str) { change(it => it.rename(name, new_name)) }
+pub fn rename(cause: Cause, new_name: Str) { change(it => it.rename(cause, new_name)) }
 
 // A click that comes too late saves nothing, and leaves this tab showing what the other one did.
 pub fn take_out(package: Package, cause: Cause) {

@@ -260,17 +260,32 @@ pub fn Notebook.is_name_taken(self, new_name: Str, except: Str) -> Bool {
   holder is not none and holder != @position_of(except)
 }
 
-// No cause has the old name, or another has the new one.
+// A cause has no id, and another may be given its name. So it's also told by its color and groups.
+spec fn looks_like(cause: Cause, seen: Cause) -> Bool {
+  cause.color == seen.color and any group in cause.groups {
+    any other in seen.groups { are_alike(group, other) }
+  }
+}
+
+// No cause has changed, unless it could be the one that she was shown.
+spec fn spares_other_causes(seen: Cause, before: [Cause], after: [Cause]) -> Bool {
+  after.size == before.size and every at in 0..before.size {
+    after[at] == before[at] or (is_named(before[at], seen.name) and looks_like(before[at], seen))
+  }
+}
+
+// The cause has gone or been renamed, or another has the new name.
 pub data RenameRefused {}
 
-pub fn Notebook.rename(edit self, name: Str, new_name: Str) {
+pub fn Notebook.rename(edit self, seen: Cause, new_name: Str) {
   claim every package: Package {
     is_set_aside(package, self) == is_set_aside(package, old self)
   }
 
   // Only that cause's name changes, and only if no other cause answers to the new one.
   spec before = old @causes
-  claim if old @position_of(name) is some(named)
+  claim if old @position_of(seen.name) is some(named)
+      and looks_like(before[named], seen)
       and (old @position_of(new_name) else named) == named {
     succeeds
       and @causes
@@ -279,10 +294,11 @@ pub fn Notebook.rename(edit self, name: Str, new_name: Str) {
     fails and @causes == before
   }
 
+  claim spares_other_causes(seen, before, @causes)
   claim if has_distinct_names(old self) { has_distinct_names(self) }
 
-  at = @position_of(name) else fail RenameRefused {}
-  if @is_name_taken(new_name, name) { fail RenameRefused {} }
+  at = @position_of(seen.name) else fail RenameRefused {}
+  if @is_name_taken(new_name, seen.name) { fail RenameRefused {} }
   @causes[at].name = unicode.trim(new_name)
 }
 
@@ -290,7 +306,7 @@ pub fn Notebook.rename(edit self, name: Str, new_name: Str) {
 pub data NothingToChange {}
 
 spec fn is_still(cause: Cause, seen: Cause) -> Bool {
-  cause.name == seen.name and cause.color == seen.color
+  cause.name == seen.name and looks_like(cause, seen)
 }
 
 // Finds a cause that she was shown. The color tells it from another that has since taken its name.
@@ -323,6 +339,7 @@ pub fn Notebook.take_out(edit self, package: Package, seen: Cause) {
   }
 
   claim spares_the_others(package, before, @causes)
+  claim spares_other_causes(seen, before, @causes)
   claim if has_distinct_names(old self) { has_distinct_names(self) }
 
   at = @position_of_seen(seen) else fail NothingToChange {}
@@ -342,6 +359,7 @@ pub fn Notebook.return_package(edit self, package: Package, seen: Cause) {
   }
 
   claim spares_the_others(package, before, @causes)
+  claim spares_other_causes(seen, before, @causes)
   claim if has_distinct_names(old self) { has_distinct_names(self) }
 
   at = @position_of_seen(seen) else fail NothingToChange {}

@@ -28,9 +28,10 @@ test "a cause can be renamed, but not to another's name" {
   var notebook = Notebook {}
   notebook.set_aside(sphinx, "dates")
   notebook.set_aside(gzip, "Times")
-  notebook.rename("dates", "Dates ")
-  expect notebook.rename("Times", "DATES") fails RenameRefused {}
-  expect notebook.rename("Paths", "Order") fails RenameRefused {}
+  (dates, times) = (copy notebook.causes[0], copy notebook.causes[1])
+  notebook.rename(dates, "Dates ")
+  expect notebook.rename(times, "DATES") fails RenameRefused {}
+  expect notebook.rename(Cause { ..times, name: "Paths" }, "Order") fails RenameRefused {}
   expect notebook.causes.map(cause => cause.name) == ["Dates", "Times"]
 }
 
@@ -101,8 +102,9 @@ test "only a failure that's under the cause can be taken out, and only such a on
 test "a cause that has taken another's name isn't mistaken for it" {
   var notebook = with_sphinx_under(["Dates", "Paths"])
   dates = copy notebook.causes[0]
-  notebook.rename("Dates", "Times")
-  notebook.rename("Paths", "Dates")
+  notebook.rename(dates, "Times")
+  notebook.rename(copy notebook.causes[1], "Dates")
+  expect notebook.rename(dates, "Order") fails RenameRefused {}
   expect notebook.take_out(page, dates) fails NothingToChange {}
 }
 

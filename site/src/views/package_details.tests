@@ -117,7 +117,7 @@ test "a click that comes after another tab's change to the cause changes nothing
   var theirs = Notebook.from_saved(tab.stored(:local, "notebook") else "") else panic("not saved")
   match each("removed", "renamed", "regrouped") {
     "removed" => theirs.causes.clear()
-    "renamed" => theirs.rename("Jars", "Times")
+    "renamed" => theirs.causes[0].name = "Times"
     else => theirs.causes = [Cause { name: "Jars", color: 0, groups: [Group.having([:jam])] }]
   }
 

@@ -112,7 +112,7 @@ view CauseEntry(cause: Cause) {
           class="plain"
           aria-label="Rename {cause.name}"
           data-tip="Rename"
-          on.click={ask_to_rename(cause.name)}
+          on.click={ask_to_rename(cause)}
         >
           {cause.name}
         </button>

@@ -1,29 +1,29 @@
 import unicode
 import widgets/dialog { Dialog }
 import ../notes
-import ../rules/causes { RenameRefused }
+import ../rules/causes { Cause, RenameRefused }
 
-var renaming: Text? = none
+var renaming: Cause? = none
 
-pub fn ask_to_rename(cause_name: Str) { @renaming = cause_name }
+pub fn ask_to_rename(cause: Cause) { @renaming = cause }
 
 pub view RenameDialog() {
-  if @renaming is some(name) {
-    <Dialog aria-label="Rename a cause" on.close={@renaming = none}><NameForm name={name}/></Dialog>
+  if @renaming is some(seen) {
+    <Dialog aria-label="Rename a cause" on.close={@renaming = none}><NameForm seen={seen}/></Dialog>
   }
 }
 
-view NameForm(name: Str) {
-  var new_name: Text = name
-  live is_gone = notes.notebook.position_of(name) is none
-  live is_taken = not @is_gone and notes.notebook.is_name_taken(@new_name, name)
+view NameForm(seen: Cause) {
+  var new_name: Text = seen.name
+  live is_gone = notes.notebook.position_of(seen.name) is none
+  live is_taken = not @is_gone and notes.notebook.is_name_taken(@new_name, seen.name)
   live can_save = not @is_taken and not unicode.trim(@new_name).is_empty()
 
   fn save() {
     if not @can_save { return }
 
     // A refusal brings the notebook up to date, so the form then shows the reason.
-    notes.rename(name, @new_name) catch RenameRefused(_) { return }
+    notes.rename(seen, @new_name) catch RenameRefused(_) { return }
     @renaming = none
   }
 
