@@ -18,7 +18,8 @@ It's written in Stet, whose pages are experimental, and it has only been tried i
 
 - **“Put everything back” asks first,** in a dialog that says how many causes will go, and removes nothing until that's confirmed. The focus starts on Cancel. Cancel or Escape changes nothing, and leaves Undo as it was. Confirming can be undone. Putting back a single group doesn't ask.
 - **A score is shown rounded toward zero,** and never as “−0”. So a facet in the sidebar is highlighted exactly when it shows 10 or more, and a lead says “may be chance” exactly when it shows less than 20. Gaps and rates are rounded to the nearest.
-- **A rename that comes too late changes nothing.** If no cause has the old name any more, the dialog stays open with what was typed, and says “This cause was renamed or removed in another tab.” That holds even if this tab hadn't heard of the change.
+- **A rename that comes too late changes nothing.** If the cause has been renamed or removed, the dialog stays open with what was typed, and says “This cause was renamed or removed in another tab.” That holds even if this tab hadn't heard of the change.
+- **A cause is the one that she was shown only if it has the same name and color, and at least one of the same groups.** That goes for Rename, “Not this cause” and “Return it”, whether or not this tab has heard of the change. The rule has a limit, since causes have no ids. One that's removed and made again with the same name and color and any of its old groups can't be told from the first, and hers counts as removed if all of its groups have been replaced.
 - **A suggestion that begins with “Something” is never a name in use,** so accepting it always starts a new cause. Where it would be, it gets a space and the lowest number from 2 up that makes it new. Names are compared without their case or the space around them. Other suggestions get no number, since two groups that are offered the same one probably share a fix.
 - **The dialog that sets a group aside says where it will go.** That's “Joins your cause” and the cause's name whenever the field holds one, and otherwise “Starts a new cause”, unless the field is blank.
 - **Scores stay in hundredths of a point.** So one can fall up to two hundredths short of the formula. Maven in the whole list is 20.005 by the formula, but ranks as 19.99, and shows 19 and “may be chance”.
@@ -48,7 +49,7 @@ It's written in Stet, whose pages are experimental, and it has only been tried i
 - **The shortlist's causes are in order of their failures,** and not of how many would pass.
 - **A cause accounts for no file in a failure that's taken out of it,** in its own “would pass” figure or in the one for every cause.
 - **The dialog's total follows the cause that's named.** If a group joins a cause, the failures that were taken out of it stay unexplained, and the dialog says how many.
-- **A click in the details is late unless the cause still has the very same name and color,** so it doesn't land on a cause that has been renamed to that name. It also changes nothing if the package has already been moved, or has left the cause's groups. The details then show how things stand, with no message. A cause that's removed and made again with the same name and color can't be told from the first.
+- **A click in the details is late unless the cause still has the very same name,** while Rename ignores a change of case. It also changes nothing if the package has already been moved, or has left the cause's groups. The details then show how things stand, with no message. But if a different cause has taken the name, and so the row looks as it did, the row says that nothing changed. Her next click there is for the new cause.
 - **More than ten names are folded** on the panel. After “Not this cause” or “Return it”, the focus goes to the button that reverses it.
 - **Storage that's cleared or damaged isn't another tab's save,** so unsaved changes are kept, and saved with the next. The warning about them goes by itself once nothing is unsaved, as after an Undo back to what's saved.
 - **If the saved causes can't be read,** the page says so and starts with none. At the next save, their text is kept in the browser's storage as "notebook.unread". That includes a saved file that the page doesn't know. A release from before files ignores them, and so reads such a group as a wider one. One from before takings out ignores those, and drops them at its next save.
@@ -89,7 +90,8 @@ A package is “under” a cause if it's in one of the cause's groups and hasn't
 - A cause's count is of the failures in any of its groups, each once, less those that are taken out. The number “under more than one cause” is of those under two or more, and if there are none, the causes' counts add up to the number explained.
 - Setting a group aside puts it under the cause that's named, and changes no other. The group's packages leave the list, apart from any that were taken out of that cause, and no others do. The total falls by exactly the number that's worked out for the dialog.
 - Putting back a group takes just that group from just that cause, which goes if it has no other. No package of the archive that's outside the group comes back.
-- Renaming changes only the name of the cause that has the old name. It's refused, and changes nothing, just when no cause has the old name or another has the new one.
+- Renaming changes only the name of the cause that she was shown. It's refused, and changes nothing, just when that cause has gone or another has the new name.
+- A rename, a taking out or a return changes no cause unless it has the name and color of the one that she was shown, and one of its groups. That the dialogs remember which one she was shown is only tested.
 - Setting aside, putting back and renaming never give two causes the same name.
 - Accepting a suggestion that begins with “Something” adds a new cause, and changes no other. If it needs a number, it gets the lowest that's free. That the suggestion keeps up with another tab's causes is only tested.
 - “Put everything back” runs only after a yes in a confirmation dialog. This rests on Stet's experimental model of pages, and says nothing of other ways to lose a cause.
@@ -97,7 +99,7 @@ A package is “under” a cause if it's in one of the cause's groups and hasn't
 
 **Taking a package out**
 
-- Taking out works just when the package fails and is under the cause. It's then not under that cause, and nothing else about the causes changes. Returning works just when it's taken out of the cause. Otherwise neither changes anything.
+- Taking out works just when the package fails and is under the cause that she was shown. It's then not under that cause, and nothing else about the causes changes. Returning works just when it's taken out of the cause. Otherwise neither changes anything.
 - Neither changes which causes any other package is under. Packages are told apart by name, and that the archive has no name twice is only tested.
 - Taking a package out and then returning it leaves the causes exactly as they were.
 - Setting a group aside and renaming keep every taking out. Putting back keeps just those whose package is in one of the cause's remaining groups.
@@ -112,7 +114,6 @@ A package is “under” a cause if it's in one of the cause's groups and hasn't
 **Where the proofs stop**
 
 - They cover calls that return. A score's arithmetic could overflow at tens of millions of packages.
-- They don't show that a change lands on the cause that she was looking at. A cause is found by its name, and for taking out and returning by its color too. So if another tab has given that name to a different cause, the change can land on that one.
 - They don't show that her work is kept. Saving, Undo and two tabs at once are only tested. site/src/saving.tests walks two tabs through changes, failed saves and saves that go unheard, and after each step compares the storage, the causes, Undo and the warnings with a plain model. A browser has no lock on its storage, so if two tabs save within a few milliseconds, one change can still be lost.
 - They don't cover what browsing.stet, notes.stet and the views pass to the rules, or what's drawn from the answers. site/src/model.tests checks that. It narrows and sets aside, with and without files, and takes out, returns, puts back, undoes and reloads. After each step it compares the totals, causes, takings out, “would pass” figures, leads, facet counts and tables with a plain model. It ends by comparing the shortlist.
 

@@ -52,6 +52,13 @@ test "a late taking out doesn't land on a new cause that has the same name and c
   tab.store(:local, "notebook", theirs, is_heard: false)
   tab.click("Not this cause")
   expect tab.stored(:local, "notebook") == theirs and panel(tab) == ["730", "Jars", "199 failing"]
+
+  // The row is as it was, so it says why. Once she's been told, the new cause is hers to change.
+  expect tab.texts(css("dialog [role=alert]"))
+    == ["Nothing changed, because another tab has given this name to a different cause."]
+  tab.click("Not this cause")
+  expect panel(tab) == ["731", "Jars", "198 failing", "1 taken out"]
+  expect tab.count(css("dialog [role=alert]")) == 0
 }
 
 test "a cause that another tab has added a group to can still be renamed" {

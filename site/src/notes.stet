@@ -2,7 +2,7 @@
 import storage
 import extra/undo
 import widgets/toasts
-import ./rules/causes { Cause, Notebook, NothingToChange }
+import ./rules/causes { Cause, Notebook }
 import ./rules/groups { Group }
 import ./rules/packages { Package }
 
@@ -37,13 +37,10 @@ pub fn put_back(group: Group, name: Str, archive: [Package]) {
 
 pub fn rename(cause: Cause, new_name: Str) { change(it => it.rename(cause, new_name)) }
 
-// A click that comes too late saves nothing, and leaves this tab showing what the other one did.
-pub fn take_out(package: Package, cause: Cause) {
-  change(it => it.take_out(package, cause)) catch NothingToChange(_) { return }
-}
+pub fn take_out(package: Package, cause: Cause) { change(it => it.take_out(package, cause)) }
 
 pub fn return_package(package: Package, cause: Cause) {
-  change(it => it.return_package(package, cause)) catch NothingToChange(_) { return }
+  change(it => it.return_package(package, cause))
 }
 
 pub fn put_everything_back() { change(it => it.causes.clear()) }
@@ -51,6 +48,7 @@ pub fn put_everything_back() { change(it => it.causes.clear()) }
 // Takes in any change of another tab's that this one hasn't heard of.
 pub fn catch_up() { @saved.read_again() }
 
+// A change that fails saves nothing, and leaves this tab showing what any other one did.
 fn change<E>(make_change: pure fn(edit Notebook) fails E) {
   catch_up()
   var changed = copy @notebook

@@ -267,11 +267,22 @@ spec fn looks_like(cause: Cause, seen: Cause) -> Bool {
   }
 }
 
+fn Cause.resembles(self, seen: Cause) -> Bool {
+  claim result == looks_like(self, seen)
+
+  @color == seen.color and @groups.any(group => seen.groups.any(other => group.is_same_as(other)))
+}
+
 // No cause has changed, unless it could be the one that she was shown.
 spec fn spares_other_causes(seen: Cause, before: [Cause], after: [Cause]) -> Bool {
   after.size == before.size and every at in 0..before.size {
     after[at] == before[at] or (is_named(before[at], seen.name) and looks_like(before[at], seen))
   }
+}
+
+pub fn Notebook.position_to_rename(self, seen: Cause) -> Size? {
+  at = try @position_of(seen.name)
+  if @causes[at].resembles(seen) { at } else { none }
 }
 
 // The cause has gone or been renamed, or another has the new name.
@@ -297,7 +308,7 @@ pub fn Notebook.rename(edit self, seen: Cause, new_name: Str) {
   claim spares_other_causes(seen, before, @causes)
   claim if has_distinct_names(old self) { has_distinct_names(self) }
 
-  at = @position_of(seen.name) else fail RenameRefused {}
+  at = @position_to_rename(seen) else fail RenameRefused {}
   if @is_name_taken(new_name, seen.name) { fail RenameRefused {} }
   @causes[at].name = unicode.trim(new_name)
 }
@@ -309,11 +320,11 @@ spec fn is_still(cause: Cause, seen: Cause) -> Bool {
   cause.name == seen.name and looks_like(cause, seen)
 }
 
-// Finds a cause that she was shown. The color tells it from another that has since taken its name.
+// Finds a cause that she was shown, unless its name has changed at all.
 fn Notebook.position_of_seen(self, seen: Cause) -> Size? {
   claim result == @causes.find_where(cause => is_still(cause, seen))
 
-  @causes.find_where(cause => cause.name == seen.name and cause.color == seen.color)
+  @causes.find_where(cause => cause.name == seen.name and cause.resembles(seen))
 }
 
 // Each cause has the same packages under it as before, apart from this one.

@@ -4,7 +4,7 @@ import extra/viewers/diffs
 import widgets/dialog { Dialog }
 import ../browsing
 import ../notes
-import ../rules/causes { Cause }
+import ../rules/causes { Cause, NothingToChange }
 import ../rules/facets { Kind }
 import ../rules/groups { Group }
 import ../rules/packages { Difference, Outcome, Package }
@@ -55,6 +55,10 @@ pub view PackageDialog() {
 }
 
 view Facts(package: Package) {
+  // A row looks much the same once another tab has given its name to a different cause. So this has
+  // the cause that each name stood for when she first saw it here.
+  var shown = Map<Text, Cause>()
+
   under = notes.notebook.causes.filter(cause => cause.covers(package))
   out_of = notes.notebook.causes.filter(cause => cause.leaves_out(package))
 
@@ -69,23 +73,38 @@ view Facts(package: Package) {
     <dt>"Size"</dt>
     <dd>"{package.lines.with_commas()} lines"</dd>
     if not under.is_empty() { <dt>"Set aside under"</dt> }
-    for cause in under key cause.name { <CauseRow package={package} cause={cause}/> }
+    for cause in under key cause.name {
+      <CauseRow package={package} cause={cause} shown={edit @shown}/>
+    }
     if not out_of.is_empty() { <dt>"Taken out of"</dt> }
-    for cause in out_of key cause.name { <CauseRow package={package} cause={cause}/> }
+    for cause in out_of key cause.name {
+      <CauseRow package={package} cause={cause} shown={edit @shown}/>
+    }
   </dl>
 }
 
-view CauseRow(package: Package, cause: Cause) {
+view CauseRow(package: Package, cause: Cause, edit shown: Map<Text, Cause>) {
+  var was_late = false
   is_out = cause.leaves_out(package)
+
+  task remember {
+    if not @shown.has(cause.name) { @shown[cause.name] = cause }
+  }
 
   // The row moves to the other heading, and the focus goes with it.
   fn reverse_it() {
-    if cause.leaves_out(package) {
-      notes.return_package(package, cause)
-    } else {
-      notes.take_out(package, cause)
+    seen = copy (@shown.get(cause.name) else cause)
+    {
+      if cause.leaves_out(package) {
+        notes.return_package(package, seen)
+      } else {
+        notes.take_out(package, seen)
+      }
+    } catch NothingToChange(_) {
+      @was_late = true
     }
 
+    if notes.notebook.cause_named(cause.name) is some(now) { @shown[cause.name] = now }
     Window.focus("verdict-{cause.color}")
   }
 
@@ -101,6 +120,11 @@ view CauseRow(package: Package, cause: Cause) {
       >
         if is_out { "Return it" } else { "Not this cause" }
       </button>
+    }
+    if @was_late {
+      <p class="danger" role="alert">
+        "Nothing changed, because another tab has given this name to a different cause."
+      </p>
     }
   </dd>
 }

@@ -127,6 +127,7 @@ test "a click that comes after another tab's change to the cause changes nothing
   tab.click(if is_out { "Return it" } else { "Not this cause" })
   expect tab.stored(:local, "notebook") == text and tab.is_disabled(css(".causes header button"))
   expect tab.count(css("dialog")) == 1 and not verdicts(tab).has("Jars")
+  expect tab.count(css("dialog [role=alert]")) == 0
 }
 
 test "two tabs keep each other's takings out, even one that hasn't been heard of" {
