@@ -114,3 +114,20 @@ test "whatever has its name now, a change lands on the cause that she was shown,
 
   expect tab.stored(:local, "notebook") == text_of([expected])
 }
+
+test "putting back doesn't erase a taking out that she hasn't been shown" {
+  tab = open_with([cause("Jars", 0, ["maven"])])
+  theirs = text_of([cause("Jars", 0, ["maven"], ["java-ambertrace"])])
+  tab.store(:local, "notebook", theirs, is_heard: false)
+  tab.click("Put back Maven from Jars")
+  expect tab.stored(:local, "notebook") == theirs
+}
+
+test "putting everything back doesn't erase a group that she hasn't been shown" {
+  tab = open_with([cause("Jars", 0, ["maven"])])
+  tab.click("Put everything back")
+  theirs = text_of([cause("Jars", 0, ["maven", "jam"])])
+  tab.store(:local, "notebook", theirs, is_heard: false)
+  tab.click("Put all back")
+  expect tab.stored(:local, "notebook") == theirs
+}
