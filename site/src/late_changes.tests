@@ -131,3 +131,46 @@ test "putting everything back doesn't erase a group that she hasn't been shown" 
   tab.click("Put all back")
   expect tab.stored(:local, "notebook") == theirs
 }
+
+// Each group and each taking out, with its cause.
+fn work_in(tab: BrowserTab) -> List<Text> {
+  saved = Notebook.from_saved(tab.stored(:local, "notebook") else "") else panic("not saved")
+  saved.causes.flat_map(cause => {
+    (cause.groups.map(it => it.slug()) + cause.taken_out).map(
+      it => "{cause.name} {cause.color}: {it}"
+    )
+  })
+}
+
+test "whatever another tab has saved unheard, putting back loses only work that she was shown" {
+  set_time_limit(240s)
+  tab = open_with([cause("Jars", 0, ["maven", "jam"]), cause("Dates", 1, ["maven"])])
+  shown = work_in(tab)
+  is_everything = each(false, true)
+  if is_everything { tab.click("Put everything back") }
+
+  // `is_clear` says that Maven can leave Jars without taking any new work with it.
+  dates = cause("Dates", 1, ["maven"])
+  (is_clear, theirs): (Bool, List<Cause>) = each(
+    (true, [cause("Jars", 0, ["maven", "jam", "gzip"]), dates]),
+    (true, [cause("Jars", 0, ["maven", "jam"], ["fenbox"]), dates]),
+    (false, [cause("Jars", 0, ["maven", "jam"], ["java-ambertrace"]), dates]),
+    (false, [cause("Times", 0, ["maven", "jam"]), cause("Jars", 1, ["maven"])]),
+  )
+
+  tab.store(:local, "notebook", text_of(theirs), is_heard: false)
+  saved = work_in(tab)
+  button = if is_everything { "Put all back" } else { "Put back Maven from Jars" }
+  tab.click(button)
+  lost = saved.filter(it => not work_in(tab).has(it))
+  expect lost.all(it => shown.has(it))
+  if is_clear and not is_everything {
+    expect lost == ["Jars 0: maven"]
+    return
+  }
+
+  // She's told why, and can go ahead now that she has been shown.
+  expect lost == [] and tab.has_text(css("body"), "nother tab has changed")
+  tab.click(button)
+  expect if is_everything { work_in(tab) == [] } else { not tab.is_visible(button) }
+}
