@@ -41,7 +41,8 @@ It's written in Stet, whose pages are experimental, and it has only been tried i
 - **Counts are of the current list,** but the unexplained total is of the whole archive. The package table's own search and result filter change neither.
 - **A symptom comes from a scan of one build,** so a passing package can show one. Otherwise every symptom would go perfectly with failure.
 - **A score** is the failure rate with a facet minus the rate without it, in points, times n / (n + 30). Here n is the number of tested packages on the smaller side. A lead scores at least 10, and a pair has to outscore both of its halves. This ranks hunches, and isn't a test of significance.
-- **An open dialog follows another tab's changes.** “Put everything back” asks again if the number of causes changes, and stops asking if there are none. A suggestion that hasn't been edited is renumbered. Rename gives its warning as soon as this tab hears of the change, and also stays open if another tab has taken the new name.
+- **An open dialog follows another tab's changes.** “Put everything back” asks again if the causes change in any way, and stops asking if there are none. A suggestion that hasn't been edited is renumbered. Rename gives its warning as soon as this tab hears of the change, and also stays open if another tab has taken the new name.
+- **“Put back” removes only work that she was shown.** If this tab hadn't heard that the cause was renamed or replaced, or of a taking out that would be forgotten, nothing is put back, and the page says so.
 - **The dialog's rows hold still** when a file is chosen there, so that she can switch to another. They count the group as it came, including failures that are set aside already. A list that's set aside with one more file stays open, to show what's left of it.
 - **A file that's in the filter keeps its row,** which is marked, and choosing it again does nothing. Files are chosen from their rows, and aren't offered in the filter's field.
 - **Listing a group that names files** makes it the filter, so the passing and untested packages that meet its facets are listed too.
@@ -92,6 +93,7 @@ A package is “under” a cause if it's in one of the cause's groups and hasn't
 - Putting back a group takes just that group from just that cause, which goes if it has no other. No package of the archive that's outside the group comes back.
 - Renaming changes only the name of the cause that she was shown. It's refused, and changes nothing, just when that cause has gone or another has the new name.
 - A rename, a taking out or a return changes no cause unless it has the name and color of the one that she was shown, and one of its groups. That the dialogs remember which one she was shown is only tested.
+- The check before “Put back” passes only for the cause that she was shown, and only if every taking out of it that she wasn't shown is kept. That the page makes the check, and that it passes when nothing is at stake, is only tested.
 - Setting aside, putting back and renaming never give two causes the same name.
 - Accepting a suggestion that begins with “Something” adds a new cause, and changes no other. If it needs a number, it gets the lowest that's free. That the suggestion keeps up with another tab's causes is only tested.
 - “Put everything back” runs only after a yes in a confirmation dialog. This rests on Stet's experimental model of pages, and says nothing of other ways to lose a cause.

@@ -280,9 +280,42 @@ spec fn spares_other_causes(seen: Cause, before: [Cause], after: [Cause]) -> Boo
   }
 }
 
-pub fn Notebook.position_to_rename(self, seen: Cause) -> Size? {
+// Finds a cause that she was shown, even if the case of its name has changed.
+pub fn Notebook.find_again(self, seen: Cause) -> Size? {
   at = try @position_of(seen.name)
   if @causes[at].resembles(seen) { at } else { none }
+}
+
+// Whether putting the group back would remove only work that she was shown.
+pub fn Notebook.can_put_back(self, group: Group, seen: Cause, archive: [Package]) -> Bool {
+  at = @find_again(seen) else return false
+  cause = @causes[at]
+  rest = Cause { ..cause, groups: cause.groups.filter(other => not other.is_same_as(group)) }
+  cause.taken_out.all(name => seen.taken_out.has(name) or rest.has_a_group_for(name, archive))
+}
+
+// A claim can't call a method that edits, so it calls this.
+fn after_putting_back(notebook: Notebook, group: Group, name: Str, archive: [Package]) -> Notebook {
+  var after = notebook
+  after.put_back(group, name, archive)
+  after
+}
+
+pub proof fn putting_back_keeps_unseen_takings_out(
+  notebook: Notebook,
+  group: Group,
+  seen: Cause,
+  archive: [Package],
+) {
+  claim if notebook.can_put_back(group, seen, archive) {
+    after = after_putting_back(notebook, group, seen.name, archive)
+    notebook.position_of(seen.name) is some(at)
+      and looks_like(notebook.causes[at], seen)
+      and every name in notebook.causes[at].taken_out {
+        seen.taken_out.has(name)
+          or (after.causes.size == notebook.causes.size and after.causes[at].taken_out.has(name))
+      }
+  }
 }
 
 // The cause has gone or been renamed, or another has the new name.
@@ -308,7 +341,7 @@ pub fn Notebook.rename(edit self, seen: Cause, new_name: Str) {
   claim spares_other_causes(seen, before, @causes)
   claim if has_distinct_names(old self) { has_distinct_names(self) }
 
-  at = @position_to_rename(seen) else fail RenameRefused {}
+  at = @find_again(seen) else fail RenameRefused {}
   if @is_name_taken(new_name, seen.name) { fail RenameRefused {} }
   @causes[at].name = unicode.trim(new_name)
 }

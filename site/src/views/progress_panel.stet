@@ -1,9 +1,10 @@
 // The unexplained total, and the causes that account for the rest.
 import icons { Icon }
 import widgets/dialog
+import widgets/toasts
 import ../browsing
 import ../notes
-import ../rules/causes { Cause }
+import ../rules/causes { Cause, Notebook }
 import ../rules/fixes { would_pass_count }
 import ../rules/groups { Group }
 import ../rules/progress { failing_under, taken_out_of }
@@ -64,37 +65,38 @@ view Causes() {
 }
 
 view PutEverythingBack() {
-  var is_asking = false
-  live cause_count = notes.notebook.causes.size
+  // While she's being asked, this is the notebook as it was when she clicked.
+  var at_click: Notebook? = none
 
-  // If another tab changes how many causes would go, she's asked again with the new number.
+  // If another tab changes what would go, she's asked again.
   task ask {
-    run while @is_asking
-    restart on @cause_count
+    run while @at_click is not none
+    restart on notes.notebook
 
-    asked_about = @cause_count
+    asked_about = copy notes.notebook
+    news = if @at_click == asked_about { "" } else { "Another tab has changed your causes. " }
     is_confirmed = await dialog.confirm(
       "Put everything back?",
-      detail: "This removes {asked_about.with_noun("cause", "causes")}. You can undo it until "
-        + "you reload or close this tab, or change your causes in another.",
+      detail: "{news}This removes {asked_about.causes.size.with_noun("cause", "causes")}. "
+        + "You can undo it until you reload or close this tab, or change your causes in another.",
       accept: "Put all back",
       is_destructive: true,
     )
 
     if is_confirmed {
       notes.catch_up()
-      if @cause_count != asked_about { return }
+      if notes.notebook != asked_about { return }
       notes.put_everything_back()
     }
 
-    @is_asking = false
+    @at_click = none
   }
 
   <button
     class="link reset"
     on.click={
       notes.catch_up()
-      @is_asking = true
+      @at_click = notes.notebook
     }
   >
     "Put everything back"
@@ -122,7 +124,7 @@ view CauseEntry(cause: Cause) {
     if would_pass_count(browsing.all_packages, [cause]) is some(count) {
       <p class="would-pass passing">"{count.with_commas()} would pass"</p>
     }
-    for at, group in cause.groups key at { <GroupEntry group={group} cause_name={cause.name}/> }
+    for at, group in cause.groups key at { <GroupEntry group={group} cause={cause}/> }
     <TakenOut cause={cause}/>
   </div>
 }
@@ -140,17 +142,23 @@ view TakenOut(cause: Cause) {
   </details>
 }
 
-view GroupEntry(group: Group, cause_name: Str) {
+view GroupEntry(group: Group, cause: Cause) {
+  fn put_it_back() {
+    if not notes.put_back(group, cause, browsing.all_packages) {
+      toasts.show("Nothing was put back, because another tab has changed this cause.")
+    }
+  }
+
   <div class="entry">
     <button class="plain" aria-label="List {group.label()}" on.click={browsing.revisit(group)}>
       <GroupTags group={group}/>
     </button>
     <button
       class="ghost icon small"
-      aria-label="Put back {group.label()} from {cause_name}"
+      aria-label="Put back {group.label()} from {cause.name}"
       data-tip="Put back"
       on.click={
-        if event.click_count <= 1 { notes.put_back(group, cause_name, browsing.all_packages) }
+        if event.click_count <= 1 { put_it_back() }
       }
     >
       <Icon name={icons.x}/>
