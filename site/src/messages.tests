@@ -1,7 +1,7 @@
 // Toasts and warnings have to keep clear of an open dialog.
-import test_tabs { BrowserTab, css, open_blank_tab }
-import ./notes { unexplained }
-import ./saving { not_saved, warnings }
+import test_tabs { BrowserTab, css, open_blank_tab, wait }
+import ./notes { saved_as, set_aside_as, unexplained }
+import ./saving { dropped, not_saved, warnings }
 
 with test_tabs
 
@@ -37,4 +37,44 @@ test "on a phone, no message covers the next lead's dialog" {
 
   tab.tap("Set aside")
   expect unexplained(tab) == "589" and tab.is_visible("Set aside 158 more failures.")
+}
+
+// A dialog scrolls, so any part of its box may hold a field or a button.
+fn expect_the_dialog_clear(tab: BrowserTab, height: Int) {
+  wait(200ms)  // A dialog and a toast both slide into place.
+  expect not is_under_a_message(tab, css("dialog"))
+  for box in tab.bounding_boxes(css("dialog, .toast[data-kind=warning]")) {
+    expect box.y >= 0.0 and box.y + box.height <= F64(height)
+  }
+}
+
+test "at any size, every dialog is clear of every message, and the warnings stay in view" {
+  set_time_limit(240s)
+  (width, height) = each((320, 568), (390, 664), (664, 390), (1280, 800))
+  tab = open_on_touch_screen(width, height)
+  tab.set_storage_full(true)
+  set_aside_as(tab, "Sphinx", "Dates")
+  tab.set_storage_full(false)
+  tab.store(:local, "notebook", saved_as(["Times"]))
+  tab.set_storage_full(true)
+  set_aside_as(tab, "Sphinx", "Dates")
+
+  for opener in [
+    "Set aside pdfTeX",
+    "Rename Dates",
+    "Put everything back",
+    "How scores work",
+    css(".packages tr:first-child .name"),
+  ] {
+    tab.press_in(opener, "enter")
+    expect warnings(tab) == [not_saved, dropped]
+    expect_the_dialog_clear(tab, height)
+    tab.press("escape")
+  }
+
+  // She can dismiss a warning without leaving the dialog.
+  tab.press_in("Set aside pdfTeX", "enter")
+  tab.tap(css(".toast:last-child button", text: "Dismiss"))
+  expect warnings(tab) == [not_saved]
+  expect_the_dialog_clear(tab, height)
 }

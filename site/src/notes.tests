@@ -349,7 +349,7 @@ test "a rename that comes too late keeps what was typed, and says why" {
 }
 
 // Returns the text of a saved notebook whose causes have these names.
-fn saved_as(names: [Str]) -> Text {
+pub fn saved_as(names: [Str]) -> Text {
   var written = Notebook {}
   for name in names { written.set_aside(Group.having([:gzip, :ar]), name) }
   json.encode(written)
