@@ -33,6 +33,7 @@ It's written in Stet, whose pages are experimental, and it has only been tried i
 - **A taking out is forgotten** once putting back leaves the cause no group that the package is in. Otherwise it lasts through a rename and a reload, and shows in other tabs.
 - **Every change that isn't saved brings back the warning** “Your changes couldn't be saved on this device.”, however often she has dismissed it. Once there's room, her next change is saved, and the unsaved ones with it.
 - **Another tab's save outranks unsaved changes.** This tab then shows what's saved, as soon as it hears and by its next change or Undo at the latest. It says “Changes that couldn't be saved here were dropped, because another tab has saved since.” until she dismisses that. Another tab's save always ends this tab's Undo.
+- **No message lies over an open dialog's field or buttons.** Setting aside still says how many failures it set aside.
 
 ## What the spec left open
 
@@ -53,6 +54,7 @@ It's written in Stet, whose pages are experimental, and it has only been tried i
 - **A click in the details is late unless the cause still has the very same name,** while Rename ignores a change of case. It also changes nothing if the package has already been moved, or has left the cause's groups. The details then show how things stand, with no message. But if a different cause has taken the name, and so the row looks as it did, the row says that nothing changed. Her next click there is for the new cause.
 - **More than ten names are folded** on the panel. After “Not this cause” or “Return it”, the focus goes to the button that reverses it.
 - **Storage that's cleared or damaged isn't another tab's save,** so unsaved changes are kept, and saved with the next. The warning about them goes by itself once nothing is unsaved, as after an Undo back to what's saved.
+- **While a dialog is open, the two warnings keep to a strip below it,** where they can be dismissed. Passing messages are hidden meanwhile, so that the dialog doesn't move when one times out.
 - **If the saved causes can't be read,** the page says so and starts with none. At the next save, their text is kept in the browser's storage as "notebook.unread". That includes a saved file that the page doesn't know. A release from before files ignores them, and so reads such a group as a wider one. One from before takings out ignores those, and drops them at its next save.
 
 ## The rules, and how they're checked
@@ -124,7 +126,7 @@ These are only tested too:
 - What putting everything back does, addresses, finding a facet by its name, the words of a suggested name and the made-up archive.
 - Choosing a file in the dialog, and that a package's diff shows each file under its own path.
 - Which packages get “Not this cause” and “Return it”, where the focus goes after them, and that a late click saves nothing.
-- What the dialogs say, where their focus starts, and that Rename stays open when it's refused.
+- What the dialogs say, where their focus starts, that no message covers them, and that Rename stays open when it's refused.
 - The order of the shortlist's causes, and that each comes once.
 - The order and colors of the map's squares, how rates, gaps and negative scores are rounded, and how numbers and groups are written.
 - That the table's search and result filter change no counts.

@@ -56,8 +56,30 @@ section[tabindex="-1"] { outline: none }
 /* In their usual corner, the toasts would cover the causes that they announce. */
 .toasts { --toasts-inset: auto auto 1rem 1rem }
 
-/* A warning has a Dismiss button of its own. */
+/* A warning has a Dismiss button of its own, and needs its width for words. */
+.toast[data-kind=warning] { font-size: 0.875rem }
 .toast[data-kind=warning] .toast-dismiss { display: none }
+
+/* No message may lie over a dialog. Warnings keep to a strip that the dialog leaves below it. Other
+   toasts are hidden, since a dialog that made room for one would move as it timed out. */
+:root:has(:modal) .toast:not([data-kind=warning]) { display: none }
+
+@media screen {
+  :root { --strip: 0rem; --strip-for-one: 7rem; --strip-for-two: 12rem }
+  :root:has(.toast[data-kind=warning]) { --strip: var(--strip-for-one) }
+  :root:has(.toast[data-kind=warning] ~ [data-kind=warning]) { --strip: var(--strip-for-two) }
+  dialog:modal { bottom: var(--strip); max-height: calc(100% - 2em - 6px - var(--strip)) }
+
+  :root:has(:modal) .toasts {
+    width: min(46rem, 100vw - 2rem);
+    max-height: var(--strip) !important;
+    overflow-y: auto;
+  }
+}
+
+@media screen and (width >= 36rem) {
+  :root { --strip-for-one: 4.5rem; --strip-for-two: 7.75rem }
+}
 
 .nothing {
   margin: 0;

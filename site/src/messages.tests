@@ -74,7 +74,7 @@ test "at any size, every dialog is clear of every message, and the warnings stay
 
   // She can dismiss a warning without leaving the dialog.
   tab.press_in("Set aside pdfTeX", "enter")
-  tab.tap(css(".toast:last-child button", text: "Dismiss"))
-  expect warnings(tab) == [not_saved]
+  tab.tap(css(".toast:first-child button", text: "Dismiss"))
+  expect warnings(tab) == [dropped]
   expect_the_dialog_clear(tab, height)
 }
