@@ -157,9 +157,7 @@ view GroupEntry(group: Group, cause: Cause) {
       class="ghost icon small"
       aria-label="Put back {group.label()} from {cause.name}"
       data-tip="Put back"
-      on.click={
-        if event.click_count <= 1 { put_it_back() }
-      }
+      on.click={if event.click_count <= 1 { put_it_back() }}
     >
       <Icon name={icons.x}/>
     </button>

@@ -1,4 +1,4 @@
-// How many would pass. The rest of the panel is tested in notes.tests.
+// How many would pass, and where the focus goes. The rest of the panel is tested in notes.tests.
 import test_tabs { BrowserTab, css, open_tab }
 import ./file_table { rows }
 import ./set_aside { choose }
@@ -139,4 +139,17 @@ test "the help tells unexplained from would pass" {
     css("dialog"),
     "would pass only if every file that differs in it is accounted for",
   )
+}
+
+test "pressing Enter twice on Put back removes one cause" {
+  set_time_limit(120s)
+  tab = open_tab("/")
+  set_aside_as(tab, "maven", "Jars")
+  set_aside_as(tab, "sphinx", "Dates")
+  expect overall(tab) == ["592"]
+  tab.focus("Put back Maven from Jars")
+  for key in ["enter", "enter", "space"] { tab.press(key) }
+  expect causes(tab) == ["Dates", "245 failing"] and overall(tab) == ["684"]
+  tab.click("Undo")
+  expect overall(tab) == ["592"]
 }
