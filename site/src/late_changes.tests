@@ -119,7 +119,8 @@ test "putting back doesn't erase a taking out that she hasn't been shown" {
   tab = open_with([cause("Jars", 0, ["maven"])])
   theirs = text_of([cause("Jars", 0, ["maven"], ["java-ambertrace"])])
   tab.store(:local, "notebook", theirs, is_heard: false)
-  tab.click("Put back Maven from Jars")
+  tab.focus("Put back Maven from Jars")
+  for _ in 0..2 { tab.press("enter") }
   expect tab.stored(:local, "notebook") == theirs
 }
 

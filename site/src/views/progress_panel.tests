@@ -1,5 +1,6 @@
 // How many would pass, and where the focus goes. The rest of the panel is tested in notes.tests.
-import test_tabs { BrowserTab, css, open_tab }
+import json
+import test_tabs { BrowserTab, css, open_blank_tab, open_tab }
 import ./file_table { rows }
 import ./set_aside { choose }
 
@@ -152,4 +153,30 @@ test "pressing Enter twice on Put back removes one cause" {
   expect causes(tab) == ["Dates", "245 failing"] and overall(tab) == ["684"]
   tab.click("Undo")
   expect overall(tab) == ["592"]
+}
+
+test "whichever group goes, and however, the focus is left in the panel where a key does nothing" {
+  set_time_limit(240s)
+  entries = [("maven", "Jars"), ("gzip", "Jars"), ("jam", "Users"), ("sphinx", "Dates")]
+  var notebook = Notebook {}
+  for (slug, name) in entries { notebook.set_aside(Group.from_slug(slug), name) }
+  tab = open_blank_tab()
+  tab.store(:local, "notebook", json.encode(notebook))
+  tab.visit("/?list=jam")
+
+  (slug, name) = entries[each(0..4)]
+  group = Group.from_slug(slug)
+  tab.focus("Put back {group.label()} from {name}")
+  notebook.put_back(group, name, [])
+  match each("key", "click", "another tab") {
+    "key" => tab.press("space")
+    "click" => tab.click("Put back {group.label()} from {name}")
+    else => tab.store(:local, "notebook", json.encode(notebook))
+  }
+
+  for key in ["enter", "space"] {
+    tab.press(key)
+    expect tab.stored(:local, "notebook") == json.encode(notebook)
+    expect tab.is_focused(css(".causes")) and tab.count(css("dialog")) == 0
+  }
 }
