@@ -34,6 +34,7 @@ It's written in Stet, whose pages are experimental, and it has only been tried i
 - **Every change that isn't saved brings back the warning** “Your changes couldn't be saved on this device.”, however often she has dismissed it. Once there's room, her next change is saved, and the unsaved ones with it.
 - **Another tab's save outranks unsaved changes.** This tab then shows what's saved, as soon as it hears and by its next change or Undo at the latest. It says “Changes that couldn't be saved here were dropped, because another tab has saved since.” until she dismisses that. Another tab's save always ends this tab's Undo.
 - **No message lies over an open dialog's field or buttons.** Setting aside still says how many failures it set aside.
+- **After “Put back”, the focus is on the causes panel itself,** where a second Enter or Space changes nothing.
 
 ## What the spec left open
 
@@ -123,7 +124,7 @@ A package is “under” a cause if it's in one of the cause's groups and hasn't
 
 These are only tested too:
 
-- What putting everything back does, addresses, finding a facet by its name, the words of a suggested name and the made-up archive.
+- What putting everything back does, where the focus goes after putting back, addresses, finding a facet by its name, the words of a suggested name and the made-up archive.
 - Choosing a file in the dialog, and that a package's diff shows each file under its own path.
 - Which packages get “Not this cause” and “Return it”, where the focus goes after them, and that a late click saves nothing.
 - What the dialogs say, where their focus starts, that no message covers them, and that Rename stays open when it's refused.
@@ -141,5 +142,6 @@ The page uses Stet's look, data table, diff view, undo, icons, dialogs, toasts, 
 
 - extra/data_table isn't used for a lead's four counts. They're a fixed grid with row headings, which shouldn't be sorted or turned into cards.
 - A cause is named in a plain field, and not a combobox. The field starts with a suggestion, so earlier causes are buttons that stay in view.
+- The storage slot's own warning is turned off, since it stays away once it's dismissed. The warnings are toasts.
 - The names that are taken out of a cause fold in the browser's own `<details>`. They're a few words in a row, and not a table.
 - There's no use for extra/sortable, since the counts decide each order, or for extra/panes, since the columns stack on a small screen.

@@ -39,7 +39,7 @@ pub view ProgressPanel() {
 view Causes() {
   totals = browsing.totals
 
-  <section class="causes" tabindex="-1">
+  <section class="causes" id="causes" tabindex="-1">
     <header>
       <h2>"Suspected causes"</h2>
       <button class="ghost small" disabled={not notes.can_undo} on.click={notes.undo_change()}>
@@ -124,7 +124,10 @@ view CauseEntry(cause: Cause) {
     if would_pass_count(browsing.all_packages, [cause]) is some(count) {
       <p class="would-pass passing">"{count.with_commas()} would pass"</p>
     }
-    for at, group in cause.groups key at { <GroupEntry group={group} cause={cause}/> }
+    // An entry starts over when another takes its place, so that it doesn't inherit the focus.
+    for at, group in cause.groups key at {
+      <GroupEntry key="{group.slug()} {cause.name}" group={group} cause={cause}/>
+    }
     <TakenOut cause={cause}/>
   </div>
 }
@@ -147,6 +150,8 @@ view GroupEntry(group: Group, cause: Cause) {
     if not notes.put_back(group, cause, browsing.all_packages) {
       toasts.show("Nothing was put back, because another tab has changed this cause.")
     }
+
+    Window.focus("causes")
   }
 
   <div class="entry">
