@@ -121,6 +121,26 @@ test "unsaved changes outlast storage that's cleared or damaged, and their warni
   expect names(tab) == ["Jars", "Dates", "IDs"]
 }
 
+test "a change is saved even if it gives just the notebook that this tab last tried to save" {
+  set_time_limit(120s)
+  tab = open_and_set_aside("maven", "Jars")
+  has_failed = each(true, false)
+  tab.set_storage_full(has_failed)
+  set_aside_as(tab, "Sphinx", "Dates")
+  tab.set_storage_full(false)
+  var theirs = stored(tab)
+  theirs.causes.truncate(1)
+  theirs.set_aside(Group.having([:sphinx]), "Times")
+  tab.store(:local, "notebook", json.encode(theirs), is_heard: false)
+
+  // Opening this dialog is how the tab comes to hear.
+  for target in ["Set aside pdfTeX", "Cancel", "Rename Times"] { tab.click(target) }
+  tab.type("Suspected cause", "Dates")
+  tab.click("Rename")
+  expect stored(tab).causes.map(it => it.name) == ["Jars", "Dates"]
+  expect not warnings(tab).has(not_saved)
+}
+
 // The rest of this file walks two tabs through changes and failed saves, beside a plain model in
 // which a cause is just its name.
 type Change = set_aside | rename | put_back | undo
