@@ -61,8 +61,9 @@ section[tabindex="-1"] { outline: none }
 .toast[data-kind=warning] .toast-dismiss { display: none }
 
 /* No message may lie over a dialog. Warnings keep to a strip that the dialog leaves below it. Other
-   toasts are hidden, since a dialog that made room for one would move as it timed out. */
-:root:has(:modal) .toast:not([data-kind=warning]) { display: none }
+   toasts are hidden, since a dialog that made room for one would move as it timed out. The toasts
+   move into whichever dialog is open. */
+dialog:modal .toast:not([data-kind=warning]) { display: none }
 
 @media screen {
   :root { --strip: 0rem; --strip-for-one: 7rem; --strip-for-two: 12rem }
@@ -70,7 +71,7 @@ section[tabindex="-1"] { outline: none }
   :root:has(.toast[data-kind=warning] ~ [data-kind=warning]) { --strip: var(--strip-for-two) }
   dialog:modal { bottom: var(--strip); max-height: calc(100% - 2em - 6px - var(--strip)) }
 
-  :root:has(:modal) .toasts {
+  dialog:modal .toasts {
     width: min(46rem, 100vw - 2rem);
     max-height: var(--strip) !important;
     overflow-y: auto;
