@@ -124,10 +124,7 @@ view CauseEntry(cause: Cause) {
     if would_pass_count(browsing.all_packages, [cause]) is some(count) {
       <p class="would-pass passing">"{count.with_commas()} would pass"</p>
     }
-    // An entry starts over when another takes its place, so that it doesn't inherit the focus.
-    for at, group in cause.groups key at {
-      <GroupEntry key="{group.slug()} {cause.name}" group={group} cause={cause}/>
-    }
+    for at, group in cause.groups key at { <GroupEntry group={group} cause={cause}/> }
     <TakenOut cause={cause}/>
   </div>
 }
@@ -149,16 +146,18 @@ view GroupEntry(group: Group, cause: Cause) {
   fn put_it_back() {
     if not notes.put_back(group, cause, browsing.all_packages) {
       toasts.show("Nothing was put back, because another tab has changed this cause.")
+      Window.focus("causes")
     }
-
-    Window.focus("causes")
   }
 
   <div class="entry">
     <button class="plain" aria-label="List {group.label()}" on.click={browsing.revisit(group)}>
       <GroupTags group={group}/>
     </button>
+    // The key removes this button with its group, so the focus falls to the panel. Otherwise it
+    // would stay here for the next group to move up.
     <button
+      key="{group.slug()} {cause.name}"
       class="ghost icon small"
       aria-label="Put back {group.label()} from {cause.name}"
       data-tip="Put back"

@@ -180,3 +180,15 @@ test "whichever group goes, and however, the focus is left in the panel where a 
     expect tab.is_focused(css(".causes")) and tab.count(css("dialog")) == 0
   }
 }
+
+test "putting back doesn't scroll a long panel" {
+  set_time_limit(120s)
+  var notebook = Notebook {}
+  for number in 0..20 { notebook.set_aside(Group.having([:jam]), "Cause {number}") }
+  tab = open_blank_tab()
+  tab.store(:local, "notebook", json.encode(notebook))
+  tab.visit("/?list=jam")
+  before = tab.bounding_box(css(".causes header"))
+  tab.click("Put back Jam from Cause 0")
+  expect tab.count(css(".cause")) == 19 and tab.bounding_box(css(".causes header")) == before
+}
