@@ -55,7 +55,7 @@ It's written in Stet, whose pages are experimental, and it has only been tried i
 - **A click in the details is late unless the cause still has the very same name,** while Rename ignores a change of case. It also changes nothing if the package has already been moved, or has left the cause's groups. The details then show how things stand, with no message. But if a different cause has taken the name, and so the row looks as it did, the row says that nothing changed. Her next click there is for the new cause.
 - **More than ten names are folded** on the panel. After “Not this cause” or “Return it”, the focus goes to the button that reverses it.
 - **Storage that's cleared or damaged isn't another tab's save,** so unsaved changes are kept, and saved with the next. The warning about them goes by itself once nothing is unsaved, as after an Undo back to what's saved.
-- **While a dialog is open, the two warnings keep to a strip below it,** where they can be dismissed. Passing messages are hidden meanwhile, so that the dialog doesn't move when one times out.
+- **While a dialog is open, the two warnings keep to a strip below it,** where they can be dismissed. Passing messages are hidden meanwhile, so that the dialog doesn't move when one times out. Stet's own notices, such as the one after a panic, aren't moved.
 - **If the saved causes can't be read,** the page says so and starts with none. At the next save, their text is kept in the browser's storage as "notebook.unread". That includes a saved file that the page doesn't know. A release from before files ignores them, and so reads such a group as a wider one. One from before takings out ignores those, and drops them at its next save.
 
 ## The rules, and how they're checked
@@ -104,7 +104,7 @@ A package is “under” a cause if it's in one of the cause's groups and hasn't
 
 **Taking a package out**
 
-- Taking out works just when the package fails and is under the cause that she was shown. It's then not under that cause, and nothing else about the causes changes. Returning works just when it's taken out of the cause. Otherwise neither changes anything.
+- Taking out works just when the package fails and is under the cause that she was shown. It's then not under that cause, and nothing else about the causes changes. Returning works just when it's taken out of that cause. Otherwise neither changes anything.
 - Neither changes which causes any other package is under. Packages are told apart by name, and that the archive has no name twice is only tested.
 - Taking a package out and then returning it leaves the causes exactly as they were.
 - Setting a group aside and renaming keep every taking out. Putting back keeps just those whose package is in one of the cause's remaining groups.
@@ -136,7 +136,7 @@ No rule is left to a check at run time.
 
 ## The code
 
-In site/src, rules/ has the plain functions and their claims, and archive/ makes up the packages. rules/files.stet lists the files that can differ, whose names are in links and saved causes. Takings out are saved by package name, so the archive's names have to stay as they are. browsing.stet and notes.stet hold the state, and views/ draws it.
+In site/src, rules/ has the plain functions and their claims, and archive/ makes up the packages. rules/files.stet lists the files that can differ, whose names are in links and saved causes. Takings out are saved by package name, so the archive's names have to stay as they are. browsing.stet and notes.stet hold the state, and views/ draws it. Every change to the causes goes through `save` in notes.stet, which gives the warning if it fails.
 
 The page uses Stet's look, data table, diff view, undo, icons, dialogs, toasts, tabs, tooltips and MultiSelect. It leaves these parts out:
 
