@@ -1,10 +1,9 @@
 import test_tabs { BrowserTab, css, open_tab }
+import ./helpers { whole_archive }
 import ./rules/facets { Facet }
 import ./rules/packages { Package }
 
 with test_tabs
-
-const whole_archive = "4,000 packages: 929 failing, 2,706 passing, 365 untested"
 
 // Counts in the plainest way, with none of the code that the page uses.
 fn fail_and_pass(packages: [Package]) -> Text {

@@ -1,12 +1,15 @@
 // Changes that she asks for after another tab has changed the cause that she was shown.
 import json
-import test_tabs { BrowserTab, css, open_blank_tab, open_tab }
-import ./notes { set_aside_as, too_late }
+import test_tabs { BrowserTab, css, open_tab }
+import ./helpers {
+  cause, open_and_set_aside, open_with_saved, set_aside_lead, stored_notebook, text_of, too_late,
+}
 import ./rules/causes { Cause, Notebook }
 import ./rules/groups { Group }
-import ./saving { open_and_set_aside }
 
 with test_tabs
+
+const all_of_maven = "/?list=maven&aside=shown"
 
 // The unexplained total, and then each cause's name, count and number taken out.
 fn panel(tab: BrowserTab) -> List<Text> {
@@ -18,16 +21,10 @@ fn begin_renaming(tab: BrowserTab, name: Str, new_name: Str) {
   tab.type("Suspected cause", new_name)
 }
 
-fn cause(name: Str, color: Size, slugs: [Str], taken_out: List<Text> = []) -> Cause {
-  Cause { name, color, groups: slugs.map(slug => Group.from_slug(slug)), taken_out }
-}
-
-fn text_of(causes: [Cause]) -> Text { json.encode(Notebook { causes }) }
-
 test "a late rename doesn't land on a cause that has taken the old name" {
   set_time_limit(180s)
   first = open_and_set_aside("maven", "Jars")
-  set_aside_as(first, "Sphinx", "Dates")
+  set_aside_lead(first, "Sphinx", "Dates")
   begin_renaming(first, "Jars", "Jar times")
   second = open_tab("/")
   for (name, new_name) in [("Jars", "Times"), ("Dates", "Jars")] {
@@ -66,17 +63,10 @@ test "a cause that another tab has added a group to can still be renamed" {
   first = open_and_set_aside("maven", "Jars")
   begin_renaming(first, "Jars", "Jar times")
   second = open_tab("/")
-  set_aside_as(second, "Sphinx", "Jars")
+  set_aside_lead(second, "Sphinx", "Jars")
   expect not first.is_visible(too_late)
   first.click("Rename")
   for tab in [first, second] { expect panel(tab) == ["592", "Jar times", "337 failing"] }
-}
-
-fn open_with(causes: [Cause]) -> BrowserTab {
-  tab = open_blank_tab()
-  tab.store(:local, "notebook", text_of(causes))
-  tab.visit("/?list=maven&aside=shown")
-  tab
 }
 
 // The claims cover the rules. This covers the views, which have to remember what she was shown.
@@ -84,7 +74,7 @@ test "whatever has its name now, a change lands on the cause that she was shown,
   set_time_limit(240s)
   button = each("Rename", "Not this cause", "Return it")
   taken_out: List<Text> = if button == "Return it" { ["java-ambertrace"] } else { [] }
-  tab = open_with([cause("Jars", 0, ["maven"], taken_out)])
+  tab = open_with_saved(all_of_maven, [cause("Jars", 0, ["maven"], taken_out)])
   if button == "Rename" {
     begin_renaming(tab, "Jars", "Times")
   } else {
@@ -116,7 +106,7 @@ test "whatever has its name now, a change lands on the cause that she was shown,
 }
 
 test "putting back doesn't erase a taking out that she hasn't been shown" {
-  tab = open_with([cause("Jars", 0, ["maven"])])
+  tab = open_with_saved(all_of_maven, [cause("Jars", 0, ["maven"])])
   theirs = text_of([cause("Jars", 0, ["maven"], ["java-ambertrace"])])
   tab.store(:local, "notebook", theirs, is_heard: false)
   tab.focus("Put back Maven from Jars")
@@ -125,7 +115,7 @@ test "putting back doesn't erase a taking out that she hasn't been shown" {
 }
 
 test "putting everything back doesn't erase a group that she hasn't been shown" {
-  tab = open_with([cause("Jars", 0, ["maven"])])
+  tab = open_with_saved(all_of_maven, [cause("Jars", 0, ["maven"])])
   tab.click("Put everything back")
   theirs = text_of([cause("Jars", 0, ["maven", "jam"])])
   tab.store(:local, "notebook", theirs, is_heard: false)
@@ -135,8 +125,7 @@ test "putting everything back doesn't erase a group that she hasn't been shown" 
 
 // Each group and each taking out, with its cause.
 fn work_in(tab: BrowserTab) -> List<Text> {
-  saved = Notebook.from_saved(tab.stored(:local, "notebook") else "") else panic("not saved")
-  saved.causes.flat_map(cause => {
+  stored_notebook(tab).causes.flat_map(cause => {
     (cause.groups.map(it => it.slug()) + cause.taken_out).map(
       it => "{cause.name} {cause.color}: {it}"
     )
@@ -145,7 +134,10 @@ fn work_in(tab: BrowserTab) -> List<Text> {
 
 test "whatever another tab has saved unheard, putting back loses only work that she was shown" {
   set_time_limit(240s)
-  tab = open_with([cause("Jars", 0, ["maven", "jam"]), cause("Dates", 1, ["maven"])])
+  tab = open_with_saved(all_of_maven, [
+    cause("Jars", 0, ["maven", "jam"]),
+    cause("Dates", 1, ["maven"]),
+  ])
   shown = work_in(tab)
   is_everything = each(false, true)
   if is_everything { tab.click("Put everything back") }

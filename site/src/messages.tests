@@ -1,7 +1,8 @@
 // Toasts and warnings have to keep clear of an open dialog.
 import test_tabs { BrowserTab, css, open_blank_tab, wait }
-import ./notes { saved_as, set_aside_as, unexplained }
-import ./saving { dropped, not_saved, warnings }
+import ./helpers {
+  causes_named, dropped, not_saved, set_aside_lead, text_of, unexplained, warnings,
+}
 
 with test_tabs
 
@@ -53,11 +54,11 @@ test "at any size, every dialog is clear of every message, and the warnings stay
   (width, height) = each((320, 568), (390, 664), (664, 390), (1280, 800))
   tab = open_on_touch_screen(width, height)
   tab.set_storage_full(true)
-  set_aside_as(tab, "Sphinx", "Dates")
+  set_aside_lead(tab, "Sphinx", "Dates")
   tab.set_storage_full(false)
-  tab.store(:local, "notebook", saved_as(["Times"]))
+  tab.store(:local, "notebook", text_of(causes_named(["Times"])))
   tab.set_storage_full(true)
-  set_aside_as(tab, "Sphinx", "Dates")
+  set_aside_lead(tab, "Sphinx", "Dates")
 
   for opener in [
     "Set aside pdfTeX",

@@ -3,11 +3,10 @@
 import random { Rng }
 import test_tabs { BrowserTab, css, open_tab }
 import ./archive/archive
+import ./helpers { choose_file, file_table_rows }
 import ./rules/facets { Facet }
 import ./rules/packages { Outcome, Package }
 import ./rules/ranking { promoted }
-import ./views/file_table { rows }
-import ./views/set_aside { choose }
 
 with test_tabs
 
@@ -303,11 +302,11 @@ fn Model.press_in_the_details(edit self, tab: BrowserTab, exception: Exception) 
 // Finishes the dialog, which has to promise the total that follows.
 fn Model.set_aside(edit self, tab: BrowserTab, take entry: Entry, row: u8?) {
   offered = file_rows(@archive.filter(it => meets(it, entry.terms)))
-  expect rows(tab, ".chooser") == offered.map(written)
+  expect file_table_rows(tab, ".chooser") == offered.map(written)
   if row is some(nth) {
     path = offered[nth % offered.size].0
     if not entry.terms.has(:file(path)) {
-      choose(tab, path)
+      choose_file(tab, path)
       entry.terms.push(:file(path))
     }
   }
@@ -371,7 +370,7 @@ fn Model.expect_the_list(self, tab: BrowserTab) {
   expect tab.is_visible("Include {@hidden_count().with_commas()} set aside")
     == (@hidden_count() > 0)
 
-  expect rows(tab) == file_rows(listed).map(written)
+  expect file_table_rows(tab) == file_rows(listed).map(written)
   expect tab.count(css(".files-note")) == min(1, @filter.count(term => term is :file(_)))
 
   // The ranking is proved, so the model borrows it. The counts are its own.

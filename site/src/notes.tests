@@ -1,16 +1,12 @@
 import json
-import test_tabs { BrowserTab, css, open_blank_tab, open_tab }
+import test_tabs { BrowserTab, css, open_tab }
 import ./archive/archive
-
-with test_tabs
-
-pub fn set_aside_as(tab: BrowserTab, lead: Str, cause: Str) {
-  tab.click("Set aside {lead}")
-  tab.type("Suspected cause", cause)
-  tab.click("Set aside")
+import ./helpers {
+  causes_named, open_and_set_aside, open_with_saved, set_aside_lead, set_aside_list,
+  stored_notebook, text_of, too_late, unexplained,
 }
 
-pub fn unexplained(tab: BrowserTab) -> Text { tab.texts(css(".unexplained strong")).join("") }
+with test_tabs
 
 test "setting a group aside lowers the total, shows what's next and outlasts a reload" {
   tab = open_tab("/")
@@ -28,7 +24,7 @@ test "setting a group aside lowers the total, shows what's next and outlasts a r
 // Sphinx has 245 failures, and CMake with a build path has 162. Six packages are in both.
 test "a package under two causes is subtracted once" {
   tab = open_tab("/")
-  set_aside_as(tab, "Sphinx", "Dates")
+  set_aside_lead(tab, "Sphinx", "Dates")
   tab.click("Set aside CMake + build path")
   expect tab.is_visible("684 → 528")
   expect tab.has_text(css(".detail"), ", 162 fail. Of those, 6 are set aside already")
@@ -48,8 +44,7 @@ test "the panel counts all of a cause's groups, and the failures under three cau
   set_time_limit(120s)
   tab = open_tab("/")
   for (facet, cause) in [("sphinx", "A"), ("pdftex", "A"), ("doxygen", "B"), ("cmake", "C")] {
-    tab.visit("/?list={facet}")
-    set_aside_as(tab, "this list", cause)
+    set_aside_list(tab, facet, cause)
   }
 
   under = archive.made_up_packages().filter(it => it.outcome == :failing).map(it => [
@@ -71,14 +66,13 @@ test "the panel counts all of a cause's groups, and the failures under three cau
 
 test "a lead in a narrowed list is set aside along with the filter" {
   tab = open_tab("/?list=cmake")
-  set_aside_as(tab, "build path", "Paths")
+  set_aside_lead(tab, "build path", "Paths")
   expect tab.is_visible("List CMake + build path")
   expect unexplained(tab) == "767"
 }
 
 test "setting the whole list aside goes back to the archive, and the group can be listed again" {
-  tab = open_tab("/?list=jam")
-  set_aside_as(tab, "this list", "User names")
+  tab = open_and_set_aside("jam", "User names")
   expect tab.texts(css(".totals .failing")) == ["923 failing"]
   tab.click("List Jam")
   expect tab.texts(css(".totals .failing")) == ["6 failing"]
@@ -88,7 +82,7 @@ test "setting the whole list aside goes back to the archive, and the group can b
 
 test "a group can join an earlier cause" {
   tab = open_tab("/")
-  set_aside_as(tab, "Sphinx", "Manuals")
+  set_aside_lead(tab, "Sphinx", "Manuals")
   tab.click("Set aside pdfTeX")
   tab.click(css(".earlier button", text: "Manuals"))
   tab.click("Set aside")
@@ -98,8 +92,8 @@ test "a group can join an earlier cause" {
 
 test "putting back one of a cause's two groups leaves the other set aside" {
   tab = open_tab("/")
-  set_aside_as(tab, "Sphinx", "Manuals")
-  set_aside_as(tab, "pdfTeX", "Manuals")
+  set_aside_lead(tab, "Sphinx", "Manuals")
+  set_aside_lead(tab, "pdfTeX", "Manuals")
   tab.click("Put back pdfTeX from Manuals")
   expect tab.texts(css(".cause .group")) == ["Sphinx"]
   expect unexplained(tab) == "684"
@@ -121,7 +115,7 @@ test "two tabs keep each other's causes, and neither can undo the other's" {
   set_time_limit(120s)
   (first, second) = (open_tab("/"), open_tab("/"))
   second.click("Set aside CMake + build path")
-  set_aside_as(first, "Sphinx", "Dates")
+  set_aside_lead(first, "Sphinx", "Dates")
   expect second.is_visible("684 → 528")
   second.click("Set aside")
   expect unexplained(first) == "528" and unexplained(second) == "528"
@@ -130,8 +124,8 @@ test "two tabs keep each other's causes, and neither can undo the other's" {
 
 test "Undo doesn't erase a cause from another tab that this one hasn't heard of" {
   tab = open_tab("/?list=cmake")
-  set_aside_as(tab, "Sphinx", "Dates")
-  var theirs = Notebook.from_saved(tab.stored(:local, "notebook") else "") else panic("not saved")
+  set_aside_lead(tab, "Sphinx", "Dates")
+  var theirs = stored_notebook(tab)
   theirs.set_aside(Group.having([:jam]), "Users")
   tab.store(:local, "notebook", json.encode(theirs), is_heard: false)
 
@@ -142,8 +136,8 @@ test "Undo doesn't erase a cause from another tab that this one hasn't heard of"
 
 test "a cause can be renamed, unless the name is blank or taken" {
   tab = open_tab("/?list=cmake")
-  set_aside_as(tab, "Sphinx", "Dates")
-  set_aside_as(tab, "build path", "Pths")
+  set_aside_lead(tab, "Sphinx", "Dates")
+  set_aside_lead(tab, "build path", "Pths")
   tab.click("Rename Pths")
   tab.type("Suspected cause", "dates")
   expect tab.is_disabled("Rename") and tab.is_visible("Another cause has that name.")
@@ -156,7 +150,7 @@ test "a cause can be renamed, unless the name is blank or taken" {
 
 test "starting over puts everything back, and can be undone" {
   tab = open_tab("/")
-  set_aside_as(tab, "Sphinx", "Dates")
+  set_aside_lead(tab, "Sphinx", "Dates")
   tab.click("Put everything back")
   expect tab.has_text(css("dialog"), "This removes 1 cause.")
   tab.click("Put all back")
@@ -222,14 +216,14 @@ test "a saved notebook that was damaged by hand doesn't break the page" {
 
 test "saved causes that can't be read are reported, and their text outlasts the next save" {
   tab = open_tab("/?list=cmake")
-  set_aside_as(tab, "Sphinx", "Dates")
+  set_aside_lead(tab, "Sphinx", "Dates")
   text = tab.stored(:local, "notebook") else panic("not saved")
   damaged = each(text[..text.size - 1], text.replace("sphinx", "mkdocs"))
   tab.store(:local, "notebook", damaged)
   tab.reload()
   expect tab.has_text(css(".causes"), "Your saved causes couldn’t be read")
 
-  set_aside_as(tab, "build path", "Paths")
+  set_aside_lead(tab, "build path", "Paths")
   expect not tab.has_text(css(".causes"), "couldn’t be read")
   expect tab.stored(:local, "notebook.unread") == damaged
 }
@@ -254,8 +248,8 @@ test "a group can be put back from the second of two saved causes that have one 
 
 test "Undo goes back one change at a time, and what it restores is saved" {
   tab = open_tab("/")
-  set_aside_as(tab, "Sphinx", "Dates")
-  set_aside_as(tab, "CMake + build path", "Paths")
+  set_aside_lead(tab, "Sphinx", "Dates")
+  set_aside_lead(tab, "CMake + build path", "Paths")
   tab.click("Undo")
   expect unexplained(tab) == "684"
   tab.click("Undo")
@@ -299,19 +293,19 @@ test "a saved group keeps its files, and one with an unknown file isn't read as 
 test "a change that can't be saved is reported, and is saved along with the next" {
   tab = open_tab("/")
   tab.set_storage_full(true)
-  set_aside_as(tab, "Sphinx", "Dates")
+  set_aside_lead(tab, "Sphinx", "Dates")
   expect tab.has_text(css("body"), "couldn't be saved")
   tab.set_storage_full(false)
-  set_aside_as(tab, "CMake + build path", "Paths")
+  set_aside_lead(tab, "CMake + build path", "Paths")
   tab.reload()
   expect tab.texts(css(".cause h3")) == ["Dates", "Paths"]
 }
 
 test "a change that couldn't be saved can still be undone" {
   tab = open_tab("/?list=cmake")
-  set_aside_as(tab, "Sphinx", "Dates")
+  set_aside_lead(tab, "Sphinx", "Dates")
   tab.set_storage_full(true)
-  set_aside_as(tab, "build path", "Paths")
+  set_aside_lead(tab, "build path", "Paths")
   tab.click("Undo")
   expect tab.texts(css(".cause h3")) == ["Dates"] and tab.is_enabled("Undo")
 }
@@ -319,8 +313,8 @@ test "a change that couldn't be saved can still be undone" {
 test "renaming a cause that another tab has put back changes no other" {
   set_time_limit(120s)
   (first, second) = (open_tab("/"), open_tab("/"))
-  set_aside_as(first, "Sphinx", "Dates")
-  set_aside_as(first, "CMake + build path", "Paths")
+  set_aside_lead(first, "Sphinx", "Dates")
+  set_aside_lead(first, "CMake + build path", "Paths")
   second.click("Rename Dates")
   first.click("Put back Sphinx from Dates")
   second.type("Suspected cause", "Manuals")
@@ -328,12 +322,10 @@ test "renaming a cause that another tab has put back changes no other" {
   for tab in [first, second] { expect tab.texts(css(".cause h3")) == ["Paths"] }
 }
 
-pub const too_late = "This cause was renamed or removed in another tab."
-
 test "a rename that comes too late keeps what was typed, and says why" {
   set_time_limit(120s)
   (first, second) = (open_tab("/"), open_tab("/"))
-  set_aside_as(first, "Sphinx", "Dates")
+  set_aside_lead(first, "Sphinx", "Dates")
   second.click("Rename Dates")
   first.click("Rename Dates")
   first.type("Suspected cause", "Timestamps")
@@ -348,30 +340,16 @@ test "a rename that comes too late keeps what was typed, and says why" {
   }
 }
 
-// Returns the text of a saved notebook whose causes have these names.
-pub fn saved_as(names: [Str]) -> Text {
-  var written = Notebook {}
-  for name in names { written.set_aside(Group.having([:gzip, :ar]), name) }
-  json.encode(written)
-}
-
-fn open_with_causes(address: Str, names: [Str]) -> BrowserTab {
-  tab = open_blank_tab()
-  tab.store(:local, "notebook", saved_as(names))
-  tab.visit(address)
-  tab
-}
-
 test "whatever another tab did meanwhile, a rename is either saved or refused with a reason" {
   set_time_limit(240s)
-  tab = open_with_causes("/?list=jam", ["Dates", "Paths"])
+  tab = open_with_saved("/?list=jam", causes_named(["Dates", "Paths"]))
   tab.click("Rename Dates")
   tab.type("Suspected cause", "Manuals")
 
   // The other tab leaves each cause with one of these names, and a blank one stands for removing
   // it.
   (first, second) = (each("Dates", "DATES", "Times", "Manuals", ""), each("Paths", "manuals", ""))
-  theirs = saved_as([first, second].filter(name => name != ""))
+  theirs = text_of(causes_named([first, second].filter(name => name != "")))
   tab.store(:local, "notebook", theirs, is_heard: each(true, false))
   tab.press("enter")
 
@@ -385,12 +363,12 @@ test "whatever another tab did meanwhile, a rename is either saved or refused wi
   } else {
     expect tab.count(css("dialog")) == 0
     expect tab.stored(:local, "notebook")
-      == saved_as(["Manuals", second].filter(name => name != ""))
+      == text_of(causes_named(["Manuals", second].filter(name => name != "")))
   }
 }
 
 test "a late rename saves nothing in storage that was cleared" {
-  tab = open_with_causes("/?list=jam", ["Dates"])
+  tab = open_with_saved("/?list=jam", causes_named(["Dates"]))
   tab.click("Rename Dates")
   tab.store(:local, "notebook", none, is_heard: false)
   tab.click("Rename")
@@ -399,37 +377,42 @@ test "a late rename saves nothing in storage that was cleared" {
 
 // An open page keeps the causes that it last read, so this one still has its old name.
 test "a rename is saved if the storage was damaged meanwhile" {
-  tab = open_with_causes("/?list=jam", ["Dates"])
+  tab = open_with_saved("/?list=jam", causes_named(["Dates"]))
   tab.click("Rename Dates")
   tab.type("Suspected cause", "Manuals")
   tab.store(:local, "notebook", "not JSON", is_heard: false)
   tab.click("Rename")
-  expect tab.stored(:local, "notebook") == saved_as(["Manuals"])
+  expect tab.stored(:local, "notebook") == text_of(causes_named(["Manuals"]))
   expect tab.stored(:local, "notebook.unread") == "not JSON"
 }
 
 test "the question counts the causes that another tab adds, before it's asked or while it's open" {
   set_time_limit(120s)
-  tab = open_with_causes("/?list=jam", ["Dates"])
+  tab = open_with_saved("/?list=jam", causes_named(["Dates"]))
   is_heard = each(true, false)
-  tab.store(:local, "notebook", saved_as(["Dates", "Paths"]), is_heard: is_heard)
+  tab.store(:local, "notebook", text_of(causes_named(["Dates", "Paths"])), is_heard: is_heard)
   tab.click("Put everything back")
   expect tab.has_text(css("dialog"), "This removes 2 causes.")
 
-  tab.store(:local, "notebook", saved_as(["Dates", "Paths", "Times"]), is_heard: is_heard)
+  tab.store(
+    :local,
+    "notebook",
+    text_of(causes_named(["Dates", "Paths", "Times"])),
+    is_heard: is_heard,
+  )
   if not is_heard { tab.click("Put all back") }
   expect tab.has_text(css("dialog"), "This removes 3 causes.") and tab.is_focused("Cancel")
   expect tab.count(css(".cause")) == 3
   tab.click("Put all back")
-  expect tab.stored(:local, "notebook") == saved_as([]) and tab.count(css("dialog")) == 0
+  expect tab.stored(:local, "notebook") == text_of([]) and tab.count(css("dialog")) == 0
 }
 
 test "the question goes if another tab puts everything back, and doesn't return by itself" {
-  tab = open_with_causes("/?list=jam", ["Dates"])
+  tab = open_with_saved("/?list=jam", causes_named(["Dates"]))
   tab.click("Put everything back")
   expect tab.count(css("dialog")) == 1
   for names in [List<Str>(), ["Paths"]] {
-    tab.store(:local, "notebook", saved_as(names))
+    tab.store(:local, "notebook", text_of(causes_named(names)))
     expect tab.count(css("dialog")) == 0
   }
 }
@@ -462,7 +445,7 @@ test "a Something starts a new cause even if another tab takes its name first" {
   set_time_limit(120s)
   tab = open_tab("/?list=jam")
   is_heard = each(true, false)
-  tab.store(:local, "notebook", saved_as(["Something from Jam"]), is_heard: is_heard)
+  tab.store(:local, "notebook", text_of(causes_named(["Something from Jam"])), is_heard: is_heard)
   tab.click("Set aside this list")
   expect tab.value("Suspected cause") == "Something from Jam 2"
 
@@ -471,7 +454,7 @@ test "a Something starts a new cause even if another tab takes its name first" {
     for text in ["Something", "Something from Jam 2"] { tab.type("Suspected cause", text) }
   }
 
-  theirs = saved_as(["Something from Jam", "something from jam 2"])
+  theirs = text_of(causes_named(["Something from Jam", "something from jam 2"]))
   tab.store(:local, "notebook", theirs, is_heard: is_heard)
   if is_heard {
     expect tab.value("Suspected cause") == "Something from Jam 3"
@@ -486,7 +469,7 @@ test "another tab's change leaves a name that she has typed" {
   tab = open_tab("/?list=jam")
   tab.click("Set aside this list")
   tab.type("Suspected cause", "Users")
-  tab.store(:local, "notebook", saved_as(["Something from Jam"]))
+  tab.store(:local, "notebook", text_of(causes_named(["Something from Jam"])))
   expect tab.value("Suspected cause") == "Users"
 }
 
@@ -514,7 +497,7 @@ test "a suggestion that names a symptom gets no number, and says that it joins i
 }
 
 test "the line under the name follows typing, picking and another tab's changes" {
-  tab = open_with_causes("/?list=jam", ["Dates", "Paths"])
+  tab = open_with_saved("/?list=jam", causes_named(["Dates", "Paths"]))
   tab.click("Set aside this list")
   for (typed, line) in [
     ("date", "Starts a new cause"),
@@ -529,6 +512,6 @@ test "the line under the name follows typing, picking and another tab's changes"
 
   tab.click(css(".earlier button", text: "Paths"))
   expect destination(tab) == "Joins your cause Paths"
-  tab.store(:local, "notebook", saved_as(["Dates"]))
+  tab.store(:local, "notebook", text_of(causes_named(["Dates"])))
   expect destination(tab) == "Starts a new cause"
 }

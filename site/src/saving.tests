@@ -2,45 +2,31 @@
 import json
 import random { Rng }
 import test_tabs { BrowserTab, css, open_tab, wait }
-import ./notes { set_aside_as, unexplained }
+import ./helpers {
+  dropped, not_saved, open_and_set_aside, set_aside_lead, stored_notebook, unexplained, warnings,
+}
 import ./rules/causes { Notebook }
 import ./rules/groups { Group }
 
 with test_tabs
 
-pub const not_saved = "Your changes couldn't be saved on this device."
-
-pub const dropped =
-  "Changes that couldn't be saved here were dropped, because another tab has " + "saved since."
-
-pub fn warnings(tab: BrowserTab) -> List<Text> {
-  [not_saved, dropped].filter(it => tab.has_text(css("body"), it)).map(it => "{it}")
-}
-
 fn dismiss(tab: BrowserTab) { tab.click(css("button", text: "Dismiss")) }
 
 fn names(tab: BrowserTab) -> List<Text> { tab.texts(css(".cause h3")) }
-
-// Opens a tab, and sets a list aside in it.
-pub fn open_and_set_aside(slug: Str, cause: Str) -> BrowserTab {
-  tab = open_tab("/?list={slug}")
-  set_aside_as(tab, "this list", cause)
-  tab
-}
 
 test "each change that isn't saved brings the warning back, and all are saved once there's room" {
   set_time_limit(120s)
   tab = open_tab("/")
   tab.set_storage_full(true)
-  set_aside_as(tab, "Sphinx", "Dates")
+  set_aside_lead(tab, "Sphinx", "Dates")
   expect unexplained(tab) == "684" and warnings(tab) == [not_saved]
   dismiss(tab)
   expect warnings(tab) == []
-  set_aside_as(tab, "CMake + build path", "Paths")
+  set_aside_lead(tab, "CMake + build path", "Paths")
   expect unexplained(tab) == "528" and warnings(tab) == [not_saved]
 
   tab.set_storage_full(false)
-  set_aside_as(tab, "pdfTeX", "IDs")
+  set_aside_lead(tab, "pdfTeX", "IDs")
   expect unexplained(tab) == "434" and warnings(tab) == []
   tab.reload()
   expect names(tab) == ["Dates", "Paths", "IDs"] and unexplained(tab) == "434"
@@ -50,14 +36,14 @@ test "unsaved changes give way to another tab's, she's told so, and her next cha
   set_time_limit(180s)
   first = open_and_set_aside("maven", "Jars")
   first.set_storage_full(true)
-  set_aside_as(first, "Sphinx + date stamp", "Dates")
+  set_aside_lead(first, "Sphinx + date stamp", "Dates")
   expect unexplained(first) == "655"
   dismiss(first)
   first.set_storage_full(false)
   second = open_and_set_aside("jam", "Users")
   expect unexplained(second) == "831"
 
-  set_aside_as(first, "CMake + build path", "Paths")
+  set_aside_lead(first, "CMake + build path", "Paths")
   wait(10m)
   expect warnings(first) == [dropped] and warnings(second) == []
   for tab in [first, second] {
@@ -96,7 +82,7 @@ test "the warning goes once Undo leaves nothing unsaved, and then nothing is sai
   set_time_limit(120s)
   first = open_and_set_aside("maven", "Jars")
   first.set_storage_full(true)
-  set_aside_as(first, "Sphinx", "Dates")
+  set_aside_lead(first, "Sphinx", "Dates")
   first.click("Undo")
   expect warnings(first) == []
   first.set_storage_full(false)
@@ -108,14 +94,14 @@ test "unsaved changes outlast storage that's cleared or damaged, and their warni
   set_time_limit(120s)
   tab = open_and_set_aside("maven", "Jars")
   tab.set_storage_full(true)
-  set_aside_as(tab, "Sphinx", "Dates")
+  set_aside_lead(tab, "Sphinx", "Dates")
   tab.set_storage_full(false)
   text: Text? = each(none, "not JSON")
   tab.store(:local, "notebook", text, is_heard: each(true, false))
   wait(10m)
   expect warnings(tab) == [not_saved]
 
-  set_aside_as(tab, "pdfTeX", "IDs")
+  set_aside_lead(tab, "pdfTeX", "IDs")
   expect warnings(tab) == [] and tab.stored(:local, "notebook.unread") == text
   tab.reload()
   expect names(tab) == ["Jars", "Dates", "IDs"]
@@ -126,9 +112,9 @@ test "a change is saved even if it gives just the notebook that this tab last tr
   tab = open_and_set_aside("maven", "Jars")
   has_failed = each(true, false)
   tab.set_storage_full(has_failed)
-  set_aside_as(tab, "Sphinx", "Dates")
+  set_aside_lead(tab, "Sphinx", "Dates")
   tab.set_storage_full(false)
-  var theirs = stored(tab)
+  var theirs = stored_notebook(tab)
   theirs.causes.truncate(1)
   theirs.set_aside(Group.having([:sphinx]), "Times")
   tab.store(:local, "notebook", json.encode(theirs), is_heard: false)
@@ -137,7 +123,7 @@ test "a change is saved even if it gives just the notebook that this tab last tr
   for target in ["Set aside pdfTeX", "Cancel", "Rename Times"] { tab.click(target) }
   tab.type("Suspected cause", "Dates")
   tab.click("Rename")
-  expect stored(tab).causes.map(it => it.name) == ["Jars", "Dates"]
+  expect stored_notebook(tab).causes.map(it => it.name) == ["Jars", "Dates"]
   expect not warnings(tab).has(not_saved)
 }
 
@@ -165,10 +151,6 @@ data ModelTab {
 
 data Model { tabs: List<ModelTab>, saved: List<Text>, is_full: Bool = false, names_used: Int = 0 }
 
-fn stored(tab: BrowserTab) -> Notebook {
-  Notebook.from_saved(tab.stored(:local, "notebook") else "") else panic("not saved")
-}
-
 fn ModelTab.hear_of(edit self, saved: [Text]) {
   is_told_of_drop = @is_told_of_drop or @has_unsaved
   self = ModelTab { tab: @tab, shown: copy saved, is_told_of_drop }
@@ -183,7 +165,7 @@ fn Model.new_name(edit self) -> Text {
 fn ModelTab.make(edit self, change: Change, saved: [Text], name: Str) -> List<Text>? {
   chosen = copy (@shown.last() else "")
   match change {
-    :set_aside => set_aside_as(@tab, @tab.texts(css(".lead h3"))[0], name)
+    :set_aside => set_aside_lead(@tab, @tab.texts(css(".lead h3"))[0], name)
     :rename => {
       @tab.click("Rename {chosen}")
       @tab.type("Suspected cause", name)
@@ -215,7 +197,7 @@ fn Model.change(edit self, who: Size, change: Change) {
   wanted = @tabs[who].make(change, @saved, name) else return
 
   // Full storage may still have room for a change that adds nothing.
-  is_saved = not @is_full or stored(@tabs[who].tab).causes.map(it => it.name) == wanted
+  is_saved = not @is_full or stored_notebook(@tabs[who].tab).causes.map(it => it.name) == wanted
   @tabs[who].shown = copy wanted
   @tabs[who].has_unsaved = not is_saved
   @tabs[who].is_warned = not is_saved
@@ -242,7 +224,7 @@ fn Model.perform(edit self, step: Step) {
       for it in @tabs { it.tab.set_storage_full(@is_full) }
     }
     :save_unheard(who) => if not @is_full {
-      var theirs = stored(@tabs[who].tab)
+      var theirs = stored_notebook(@tabs[who].tab)
       name = @new_name()
       theirs.set_aside(Group.having([:jam]), name)
       @tabs[who].tab.store(:local, "notebook", json.encode(theirs), is_heard: false)
@@ -259,7 +241,7 @@ fn expect_no_work_lost(steps: [Step]) {
   model.tabs[0].history.push([])
   for step in steps {
     model.perform(step)
-    expect stored(tabs[0]).causes.map(it => it.name) == model.saved
+    expect stored_notebook(tabs[0]).causes.map(it => it.name) == model.saved
     for it in model.tabs {
       expect names(it.tab) == it.shown and it.tab.is_enabled("Undo") != it.history.is_empty()
       expect warnings(it.tab).has(not_saved) == it.is_warned

@@ -1,15 +1,11 @@
 // What a volunteer does with the files that differ.
-import test_tabs { BrowserTab, css, open_tab }
+import test_tabs { css, open_tab }
+import ../helpers { file_table_rows, list_totals, whole_archive }
 
 with test_tabs
 
-// Each row is its file, the failures that differ in it, and those that differ in it alone.
-pub fn rows(tab: BrowserTab, place: Str = ".differs") -> List<Text> {
-  tab.texts(css("{place} tbody :is(.tag, .number)")).chunks(3).map(cells => cells.join(" "))
-}
-
 test "the whole list has a row for each of ten files" {
-  expect rows(open_tab("/")) == [
+  expect file_table_rows(open_tab("/")) == [
     "doc/*/index.html 242 211",
     "lib/*.so 160 139",
     "lib/*.a 106 95",
@@ -25,19 +21,16 @@ test "the whole list has a row for each of ten files" {
 
 test "a list with no failures says that no file differs" {
   tab = open_tab("/?list=go.make")
-  expect rows(tab) == [] and tab.is_visible("This list has no failures, so no file differs.")
+  expect file_table_rows(tab) == []
+    and tab.is_visible("This list has no failures, so no file differs.")
 }
-
-pub fn totals(tab: BrowserTab) -> Text { tab.texts(css(".totals")).join("") }
-
-const whole_archive = "4,000 packages: 929 failing, 2,706 passing, 365 untested"
 
 test "narrowing to a file keeps what doesn't fail, says so, and leads to what goes with the file" {
   first = open_tab("/")
   expect first.count(css(".files-note")) == 0
   first.click("Narrow to lib/*.so")
   for tab in [open_tab(first.address()), first] {
-    expect totals(tab) == "3,231 packages: 160 failing, 2,706 passing, 365 untested"
+    expect list_totals(tab) == "3,231 packages: 160 failing, 2,706 passing, 365 untested"
     expect tab.texts(css(".files-note")) == [
       "Only failures that differ in lib/*.so are listed. Passing and untested packages stay, so the leads show what goes with that file.",
     ]
@@ -49,29 +42,29 @@ test "narrowing to a file keeps what doesn't fail, says so, and leads to what go
 test "every row leaves as many failures as it said, and Back undoes it" {
   set_time_limit(240s)
   tab = open_tab(each("/", "/?list=cmake.no-sphinx.file-shared_library"))
-  (before, totals_before) = (rows(tab), totals(tab))
+  (before, totals_before) = (file_table_rows(tab), list_totals(tab))
   for row in before {
     [path, failing, _] = row.words().list() else panic("not a row")
     is_applied = tab.attribute("Narrow to {path}", "aria-disabled") == "true"
     if not is_applied { tab.click("Narrow to {path}") }
     expect tab.texts(css(".totals .failing")) == ["{failing} failing"]
     if not is_applied { tab.back() }
-    expect rows(tab) == before and totals(tab) == totals_before
+    expect file_table_rows(tab) == before and list_totals(tab) == totals_before
   }
 }
 
 test "with two files a failure differs in both, and each can be removed like a facet" {
   tab = open_tab("/")
   tab.click("Narrow to doc/*/index.html")
-  expect rows(tab).has("doc/*/manual.pdf 10 0")
+  expect file_table_rows(tab).has("doc/*/manual.pdf 10 0")
   tab.click("Narrow to doc/*/manual.pdf")
-  expect totals(tab) == "3,081 packages: 10 failing, 2,706 passing, 365 untested"
+  expect list_totals(tab) == "3,081 packages: 10 failing, 2,706 passing, 365 untested"
   expect tab.has_text(css(".files-note"), "differ in doc/*/index.html and doc/*/manual.pdf are")
 
   tab.click("Remove: doc/*/index.html")
   expect tab.texts(css(".totals .failing")) == ["100 failing"]
   tab.click("Clear")
-  expect totals(tab) == whole_archive and tab.count(css(".files-note")) == 0
+  expect list_totals(tab) == whole_archive and tab.count(css(".files-note")) == 0
 }
 
 test "a file stays in the filter when a facet is added, and an unknown one is skipped" {
@@ -79,7 +72,7 @@ test "a file stays in the filter when a facet is added, and an unknown one is sk
   tab.type("Narrow the list", "Sphinx")
   tab.press("enter")
   expect tab.address() == "/?list=sphinx.file-pdf_manual"
-  expect totals(open_tab("/?list=file-nonsense")) == whole_archive
+  expect list_totals(open_tab("/?list=file-nonsense")) == whole_archive
 }
 
 test "a row is chosen by keyboard and keeps the focus, and choosing it again adds no step" {
@@ -91,7 +84,7 @@ test "a row is chosen by keyboard and keeps the focus, and choosing it again add
   }
 
   tab.back()
-  expect totals(tab) == whole_archive
+  expect list_totals(tab) == whole_archive
 }
 
 test "a double click narrows to one file" {

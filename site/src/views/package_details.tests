@@ -2,19 +2,10 @@
 import json
 import test_tabs { BrowserTab, css, open_tab }
 import ../archive/archive
+import ../helpers { file_table_rows, open_and_set_aside, picks, set_aside_list, stored_notebook }
 import ../rules/causes { Notebook }
-import ./file_table { rows }
-import ./progress_panel { set_aside_as }
-import ./shortlist_screen { picks }
 
 with test_tabs
-
-fn open_with_jars() -> BrowserTab {
-  tab = open_tab("/")
-  set_aside_as(tab, "maven", "Jars")
-  expect figures(tab) == ["837", "92 failing"]
-  tab
-}
 
 // The unexplained total, and then each cause's count.
 fn figures(tab: BrowserTab) -> List<Text> { tab.texts(css(".unexplained strong, .cause .count")) }
@@ -28,7 +19,7 @@ fn take_out(tab: BrowserTab, name: Str) {
 }
 
 fn open_a_jar() -> BrowserTab {
-  tab = open_with_jars()
+  tab = open_and_set_aside("maven", "Jars")
   tab.click("Shortlist (6)")
   tab.click("java-ambertrace")
   tab
@@ -43,7 +34,7 @@ const out_of_jars: List<Text> = ["Taken out of", "Jars", "Return it"]
 test "a failure that's taken out leaves the picks, and is back in the list and the total" {
   set_time_limit(120s)
   tab = open_a_jar()
-  expect verdicts(tab) == under_jars
+  expect verdicts(tab) == under_jars and figures(tab) == ["837", "92 failing"]
   tab.click("Not this cause")
   expect verdicts(tab) == out_of_jars and figures(tab) == ["838", "91 failing"]
   tab.click("Close")
@@ -54,7 +45,7 @@ test "a failure that's taken out leaves the picks, and is back in the list and t
   expect tab.texts(css(".totals")) == ["3,785 packages: 838 failing, 2,604 passing, 343 untested"]
   tab.visit("/?list=maven")
   expect tab.texts(css(".packages .name")) == ["java-ambertrace"]
-  expect rows(tab) == ["share/*/build-info 1 1"]
+  expect file_table_rows(tab) == ["share/*/build-info 1 1"]
 }
 
 test "the keyboard takes out and returns, which leaves what's saved as it was" {
@@ -86,8 +77,8 @@ test "a double click takes a package out once" {
 test "a package is taken out of just the cause whose button is pressed" {
   set_time_limit(120s)
   tab = open_tab("/")
-  set_aside_as(tab, "sphinx", "Dates")
-  set_aside_as(tab, "cmake.build_path", "Paths")
+  set_aside_list(tab, "sphinx", "Dates")
+  set_aside_list(tab, "cmake.build_path", "Paths")
   tab.click("List Sphinx")
   tab.click("libmoonbrush")
   tab.click(css(".verdict:has(.cause-0) button"))
@@ -99,7 +90,7 @@ test "a package is taken out of just the cause whose button is pressed" {
 
 test "a passing or an untested package has no button" {
   set_time_limit(120s)
-  tab = open_with_jars()
+  tab = open_and_set_aside("maven", "Jars")
   tab.click("List Maven")
   for name in ["java-foxbell", "java-mistnet"] {
     tab.type("Search this table", name)
@@ -114,7 +105,7 @@ test "a click that comes after another tab's change to the cause changes nothing
   tab = open_a_jar()
   is_out = each(false, true)
   if is_out { tab.click("Not this cause") }
-  var theirs = Notebook.from_saved(tab.stored(:local, "notebook") else "") else panic("not saved")
+  var theirs = stored_notebook(tab)
   match each("removed", "renamed", "regrouped") {
     "removed" => theirs.causes.clear()
     "renamed" => theirs.causes[0].name = "Times"
@@ -133,7 +124,7 @@ test "a click that comes after another tab's change to the cause changes nothing
 test "two tabs keep each other's takings out, even one that hasn't been heard of" {
   set_time_limit(120s)
   tab = open_a_jar()
-  var theirs = Notebook.from_saved(tab.stored(:local, "notebook") else "") else panic("not saved")
+  var theirs = stored_notebook(tab)
   name = each("java-loamchart", "java-ambertrace")
   theirs.causes[0].taken_out.push(name)
   tab.store(:local, "notebook", json.encode(theirs), is_heard: false)
@@ -147,7 +138,7 @@ fn taken_out(tab: BrowserTab) -> List<Text> { tab.texts(css(".taken-out :is(summ
 
 test "a taking out is shown and copied, lasts through a rename and a reload, and is in other tabs" {
   set_time_limit(180s)
-  tab = open_with_jars()
+  tab = open_and_set_aside("maven", "Jars")
   second = open_tab("/")
   take_out(tab, "java-ambertrace")
   expect taken_out(second) == ["1 taken out", "java-ambertrace"]
@@ -168,7 +159,7 @@ test "a taking out is shown and copied, lasts through a rename and a reload, and
 
 test "the names go from A to Z, and Undo returns the one that was taken out last" {
   set_time_limit(120s)
-  tab = open_with_jars()
+  tab = open_and_set_aside("maven", "Jars")
   for name in ["java-loamchart", "java-ambertrace"] { take_out(tab, name) }
   expect figures(tab) == ["839", "90 failing"]
   expect taken_out(tab) == ["2 taken out", "java-ambertrace", "java-loamchart"]
@@ -186,7 +177,7 @@ fn return_from_the_panel(tab: BrowserTab, name: Str) {
 
 test "a name on the panel opens its package, and returning that leaves no trace" {
   set_time_limit(120s)
-  tab = open_with_jars()
+  tab = open_and_set_aside("maven", "Jars")
   take_out(tab, "java-ambertrace")
   expect tab.has_text(css("body"), "taken out")
   return_from_the_panel(tab, "java-ambertrace")
@@ -198,18 +189,18 @@ test "a name on the panel opens its package, and returning that leaves no trace"
 
 test "a cause that's put back and set aside again has nothing taken out" {
   set_time_limit(120s)
-  tab = open_with_jars()
+  tab = open_and_set_aside("maven", "Jars")
   take_out(tab, "java-ambertrace")
   tab.click("Put back Maven from Jars")
   expect figures(tab) == ["929"]
-  set_aside_as(tab, "maven", "Jars")
+  set_aside_list(tab, "maven", "Jars")
   expect figures(tab) == ["837", "92 failing"] and taken_out(tab) == []
 }
 
 test "one click takes a package out of both of a cause's groups, until neither is left" {
   set_time_limit(180s)
   tab = open_tab("/")
-  for slug in ["sphinx.date_stamp", "sphinx"] { set_aside_as(tab, slug, "Dates") }
+  for slug in ["sphinx.date_stamp", "sphinx"] { set_aside_list(tab, slug, "Dates") }
   expect figures(tab) == ["684", "245 failing"]
   take_out(tab, "python-wrenmesh")
   expect figures(tab) == ["685", "244 failing"]
@@ -228,7 +219,7 @@ test "one click takes a package out of both of a cause's groups, until neither i
 test "a cause with every failure taken out stays on the panel, and leaves the shortlist" {
   set_time_limit(240s)
   tab = open_tab("/")
-  set_aside_as(tab, "jam", "User names")
+  set_aside_list(tab, "jam", "User names")
   expect figures(tab)[0] == "923"
   for name in ["cedarflow", "plumscope", "flintwave", "fenbox", "wrenbrush", "flintgate"] {
     take_out(tab, name)
@@ -245,7 +236,7 @@ test "a cause with every failure taken out stays on the panel, and leaves the sh
 test "a failure that's taken out no longer counts as one that would pass" {
   set_time_limit(120s)
   tab = open_tab("/")
-  set_aside_as(tab, "pdftex", "IDs", file: "doc/*/manual.pdf")
+  set_aside_list(tab, "pdftex", "IDs", file: "doc/*/manual.pdf")
   take_out(tab, "node-fernclock")
   expect tab.texts(css(".summary"))[0]
     == "99 failures with pdfTeX + doc/*/manual.pdf; 70 would pass; 1 taken out"
@@ -276,7 +267,7 @@ test "a long list of names is folded, and fits a phone once it's opened" {
 
 test "the focus isn't lost when the name that opened the details has gone" {
   set_time_limit(120s)
-  tab = open_with_jars()
+  tab = open_and_set_aside("maven", "Jars")
   take_out(tab, "java-ambertrace")
   expect tab.is_focused(css("[role=tabpanel]"))
   return_from_the_panel(tab, "java-ambertrace")
@@ -294,7 +285,7 @@ test "the focus isn't lost when the name that opened the details has gone" {
 test "the dialog doesn't promise a failure that was taken out of the cause that a group joins" {
   set_time_limit(120s)
   tab = open_tab("/")
-  set_aside_as(tab, "sphinx.date_stamp", "Dates")
+  set_aside_list(tab, "sphinx.date_stamp", "Dates")
   take_out(tab, "python-wrenmesh")
   tab.visit("/?list=sphinx")
   tab.click("Set aside this list")

@@ -1,18 +1,9 @@
 // How many would pass, and where the focus goes. The rest of the panel is tested in notes.tests.
 import json
-import test_tabs { BrowserTab, css, open_blank_tab, open_tab }
-import ./file_table { rows }
-import ./set_aside { choose }
+import test_tabs { BrowserTab, css, open_tab }
+import ../helpers { choose_file, file_table_rows, open_with_saved, set_aside_lead, set_aside_list }
 
 with test_tabs
-
-pub fn set_aside_as(tab: BrowserTab, slug: Str, cause: Str, file: Str? = none) {
-  tab.visit("/?list={slug}")
-  tab.click("Set aside this list")
-  if file is some(path) { choose(tab, path) }
-  tab.type("Suspected cause", cause)
-  tab.click("Set aside")
-}
 
 // The unexplained total, and then how many would pass if every cause were fixed, if that's shown.
 fn overall(tab: BrowserTab) -> List<Text> {
@@ -26,10 +17,7 @@ test "a failure that needs two fixes counts for neither cause, but does for them
   for (lead, path, name) in [
     ("Sphinx", "doc/*/index.html", "Dates"), ("pdfTeX", "doc/*/manual.pdf", "IDs"),
   ] {
-    tab.click("Set aside {lead}")
-    choose(tab, path)
-    tab.type("Suspected cause", name)
-    tab.click("Set aside")
+    set_aside_lead(tab, lead, name, file: path)
   }
 
   expect causes(tab)
@@ -43,8 +31,8 @@ test "a failure that needs two fixes counts for neither cause, but does for them
 
 test "a failure that either of two causes would mend counts for each, and once in all" {
   tab = open_tab("/")
-  set_aside_as(tab, "sphinx", "Dates", file: "doc/*/index.html")
-  set_aside_as(tab, "sphinx.date_stamp", "Stamps", file: "doc/*/index.html")
+  set_aside_list(tab, "sphinx", "Dates", file: "doc/*/index.html")
+  set_aside_list(tab, "sphinx.date_stamp", "Stamps", file: "doc/*/index.html")
   expect causes(tab)[3..] == ["Stamps", "180 failing", "157 would pass"]
   expect overall(tab) == ["687", "211"]
   tab.click("Put back Sphinx + doc/*/index.html from Dates")
@@ -78,11 +66,11 @@ test "the failures that no lead explains can be set aside by their two files" {
     "sphinx", "cmake.build_path", "maven.file_times", "pdftex", "make.ar", "go.host_name",
     "gettext.help2man", "bindgen", "jam",
   ] {
-    set_aside_as(tab, slug, slug)
+    set_aside_list(tab, slug, slug)
   }
 
   expect overall(tab) == ["83"] and not tab.has_text(css("body"), "would pass")
-  expect rows(tab) == ["share/*/defaults 45 44", "share/*/build-info 39 38"]
+  expect file_table_rows(tab) == ["share/*/defaults 45 44", "share/*/build-info 39 38"]
   for target in ["Narrow to share/*/defaults", "Set aside this list", "Set aside"] {
     tab.click(target)
   }
@@ -99,8 +87,8 @@ test "the failures that no lead explains can be set aside by their two files" {
 
 test "groups that differ only in a file are kept, and put back, apart" {
   tab = open_tab("/")
-  set_aside_as(tab, "pdftex", "IDs", file: "doc/*/manual.pdf")
-  set_aside_as(tab, "pdftex", "IDs")
+  set_aside_list(tab, "pdftex", "IDs", file: "doc/*/manual.pdf")
+  set_aside_list(tab, "pdftex", "IDs")
   expect tab.texts(css(".cause .group")) == ["pdfTeX + doc/*/manual.pdf", "pdfTeX"]
   expect causes(tab) == ["IDs", "112 failing", "71 would pass"] and overall(tab) == ["817", "71"]
   tab.click("Put back pdfTeX + doc/*/manual.pdf from IDs")
@@ -111,8 +99,8 @@ test "a group keeps its file through another tab, a rename and a reload" {
   set_time_limit(120s)
   (first, second) = (open_tab("/"), open_tab("/"))
   second.click("Set aside pdfTeX")
-  choose(second, "doc/*/manual.pdf")
-  set_aside_as(first, "sphinx", "Dates", file: "doc/*/index.html")
+  choose_file(second, "doc/*/manual.pdf")
+  set_aside_list(first, "sphinx", "Dates", file: "doc/*/index.html")
   expect second.is_visible("687 → 597")
   second.click("Set aside")
   second.click("Rename Dates")
@@ -145,8 +133,8 @@ test "the help tells unexplained from would pass" {
 test "pressing Enter twice on Put back removes one cause" {
   set_time_limit(120s)
   tab = open_tab("/")
-  set_aside_as(tab, "maven", "Jars")
-  set_aside_as(tab, "sphinx", "Dates")
+  set_aside_list(tab, "maven", "Jars")
+  set_aside_list(tab, "sphinx", "Dates")
   expect overall(tab) == ["592"]
   tab.focus("Put back Maven from Jars")
   for key in ["enter", "enter", "space"] { tab.press(key) }
@@ -160,9 +148,7 @@ test "whichever group goes, and however, the focus is left in the panel where a 
   entries = [("maven", "Jars"), ("gzip", "Jars"), ("jam", "Users"), ("sphinx", "Dates")]
   var notebook = Notebook {}
   for (slug, name) in entries { notebook.set_aside(Group.from_slug(slug), name) }
-  tab = open_blank_tab()
-  tab.store(:local, "notebook", json.encode(notebook))
-  tab.visit("/?list=jam")
+  tab = open_with_saved("/?list=jam", notebook.causes)
 
   (slug, name) = entries[each(0..4)]
   group = Group.from_slug(slug)
@@ -185,9 +171,7 @@ test "putting back doesn't scroll a long panel" {
   set_time_limit(120s)
   var notebook = Notebook {}
   for number in 0..20 { notebook.set_aside(Group.having([:jam]), "Cause {number}") }
-  tab = open_blank_tab()
-  tab.store(:local, "notebook", json.encode(notebook))
-  tab.visit("/?list=jam")
+  tab = open_with_saved("/?list=jam", notebook.causes)
   before = tab.bounding_box(css(".causes header"))
   tab.click("Put back Jam from Cause 0")
   expect tab.count(css(".cause")) == 19 and tab.bounding_box(css(".causes header")) == before

@@ -1,5 +1,5 @@
-import test_tabs { BrowserTab, css, open_tab }
-import ./progress_panel { set_aside_as }
+import test_tabs { css, open_tab }
+import ../helpers { picks, set_aside_list }
 
 with test_tabs
 
@@ -44,14 +44,9 @@ test "following the top lead each time ends at the shortlist" {
   expect tab.texts(css(".summary")).last() == "83 failures with no suspected cause"
 }
 
-pub fn picks(tab: BrowserTab, nth: Int = 1) -> List<Text> {
-  tab.click(css("[role=tab]:last-child"))
-  tab.texts(css(".errand:nth-of-type({nth}) .name"))
-}
-
 test "a cause that names a file shows and copies how many would pass, and picks from those" {
   tab = open_tab("/")
-  set_aside_as(tab, "pdftex", "IDs", file: "doc/*/manual.pdf")
+  set_aside_list(tab, "pdftex", "IDs", file: "doc/*/manual.pdf")
   for _ in 0..2 {
     expect picks(tab) == ["node-fernclock", "dawnglass", "libotterdeck"]
     expect tab.texts(css(".summary")) == [
@@ -69,21 +64,21 @@ test "a cause that names a file shows and copies how many would pass, and picks 
 
 test "the picks that would pass may be under another cause too" {
   tab = open_tab("/")
-  set_aside_as(tab, "sphinx", "Dates", file: "doc/*/index.html")
-  set_aside_as(tab, "sphinx.date_stamp", "Stamps", file: "doc/*/index.html")
+  set_aside_list(tab, "sphinx", "Dates", file: "doc/*/index.html")
+  set_aside_list(tab, "sphinx.date_stamp", "Stamps", file: "doc/*/index.html")
   expect picks(tab, nth: 2) == ["python-wrenmesh", "rookmesh", "python-mintcraft"]
 }
 
 test "a group of two files picks failures that differ in no third" {
   tab = open_tab("/")
-  set_aside_as(tab, "file-html_index.file-pdf_manual", "Manuals")
+  set_aside_list(tab, "file-html_index.file-pdf_manual", "Manuals")
   expect picks(tab) == ["python-duskbridge", "slateforge", "python-silverstack"]
 }
 
 test "a cause picks as it used to once its file is put back" {
   tab = open_tab("/")
-  set_aside_as(tab, "pdftex", "IDs", file: "doc/*/manual.pdf")
-  set_aside_as(tab, "pdftex", "IDs")
+  set_aside_list(tab, "pdftex", "IDs", file: "doc/*/manual.pdf")
+  set_aside_list(tab, "pdftex", "IDs")
   tab.click("Put back pdfTeX + doc/*/manual.pdf from IDs")
   expect picks(tab) == ["node-fernclock", "dawnglass", "golang-silvertail"]
   expect tab.texts(css(".summary")).first() == "112 failures with pdfTeX"
