@@ -67,7 +67,18 @@ pub fn choose_file(tab: BrowserTab, path: Str) { tab.click("Only those that diff
 
 // Reading the causes panel
 
-pub fn unexplained(tab: BrowserTab) -> Text { tab.texts(css(".unexplained strong")).join("") }
+pub fn unexplained_total(tab: BrowserTab) -> Text { tab.texts(css(".unexplained strong")).join("") }
+
+// How many would pass if every cause were fixed, or none if that isn't shown.
+pub fn would_pass_total(tab: BrowserTab) -> Text? { tab.texts(css(".all-fixed strong")).first() }
+
+pub fn cause_names(tab: BrowserTab) -> List<Text> { tab.texts(css(".cause h3")) }
+
+// Each cause's name, followed by whichever it shows of "N failing", "N would pass" and "N taken
+// out".
+pub fn cause_figures(tab: BrowserTab) -> List<Text> {
+  tab.texts(css(".cause :is(h3, .count, .would-pass, summary)"))
+}
 
 // Reading the rest of the page
 

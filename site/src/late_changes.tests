@@ -2,7 +2,8 @@
 import json
 import test_tabs { BrowserTab, css, open_tab }
 import ./helpers {
-  cause, open_and_set_aside, open_with_saved, set_aside_lead, stored_notebook, text_of, too_late,
+  cause, cause_figures, open_and_set_aside, open_with_saved, set_aside_lead, stored_notebook,
+  text_of, too_late, unexplained_total,
 }
 import ./rules/causes { Cause, Notebook }
 import ./rules/groups { Group }
@@ -10,11 +11,6 @@ import ./rules/groups { Group }
 with test_tabs
 
 const all_of_maven = "/?list=maven&aside=shown"
-
-// The unexplained total, and then each cause's name, count and number taken out.
-fn panel(tab: BrowserTab) -> List<Text> {
-  tab.texts(css(".unexplained strong, .cause :is(h3, .count, summary)"))
-}
 
 fn begin_renaming(tab: BrowserTab, name: Str, new_name: Str) {
   tab.click("Rename {name}")
@@ -36,7 +32,8 @@ test "a late rename doesn't land on a cause that has taken the old name" {
   first.click("Rename")
   expect first.is_visible(too_late) and first.value("Suspected cause") == "Jar times"
   for tab in [first, second] {
-    expect panel(tab) == ["592", "Times", "92 failing", "Jars", "245 failing"]
+    expect unexplained_total(tab) == "592"
+    expect cause_figures(tab) == ["Times", "92 failing", "Jars", "245 failing"]
   }
 }
 
@@ -48,13 +45,15 @@ test "a late taking out doesn't land on a new cause that has the same name and c
   theirs = text_of([cause("Jars", 0, ["gzip"])])
   tab.store(:local, "notebook", theirs, is_heard: false)
   tab.click("Not this cause")
-  expect tab.stored(:local, "notebook") == theirs and panel(tab) == ["730", "Jars", "199 failing"]
+  expect tab.stored(:local, "notebook") == theirs and unexplained_total(tab) == "730"
+  expect cause_figures(tab) == ["Jars", "199 failing"]
 
   // The row is as it was, so it says why. Once she's been told, the new cause is hers to change.
   expect tab.texts(css("dialog [role=alert]"))
     == ["Nothing changed, because another tab has given this name to a different cause."]
   tab.click("Not this cause")
-  expect panel(tab) == ["731", "Jars", "198 failing", "1 taken out"]
+  expect unexplained_total(tab) == "731"
+  expect cause_figures(tab) == ["Jars", "198 failing", "1 taken out"]
   expect tab.count(css("dialog [role=alert]")) == 0
 }
 
@@ -66,7 +65,9 @@ test "a cause that another tab has added a group to can still be renamed" {
   set_aside_lead(second, "Sphinx", "Jars")
   expect not first.is_visible(too_late)
   first.click("Rename")
-  for tab in [first, second] { expect panel(tab) == ["592", "Jar times", "337 failing"] }
+  for tab in [first, second] {
+    expect unexplained_total(tab) == "592" and cause_figures(tab) == ["Jar times", "337 failing"]
+  }
 }
 
 // The claims cover the rules. This covers the views, which have to remember what she was shown.

@@ -1,7 +1,7 @@
 // Toasts and warnings have to keep clear of an open dialog.
 import test_tabs { BrowserTab, css, open_blank_tab, wait }
 import ./helpers {
-  causes_named, dropped, not_saved, set_aside_lead, text_of, unexplained, warnings,
+  causes_named, dropped, not_saved, set_aside_lead, text_of, unexplained_total, warnings,
 }
 
 with test_tabs
@@ -37,7 +37,7 @@ test "on a phone, no message covers the next lead's dialog" {
   }
 
   tab.tap("Set aside")
-  expect unexplained(tab) == "589" and tab.is_visible("Set aside 158 more failures.")
+  expect unexplained_total(tab) == "589" and tab.is_visible("Set aside 158 more failures.")
 }
 
 // A dialog scrolls, so any part of its box may hold a field or a button.

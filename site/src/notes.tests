@@ -2,21 +2,21 @@ import json
 import test_tabs { BrowserTab, css, open_tab }
 import ./archive/archive
 import ./helpers {
-  causes_named, open_and_set_aside, open_with_saved, set_aside_lead, set_aside_list,
-  stored_notebook, text_of, too_late, unexplained,
+  cause_names, causes_named, open_and_set_aside, open_with_saved, set_aside_lead, set_aside_list,
+  stored_notebook, text_of, too_late, unexplained_total,
 }
 
 with test_tabs
 
 test "setting a group aside lowers the total, shows what's next and outlasts a reload" {
   tab = open_tab("/")
-  expect unexplained(tab) == "929"
+  expect unexplained_total(tab) == "929"
   tab.click("Set aside Sphinx")
   expect tab.value("Suspected cause") == "Build dates from Sphinx"
   expect tab.is_visible("929 → 684")
   tab.press("enter")
   tab.reload()
-  expect unexplained(tab) == "684"
+  expect unexplained_total(tab) == "684"
   expect tab.texts(css(".lead:first-child h3")) == ["CMake + build path"]
   expect tab.texts(css(".lead:first-child .count")) == ["156", "27", "528", "2,641"]
 }
@@ -29,14 +29,14 @@ test "a package under two causes is subtracted once" {
   expect tab.is_visible("684 → 528")
   expect tab.has_text(css(".detail"), ", 162 fail. Of those, 6 are set aside already")
   tab.click("Set aside")
-  expect unexplained(tab) == "528"
+  expect unexplained_total(tab) == "528"
   expect tab.texts(css(".cause .count")) == ["245 failing", "162 failing"]
   expect tab.has_text(css(".overlap"), "That’s 401 in all, since 6 failures are under")
 
   tab.click("Put back Sphinx from Dates")
-  expect unexplained(tab) == "767"
+  expect unexplained_total(tab) == "767"
   tab.click("Undo")
-  expect unexplained(tab) == "528"
+  expect unexplained_total(tab) == "528"
 }
 
 // libmoonbrush is one of the failures that have Sphinx, CMake and Doxygen.
@@ -61,14 +61,14 @@ test "the panel counts all of a cause's groups, and the failures under three cau
     css(".overlap"),
     "That’s {explained} in all, since {shared} failures are under",
   )
-  expect unexplained(tab) == "{929 - explained}"
+  expect unexplained_total(tab) == "{929 - explained}"
 }
 
 test "a lead in a narrowed list is set aside along with the filter" {
   tab = open_tab("/?list=cmake")
   set_aside_lead(tab, "build path", "Paths")
   expect tab.is_visible("List CMake + build path")
-  expect unexplained(tab) == "767"
+  expect unexplained_total(tab) == "767"
 }
 
 test "setting the whole list aside goes back to the archive, and the group can be listed again" {
@@ -86,7 +86,7 @@ test "a group can join an earlier cause" {
   tab.click("Set aside pdfTeX")
   tab.click(css(".earlier button", text: "Manuals"))
   tab.click("Set aside")
-  expect tab.texts(css(".cause h3")) == ["Manuals"]
+  expect cause_names(tab) == ["Manuals"]
   expect tab.texts(css(".cause .group")) == ["Sphinx", "pdfTeX"]
 }
 
@@ -96,7 +96,7 @@ test "putting back one of a cause's two groups leaves the other set aside" {
   set_aside_lead(tab, "pdfTeX", "Manuals")
   tab.click("Put back pdfTeX from Manuals")
   expect tab.texts(css(".cause .group")) == ["Sphinx"]
-  expect unexplained(tab) == "684"
+  expect unexplained_total(tab) == "684"
 }
 
 test "a cause needs a name, and a dialog that's canceled leaves nothing behind" {
@@ -106,7 +106,7 @@ test "a cause needs a name, and a dialog that's canceled leaves nothing behind" 
   expect tab.is_disabled("Set aside")
   tab.press("enter")
   tab.press("escape")
-  expect unexplained(tab) == "929" and tab.is_disabled("Undo")
+  expect unexplained_total(tab) == "929" and tab.is_disabled("Undo")
   tab.click("Set aside pdfTeX")
   expect tab.value("Suspected cause") == "Random IDs from pdfTeX"
 }
@@ -118,7 +118,7 @@ test "two tabs keep each other's causes, and neither can undo the other's" {
   set_aside_lead(first, "Sphinx", "Dates")
   expect second.is_visible("684 → 528")
   second.click("Set aside")
-  expect unexplained(first) == "528" and unexplained(second) == "528"
+  expect unexplained_total(first) == "528" and unexplained_total(second) == "528"
   expect first.is_disabled("Undo")
 }
 
@@ -131,7 +131,7 @@ test "Undo doesn't erase a cause from another tab that this one hasn't heard of"
 
   tab.click("Undo")
   expect tab.stored(:local, "notebook") == json.encode(theirs)
-  expect tab.texts(css(".cause h3")) == ["Dates", "Users"] and tab.is_disabled("Undo")
+  expect cause_names(tab) == ["Dates", "Users"] and tab.is_disabled("Undo")
 }
 
 test "a cause can be renamed, unless the name is blank or taken" {
@@ -145,7 +145,7 @@ test "a cause can be renamed, unless the name is blank or taken" {
   expect tab.is_disabled("Rename")
   tab.type("Suspected cause", "Paths")
   tab.click("Rename")
-  expect tab.texts(css(".cause h3")) == ["Dates", "Paths"]
+  expect cause_names(tab) == ["Dates", "Paths"]
 }
 
 test "starting over puts everything back, and can be undone" {
@@ -154,9 +154,9 @@ test "starting over puts everything back, and can be undone" {
   tab.click("Put everything back")
   expect tab.has_text(css("dialog"), "This removes 1 cause.")
   tab.click("Put all back")
-  expect unexplained(tab) == "929"
+  expect unexplained_total(tab) == "929"
   tab.click("Undo")
-  expect unexplained(tab) == "684"
+  expect unexplained_total(tab) == "684"
 }
 
 fn open_with_two_suggested_causes() -> BrowserTab {
@@ -166,7 +166,7 @@ fn open_with_two_suggested_causes() -> BrowserTab {
     tab.click("Set aside")
   }
 
-  expect unexplained(tab) == "589"
+  expect unexplained_total(tab) == "589"
   tab
 }
 
@@ -179,10 +179,11 @@ test "putting everything back asks first, and declining leaves the causes and Un
   expect tab.stored(:local, "notebook") == before
 
   tab.press(each("enter", "escape"))
-  expect tab.count(css("dialog")) == 0 and unexplained(tab) == "589"
+  expect tab.count(css("dialog")) == 0 and unexplained_total(tab) == "589"
   expect tab.stored(:local, "notebook") == before and tab.is_focused("Put everything back")
   tab.click("Undo")
-  expect unexplained(tab) == "747" and tab.texts(css(".cause .group")) == ["Sphinx + date stamp"]
+  expect unexplained_total(tab) == "747"
+  expect tab.texts(css(".cause .group")) == ["Sphinx + date stamp"]
 }
 
 test "confirming puts back every cause, and one Undo brings them all back" {
@@ -191,10 +192,10 @@ test "confirming puts back every cause, and one Undo brings them all back" {
   for _ in 0..2 {
     tab.click("Put everything back")
     tab.click("Put all back")
-    expect unexplained(tab) == "929" and tab.count(css(".cause")) == 0
+    expect unexplained_total(tab) == "929" and tab.count(css(".cause")) == 0
     expect tab.is_focused(css(".causes"))
     tab.click("Undo")
-    expect unexplained(tab) == "589" and tab.count(css(".cause")) == 2
+    expect unexplained_total(tab) == "589" and tab.count(css(".cause")) == 2
     expect tab.count(css("dialog")) == 0
   }
 }
@@ -202,7 +203,7 @@ test "confirming puts back every cause, and one Undo brings them all back" {
 test "a saved notebook that was damaged by hand doesn't break the page" {
   tab = open_tab("/")
   tab.store(:local, "notebook", "not JSON")
-  expect unexplained(tab) == "929"
+  expect unexplained_total(tab) == "929"
 
   twice = `{"conditions": [{"facet": "jam"}, {"facet": "jam"}]}`
   tab.store(
@@ -210,7 +211,7 @@ test "a saved notebook that was damaged by hand doesn't break the page" {
     "notebook",
     `{"causes": [{"name": "Users", "color": 99, "groups": [` + twice + `]}]}`,
   )
-  expect unexplained(tab) == "923"
+  expect unexplained_total(tab) == "923"
   expect tab.texts(css(".cause .group")) == ["Jam + Jam"]
 }
 
@@ -243,7 +244,7 @@ test "a group can be put back from the second of two saved causes that have one 
   expect tab.texts(css(".cause .group")) == ["Sphinx", "Jam"]
   tab.click(css("[aria-label^='Put back Jam']"))
   expect tab.texts(css(".cause .group")) == ["Sphinx"]
-  expect unexplained(tab) == "684"
+  expect unexplained_total(tab) == "684"
 }
 
 test "Undo goes back one change at a time, and what it restores is saved" {
@@ -251,11 +252,11 @@ test "Undo goes back one change at a time, and what it restores is saved" {
   set_aside_lead(tab, "Sphinx", "Dates")
   set_aside_lead(tab, "CMake + build path", "Paths")
   tab.click("Undo")
-  expect unexplained(tab) == "684"
+  expect unexplained_total(tab) == "684"
   tab.click("Undo")
   expect tab.is_disabled("Undo")
   tab.reload()
-  expect unexplained(tab) == "929"
+  expect unexplained_total(tab) == "929"
 }
 
 test "a notebook that was saved before keeps its names, colors and groups" {
@@ -283,7 +284,7 @@ test "a saved group keeps its files, and one with an unknown file isn't read as 
   tab.store(:local, "notebook", text)
   tab.reload()
   expect tab.texts(css(".cause .group")) == ["pdfTeX + doc/*/manual.pdf"]
-  expect unexplained(tab) == "829"
+  expect unexplained_total(tab) == "829"
 
   tab.store(:local, "notebook", text.replace("pdf_manual", "epub_manual"))
   tab.reload()
@@ -298,7 +299,7 @@ test "a change that can't be saved is reported, and is saved along with the next
   tab.set_storage_full(false)
   set_aside_lead(tab, "CMake + build path", "Paths")
   tab.reload()
-  expect tab.texts(css(".cause h3")) == ["Dates", "Paths"]
+  expect cause_names(tab) == ["Dates", "Paths"]
 }
 
 test "a change that couldn't be saved can still be undone" {
@@ -307,7 +308,7 @@ test "a change that couldn't be saved can still be undone" {
   tab.set_storage_full(true)
   set_aside_lead(tab, "build path", "Paths")
   tab.click("Undo")
-  expect tab.texts(css(".cause h3")) == ["Dates"] and tab.is_enabled("Undo")
+  expect cause_names(tab) == ["Dates"] and tab.is_enabled("Undo")
 }
 
 test "renaming a cause that another tab has put back changes no other" {
@@ -319,7 +320,7 @@ test "renaming a cause that another tab has put back changes no other" {
   first.click("Put back Sphinx from Dates")
   second.type("Suspected cause", "Manuals")
   second.click("Rename")
-  for tab in [first, second] { expect tab.texts(css(".cause h3")) == ["Paths"] }
+  for tab in [first, second] { expect cause_names(tab) == ["Paths"] }
 }
 
 test "a rename that comes too late keeps what was typed, and says why" {
@@ -336,7 +337,7 @@ test "a rename that comes too late keeps what was typed, and says why" {
 
   second.click("Cancel")
   for tab in [first, second] {
-    expect tab.texts(css(".cause h3")) == ["Timestamps"] and unexplained(tab) == "684"
+    expect cause_names(tab) == ["Timestamps"] and unexplained_total(tab) == "684"
   }
 }
 
@@ -435,10 +436,10 @@ test "a second Something is numbered, and starts a cause of its own" {
   expect tab.value("Suspected cause") == "Something from Jam 2"
   expect destination(tab) == "Starts a new cause"
   tab.click("Set aside")
-  expect tab.texts(css(".cause h3")) == ["Something from Jam", "Something from Jam 2"]
+  expect cause_names(tab) == ["Something from Jam", "Something from Jam 2"]
   expect tab.texts(css(".cause .count")) == ["5 failing", "6 failing"]
   expect tab.has_text(css(".overlap"), "since 5 failures are under more than one cause")
-  expect unexplained(tab) == "923"
+  expect unexplained_total(tab) == "923"
 }
 
 test "a Something starts a new cause even if another tab takes its name first" {
@@ -461,8 +462,7 @@ test "a Something starts a new cause even if another tab takes its name first" {
   }
 
   tab.click("Set aside")
-  expect tab.texts(css(".cause h3"))
-    == ["Something from Jam", "something from jam 2", "Something from Jam 3"]
+  expect cause_names(tab) == ["Something from Jam", "something from jam 2", "Something from Jam 3"]
 }
 
 test "another tab's change leaves a name that she has typed" {
@@ -478,9 +478,9 @@ test "a name that's typed over the suggestion joins the cause that has it, and s
   tab.type("Suspected cause", " something from JAM ")
   expect destination(tab) == "Joins your cause Something from Jam"
   tab.click("Set aside")
-  expect tab.texts(css(".cause h3")) == ["Something from Jam"]
+  expect cause_names(tab) == ["Something from Jam"]
   expect tab.texts(css(".cause .group")) == ["Jam + no gzip", "Jam"]
-  expect tab.texts(css(".cause .count")) == ["6 failing"] and unexplained(tab) == "923"
+  expect tab.texts(css(".cause .count")) == ["6 failing"] and unexplained_total(tab) == "923"
 }
 
 test "a suggestion that names a symptom gets no number, and says that it joins its cause" {
@@ -492,8 +492,8 @@ test "a suggestion that names a symptom gets no number, and says that it joins i
   expect tab.value("Suspected cause") == "Build dates from Sphinx"
   expect destination(tab) == "Joins your cause Build dates from Sphinx"
   tab.click("Set aside")
-  expect tab.texts(css(".cause h3")) == ["Build dates from Sphinx"]
-  expect tab.texts(css(".cause .count")) == ["245 failing"] and unexplained(tab) == "684"
+  expect cause_names(tab) == ["Build dates from Sphinx"]
+  expect tab.texts(css(".cause .count")) == ["245 failing"] and unexplained_total(tab) == "684"
 }
 
 test "the line under the name follows typing, picking and another tab's changes" {

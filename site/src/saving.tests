@@ -3,7 +3,8 @@ import json
 import random { Rng }
 import test_tabs { BrowserTab, css, open_tab, wait }
 import ./helpers {
-  dropped, not_saved, open_and_set_aside, set_aside_lead, stored_notebook, unexplained, warnings,
+  cause_figures, cause_names, dropped, not_saved, open_and_set_aside, set_aside_lead,
+  stored_notebook, unexplained_total, warnings,
 }
 import ./rules/causes { Notebook }
 import ./rules/groups { Group }
@@ -12,24 +13,22 @@ with test_tabs
 
 fn dismiss(tab: BrowserTab) { tab.click(css("button", text: "Dismiss")) }
 
-fn names(tab: BrowserTab) -> List<Text> { tab.texts(css(".cause h3")) }
-
 test "each change that isn't saved brings the warning back, and all are saved once there's room" {
   set_time_limit(120s)
   tab = open_tab("/")
   tab.set_storage_full(true)
   set_aside_lead(tab, "Sphinx", "Dates")
-  expect unexplained(tab) == "684" and warnings(tab) == [not_saved]
+  expect unexplained_total(tab) == "684" and warnings(tab) == [not_saved]
   dismiss(tab)
   expect warnings(tab) == []
   set_aside_lead(tab, "CMake + build path", "Paths")
-  expect unexplained(tab) == "528" and warnings(tab) == [not_saved]
+  expect unexplained_total(tab) == "528" and warnings(tab) == [not_saved]
 
   tab.set_storage_full(false)
   set_aside_lead(tab, "pdfTeX", "IDs")
-  expect unexplained(tab) == "434" and warnings(tab) == []
+  expect unexplained_total(tab) == "434" and warnings(tab) == []
   tab.reload()
-  expect names(tab) == ["Dates", "Paths", "IDs"] and unexplained(tab) == "434"
+  expect cause_names(tab) == ["Dates", "Paths", "IDs"] and unexplained_total(tab) == "434"
 }
 
 test "unsaved changes give way to another tab's, she's told so, and her next change is saved" {
@@ -37,19 +36,19 @@ test "unsaved changes give way to another tab's, she's told so, and her next cha
   first = open_and_set_aside("maven", "Jars")
   first.set_storage_full(true)
   set_aside_lead(first, "Sphinx + date stamp", "Dates")
-  expect unexplained(first) == "655"
+  expect unexplained_total(first) == "655"
   dismiss(first)
   first.set_storage_full(false)
   second = open_and_set_aside("jam", "Users")
-  expect unexplained(second) == "831"
+  expect unexplained_total(second) == "831"
 
   set_aside_lead(first, "CMake + build path", "Paths")
   wait(10m)
   expect warnings(first) == [dropped] and warnings(second) == []
   for tab in [first, second] {
-    expect names(tab) == ["Jars", "Users", "Paths"] and unexplained(tab) == "669"
+    expect cause_names(tab) == ["Jars", "Users", "Paths"] and unexplained_total(tab) == "669"
     tab.reload()
-    expect names(tab) == ["Jars", "Users", "Paths"] and unexplained(tab) == "669"
+    expect cause_names(tab) == ["Jars", "Users", "Paths"] and unexplained_total(tab) == "669"
   }
 }
 
@@ -60,19 +59,19 @@ test "after a failed save, Undo leaves what another tab has saved" {
   first.click("Shortlist (6)")
   first.click("java-ambertrace")
   first.click("Not this cause")
-  expect unexplained(first) == "838" and warnings(first) == [not_saved]
+  expect unexplained_total(first) == "838" and warnings(first) == [not_saved]
   first.click("Close")
   first.set_storage_full(false)
   second = open_and_set_aside("sphinx", "Dates")
-  expect unexplained(second) == "592"
+  expect unexplained_total(second) == "592"
 
   if first.is_enabled("Undo") { first.click("Undo") }
-  expect names(second) == ["Jars", "Dates"]
+  expect cause_names(second) == ["Jars", "Dates"]
   expect warnings(first) == [dropped] and first.is_disabled("Undo")
   for tab in [first, second] {
     for _ in 0..2 {
-      expect tab.texts(css(".unexplained strong, .cause :is(h3, .count, summary)"))
-        == ["592", "Jars", "92 failing", "Dates", "245 failing"]
+      expect unexplained_total(tab) == "592"
+      expect cause_figures(tab) == ["Jars", "92 failing", "Dates", "245 failing"]
       tab.reload()
     }
   }
@@ -87,7 +86,7 @@ test "the warning goes once Undo leaves nothing unsaved, and then nothing is sai
   expect warnings(first) == []
   first.set_storage_full(false)
   _ = open_and_set_aside("jam", "Users")
-  expect names(first) == ["Jars", "Users"] and warnings(first) == []
+  expect cause_names(first) == ["Jars", "Users"] and warnings(first) == []
 }
 
 test "unsaved changes outlast storage that's cleared or damaged, and their warning outlasts a wait" {
@@ -104,7 +103,7 @@ test "unsaved changes outlast storage that's cleared or damaged, and their warni
   set_aside_lead(tab, "pdfTeX", "IDs")
   expect warnings(tab) == [] and tab.stored(:local, "notebook.unread") == text
   tab.reload()
-  expect names(tab) == ["Jars", "Dates", "IDs"]
+  expect cause_names(tab) == ["Jars", "Dates", "IDs"]
 }
 
 test "a change is saved even if it gives just the notebook that this tab last tried to save" {
@@ -243,7 +242,7 @@ fn expect_no_work_lost(steps: [Step]) {
     model.perform(step)
     expect stored_notebook(tabs[0]).causes.map(it => it.name) == model.saved
     for it in model.tabs {
-      expect names(it.tab) == it.shown and it.tab.is_enabled("Undo") != it.history.is_empty()
+      expect cause_names(it.tab) == it.shown and it.tab.is_enabled("Undo") != it.history.is_empty()
       expect warnings(it.tab).has(not_saved) == it.is_warned
       expect warnings(it.tab).has(dropped) == it.is_told_of_drop
     }

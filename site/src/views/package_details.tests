@@ -2,13 +2,13 @@
 import json
 import test_tabs { BrowserTab, css, open_tab }
 import ../archive/archive
-import ../helpers { file_table_rows, open_and_set_aside, picks, set_aside_list, stored_notebook }
+import ../helpers {
+  cause_figures, file_table_rows, open_and_set_aside, picks, set_aside_list, stored_notebook,
+  unexplained_total,
+}
 import ../rules/causes { Notebook }
 
 with test_tabs
-
-// The unexplained total, and then each cause's count.
-fn figures(tab: BrowserTab) -> List<Text> { tab.texts(css(".unexplained strong, .cause .count")) }
 
 // Opens a pick from the shortlist, and takes it out of its only cause.
 fn take_out(tab: BrowserTab, name: Str) {
@@ -34,9 +34,11 @@ const out_of_jars: List<Text> = ["Taken out of", "Jars", "Return it"]
 test "a failure that's taken out leaves the picks, and is back in the list and the total" {
   set_time_limit(120s)
   tab = open_a_jar()
-  expect verdicts(tab) == under_jars and figures(tab) == ["837", "92 failing"]
+  expect verdicts(tab) == under_jars and unexplained_total(tab) == "837"
+  expect cause_figures(tab) == ["Jars", "92 failing"]
   tab.click("Not this cause")
-  expect verdicts(tab) == out_of_jars and figures(tab) == ["838", "91 failing"]
+  expect verdicts(tab) == out_of_jars and unexplained_total(tab) == "838"
+  expect cause_figures(tab) == ["Jars", "91 failing", "1 taken out"]
   tab.click("Close")
   expect tab.texts(css(".errand .name"))[..3]
     == ["java-loamchart", "java-hollycache", "java-marshstack"]
@@ -63,7 +65,7 @@ test "the keyboard takes out and returns, which leaves what's saved as it was" {
   tab.press("escape")
   for total in ["838", "837", "929"] {
     tab.click("Undo")
-    expect figures(tab)[0] == total
+    expect unexplained_total(tab) == total
   }
 }
 
@@ -84,7 +86,9 @@ test "a package is taken out of just the cause whose button is pressed" {
   tab.click(css(".verdict:has(.cause-0) button"))
   expect verdicts(tab)
     == ["Set aside under", "Paths", "Not this cause", "Taken out of", "Dates", "Return it"]
-  expect figures(tab) == ["528", "244 failing", "162 failing"] and tab.is_focused("Return it")
+  expect unexplained_total(tab) == "528"
+  expect cause_figures(tab) == ["Dates", "244 failing", "1 taken out", "Paths", "162 failing"]
+  expect tab.is_focused("Return it")
   expect tab.has_text(css(".overlap"), "That’s 401 in all, since 5 failures are under")
 }
 
@@ -130,7 +134,7 @@ test "two tabs keep each other's takings out, even one that hasn't been heard of
   tab.store(:local, "notebook", json.encode(theirs), is_heard: false)
   tab.click("Not this cause")
   expect verdicts(tab) == out_of_jars
-  expect figures(tab)[0] == if name == "java-loamchart" { "839" } else { "838" }
+  expect unexplained_total(tab) == if name == "java-loamchart" { "839" } else { "838" }
 }
 
 // The panel's "N taken out" for each cause that has one, followed by the names.
@@ -150,7 +154,8 @@ test "a taking out is shown and copied, lasts through a rename and a reload, and
   tab.click("Rename")
   tab.reload()
   for it in [tab, second] {
-    expect figures(it) == ["838", "91 failing"] and it.texts(css(".cause h3")) == ["Times"]
+    expect unexplained_total(it) == "838"
+    expect cause_figures(it) == ["Times", "91 failing", "1 taken out"]
     expect picks(it) == ["java-loamchart", "java-hollycache", "java-marshstack"]
     expect it.texts(css(".summary"))[0] == "91 failures with Maven; 1 taken out"
     expect taken_out(it) == ["1 taken out", "java-ambertrace"]
@@ -161,12 +166,13 @@ test "the names go from A to Z, and Undo returns the one that was taken out last
   set_time_limit(120s)
   tab = open_and_set_aside("maven", "Jars")
   for name in ["java-loamchart", "java-ambertrace"] { take_out(tab, name) }
-  expect figures(tab) == ["839", "90 failing"]
+  expect unexplained_total(tab) == "839"
+  expect cause_figures(tab) == ["Jars", "90 failing", "2 taken out"]
   expect taken_out(tab) == ["2 taken out", "java-ambertrace", "java-loamchart"]
   expect picks(tab) == ["java-hollycache", "java-marshstack", "java-maplebell"]
   expect picks(tab, nth: 2) == ["python-plumpath", "java-loamchart", "node-fernclock"]
   tab.click("Undo")
-  expect figures(tab)[0] == "838" and taken_out(tab) == ["1 taken out", "java-loamchart"]
+  expect unexplained_total(tab) == "838" and taken_out(tab) == ["1 taken out", "java-loamchart"]
 }
 
 fn return_from_the_panel(tab: BrowserTab, name: Str) {
@@ -181,10 +187,13 @@ test "a name on the panel opens its package, and returning that leaves no trace"
   take_out(tab, "java-ambertrace")
   expect tab.has_text(css("body"), "taken out")
   return_from_the_panel(tab, "java-ambertrace")
-  expect figures(tab) == ["837", "92 failing"] and not tab.has_text(css("body"), "taken out")
+  expect unexplained_total(tab) == "837"
+  expect cause_figures(tab) == ["Jars", "92 failing"]
+  expect not tab.has_text(css("body"), "taken out")
   expect picks(tab).has("java-ambertrace")
   tab.click("Undo")
-  expect figures(tab) == ["838", "91 failing"]
+  expect unexplained_total(tab) == "838"
+  expect cause_figures(tab) == ["Jars", "91 failing", "1 taken out"]
 }
 
 test "a cause that's put back and set aside again has nothing taken out" {
@@ -192,27 +201,33 @@ test "a cause that's put back and set aside again has nothing taken out" {
   tab = open_and_set_aside("maven", "Jars")
   take_out(tab, "java-ambertrace")
   tab.click("Put back Maven from Jars")
-  expect figures(tab) == ["929"]
+  expect unexplained_total(tab) == "929" and cause_figures(tab) == []
   set_aside_list(tab, "maven", "Jars")
-  expect figures(tab) == ["837", "92 failing"] and taken_out(tab) == []
+  expect unexplained_total(tab) == "837"
+  expect cause_figures(tab) == ["Jars", "92 failing"]
+  expect taken_out(tab) == []
 }
 
 test "one click takes a package out of both of a cause's groups, until neither is left" {
   set_time_limit(180s)
   tab = open_tab("/")
   for slug in ["sphinx.date_stamp", "sphinx"] { set_aside_list(tab, slug, "Dates") }
-  expect figures(tab) == ["684", "245 failing"]
+  expect unexplained_total(tab) == "684" and cause_figures(tab) == ["Dates", "245 failing"]
   take_out(tab, "python-wrenmesh")
-  expect figures(tab) == ["685", "244 failing"]
+  expect unexplained_total(tab) == "685"
+  expect cause_figures(tab) == ["Dates", "244 failing", "1 taken out"]
   take_out(tab, "python-plumpath")
-  expect figures(tab) == ["686", "243 failing"]
+  expect unexplained_total(tab) == "686"
+  expect cause_figures(tab) == ["Dates", "243 failing", "2 taken out"]
   expect picks(tab) == ["libmoonbrush", "rookmesh", "python-larklink"]
 
   tab.click("Put back Sphinx from Dates")
-  expect figures(tab) == ["748", "181 failing"]
+  expect unexplained_total(tab) == "748"
+  expect cause_figures(tab) == ["Dates", "181 failing", "1 taken out"]
   expect taken_out(tab) == ["1 taken out", "python-wrenmesh"]
   tab.click("Undo")
-  expect figures(tab) == ["686", "243 failing"]
+  expect unexplained_total(tab) == "686"
+  expect cause_figures(tab) == ["Dates", "243 failing", "2 taken out"]
   expect taken_out(tab) == ["2 taken out", "python-plumpath", "python-wrenmesh"]
 }
 
@@ -220,17 +235,18 @@ test "a cause with every failure taken out stays on the panel, and leaves the sh
   set_time_limit(240s)
   tab = open_tab("/")
   set_aside_list(tab, "jam", "User names")
-  expect figures(tab)[0] == "923"
+  expect unexplained_total(tab) == "923"
   for name in ["cedarflow", "plumscope", "flintwave", "fenbox", "wrenbrush", "flintgate"] {
     take_out(tab, name)
   }
 
-  expect figures(tab) == ["929", "0 failing"] and tab.texts(css(".cause h3")) == ["User names"]
+  expect unexplained_total(tab) == "929"
+  expect cause_figures(tab) == ["User names", "0 failing", "6 taken out"]
   expect taken_out(tab)
     == ["6 taken out", "cedarflow", "fenbox", "flintgate", "flintwave", "plumscope", "wrenbrush"]
   expect tab.texts(css(".errand h3")) == ["Still unexplained"]
   return_from_the_panel(tab, "fenbox")
-  expect figures(tab)[0] == "928" and picks(tab) == ["fenbox"]
+  expect unexplained_total(tab) == "928" and picks(tab) == ["fenbox"]
 }
 
 test "a failure that's taken out no longer counts as one that would pass" {
@@ -305,5 +321,6 @@ test "the dialog doesn't promise a failure that was taken out of the cause that 
   ]
 
   tab.click("Set aside")
-  expect tab.is_visible("Set aside 63 more failures.") and figures(tab) == ["685", "244 failing"]
+  expect tab.is_visible("Set aside 63 more failures.") and unexplained_total(tab) == "685"
+  expect cause_figures(tab) == ["Dates", "244 failing", "1 taken out"]
 }

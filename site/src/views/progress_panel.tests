@@ -1,16 +1,12 @@
 // How many would pass, and where the focus goes. The rest of the panel is tested in notes.tests.
 import json
-import test_tabs { BrowserTab, css, open_tab }
-import ../helpers { choose_file, file_table_rows, open_with_saved, set_aside_lead, set_aside_list }
-
-with test_tabs
-
-// The unexplained total, and then how many would pass if every cause were fixed, if that's shown.
-fn overall(tab: BrowserTab) -> List<Text> {
-  tab.texts(css(".unexplained strong, .all-fixed strong"))
+import test_tabs { css, open_tab }
+import ../helpers {
+  cause_figures, choose_file, file_table_rows, open_with_saved, set_aside_lead, set_aside_list,
+  unexplained_total, would_pass_total,
 }
 
-fn causes(tab: BrowserTab) -> List<Text> { tab.texts(css(".cause :is(h3, .count, .would-pass)")) }
+with test_tabs
 
 test "a failure that needs two fixes counts for neither cause, but does for them together" {
   tab = open_tab("/")
@@ -20,30 +16,30 @@ test "a failure that needs two fixes counts for neither cause, but does for them
     set_aside_lead(tab, lead, name, file: path)
   }
 
-  expect causes(tab)
+  expect cause_figures(tab)
     == ["Dates", "242 failing", "211 would pass", "IDs", "100 failing", "71 would pass"]
-  expect overall(tab) == ["597", "290"]
+  expect unexplained_total(tab) == "597" and would_pass_total(tab) == "290"
   expect tab.texts(css(".all-fixed")) == ["290 would pass if every cause were fixed"]
   expect tab.has_text(css(".overlap"), "since 10 failures are under more than one cause")
   tab.click("Undo")
-  expect overall(tab) == ["687", "211"]
+  expect unexplained_total(tab) == "687" and would_pass_total(tab) == "211"
 }
 
 test "a failure that either of two causes would mend counts for each, and once in all" {
   tab = open_tab("/")
   set_aside_list(tab, "sphinx", "Dates", file: "doc/*/index.html")
   set_aside_list(tab, "sphinx.date_stamp", "Stamps", file: "doc/*/index.html")
-  expect causes(tab)[3..] == ["Stamps", "180 failing", "157 would pass"]
-  expect overall(tab) == ["687", "211"]
+  expect cause_figures(tab)[3..] == ["Stamps", "180 failing", "157 would pass"]
+  expect unexplained_total(tab) == "687" and would_pass_total(tab) == "211"
   tab.click("Put back Sphinx + doc/*/index.html from Dates")
-  expect overall(tab) == ["749", "157"]
+  expect unexplained_total(tab) == "749" and would_pass_total(tab) == "157"
 }
 
 test "the filter's files go with a lead or a list, and count toward what would pass" {
   tab = open_tab("/?list=file-shared_library")
   tab.click("Set aside CMake + build path")
   tab.click("Set aside")
-  expect overall(tab) == ["769", "139"]
+  expect unexplained_total(tab) == "769" and would_pass_total(tab) == "139"
   tab.click("Undo")
 
   tab.click("Clear")
@@ -56,7 +52,8 @@ test "the filter's files go with a lead or a list, and count toward what would p
     tab.click(target)
   }
 
-  expect overall(tab) == ["919", "8"] and causes(tab)[1..] == ["10 failing", "8 would pass"]
+  expect unexplained_total(tab) == "919" and would_pass_total(tab) == "8"
+  expect cause_figures(tab)[1..] == ["10 failing", "8 would pass"]
 }
 
 test "the failures that no lead explains can be set aside by their two files" {
@@ -69,20 +66,21 @@ test "the failures that no lead explains can be set aside by their two files" {
     set_aside_list(tab, slug, slug)
   }
 
-  expect overall(tab) == ["83"] and not tab.has_text(css("body"), "would pass")
+  expect unexplained_total(tab) == "83" and would_pass_total(tab) is none
+  expect not tab.has_text(css("body"), "would pass")
   expect file_table_rows(tab) == ["share/*/defaults 45 44", "share/*/build-info 39 38"]
   for target in ["Narrow to share/*/defaults", "Set aside this list", "Set aside"] {
     tab.click(target)
   }
 
-  expect overall(tab) == ["38", "48"]
-  expect causes(tab)[18..] == ["Something", "66 failing", "48 would pass"]
+  expect unexplained_total(tab) == "38" and would_pass_total(tab) == "48"
+  expect cause_figures(tab)[18..] == ["Something", "66 failing", "48 would pass"]
   for target in ["Narrow to share/*/build-info", "Set aside this list", "Set aside"] {
     tab.click(target)
   }
 
-  expect overall(tab) == ["0", "90"]
-  expect causes(tab)[21..] == ["Something 2", "58 failing", "41 would pass"]
+  expect unexplained_total(tab) == "0" and would_pass_total(tab) == "90"
+  expect cause_figures(tab)[21..] == ["Something 2", "58 failing", "41 would pass"]
 }
 
 test "groups that differ only in a file are kept, and put back, apart" {
@@ -90,9 +88,11 @@ test "groups that differ only in a file are kept, and put back, apart" {
   set_aside_list(tab, "pdftex", "IDs", file: "doc/*/manual.pdf")
   set_aside_list(tab, "pdftex", "IDs")
   expect tab.texts(css(".cause .group")) == ["pdfTeX + doc/*/manual.pdf", "pdfTeX"]
-  expect causes(tab) == ["IDs", "112 failing", "71 would pass"] and overall(tab) == ["817", "71"]
+  expect cause_figures(tab) == ["IDs", "112 failing", "71 would pass"]
+  expect unexplained_total(tab) == "817" and would_pass_total(tab) == "71"
   tab.click("Put back pdfTeX + doc/*/manual.pdf from IDs")
-  expect causes(tab) == ["IDs", "112 failing"] and overall(tab) == ["817"]
+  expect cause_figures(tab) == ["IDs", "112 failing"]
+  expect unexplained_total(tab) == "817" and would_pass_total(tab) is none
 }
 
 test "a group keeps its file through another tab, a rename and a reload" {
@@ -108,7 +108,7 @@ test "a group keeps its file through another tab, a rename and a reload" {
   second.click("Rename")
   second.reload()
   for tab in [first, second] {
-    expect causes(tab) == [
+    expect cause_figures(tab) == [
       "Pages",
       "242 failing",
       "211 would pass",
@@ -116,7 +116,7 @@ test "a group keeps its file through another tab, a rename and a reload" {
       "100 failing",
       "71 would pass",
     ]
-    expect overall(tab) == ["597", "290"]
+    expect unexplained_total(tab) == "597" and would_pass_total(tab) == "290"
   }
 }
 
@@ -135,12 +135,13 @@ test "pressing Enter twice on Put back removes one cause" {
   tab = open_tab("/")
   set_aside_list(tab, "maven", "Jars")
   set_aside_list(tab, "sphinx", "Dates")
-  expect overall(tab) == ["592"]
+  expect unexplained_total(tab) == "592" and would_pass_total(tab) is none
   tab.focus("Put back Maven from Jars")
   for key in ["enter", "enter", "space"] { tab.press(key) }
-  expect causes(tab) == ["Dates", "245 failing"] and overall(tab) == ["684"]
+  expect cause_figures(tab) == ["Dates", "245 failing"]
+  expect unexplained_total(tab) == "684" and would_pass_total(tab) is none
   tab.click("Undo")
-  expect overall(tab) == ["592"]
+  expect unexplained_total(tab) == "592" and would_pass_total(tab) is none
 }
 
 test "whichever group goes, and however, the focus is left in the panel where a key does nothing" {

@@ -1,6 +1,6 @@
 // Setting aside by file. The rest of the dialog is tested in notes.tests.
 import test_tabs { BrowserTab, css, open_tab }
-import ../helpers { choose_file, file_table_rows, list_totals }
+import ../helpers { choose_file, file_table_rows, list_totals, unexplained_total }
 
 with test_tabs
 
@@ -73,7 +73,7 @@ test "the filter's file goes with a lead, and leaves the lead's other packages i
   expect file_table_rows(tab, ".chooser").first() == "lib/*.so 160 139"
   expect not tab.is_visible("Only those that differ in lib/*.so")
   tab.click("Set aside")
-  expect tab.texts(css(".unexplained strong")) == ["769"]
+  expect unexplained_total(tab) == "769"
   tab.visit("/?list=cmake.build_path")
   expect list_totals(tab) == "46 packages: 2 failing, 27 passing, 17 untested"
 
