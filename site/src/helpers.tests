@@ -42,6 +42,14 @@ pub fn open_and_set_aside(slug: Str, name: Str) -> BrowserTab {
   tab
 }
 
+// Sets Maven aside as Jars, and opens the details of one of its picks.
+pub fn open_a_jar() -> BrowserTab {
+  tab = open_and_set_aside("maven", "Jars")
+  tab.click("Shortlist (6)")
+  tab.click("java-ambertrace")
+  tab
+}
+
 // Steps on the page
 
 // The lead is given by its label, as in "CMake + build path".
@@ -91,13 +99,17 @@ pub fn file_table_rows(tab: BrowserTab, place: Str = ".differs") -> List<Text> {
   tab.texts(css("{place} tbody :is(.tag, .number)")).chunks(3).map(cells => cells.join(" "))
 }
 
+// What the open details say after the package's size.
+pub fn verdicts(tab: BrowserTab) -> List<Text> {
+  tab.texts(css("dialog :is(dt, .verdict > *)"))[4..]
+}
+
 // Opens the shortlist, and returns the picks of its nth cause.
 pub fn picks(tab: BrowserTab, nth: Int = 1) -> List<Text> {
   tab.click(css("[role=tab]:last-child"))
   tab.texts(css(".errand:nth-of-type({nth}) .name"))
 }
 
-pub const too_late = "This cause was renamed or removed in another tab."
 pub const not_saved = "Your changes couldn't be saved on this device."
 
 pub const dropped =

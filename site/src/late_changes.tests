@@ -1,20 +1,86 @@
-// Changes that she asks for after another tab has changed the cause that she was shown.
+// Changes that she asks for after another tab has changed the causes that she was shown.
 import json
 import test_tabs { BrowserTab, css, open_tab }
 import ./helpers {
-  cause, cause_figures, open_and_set_aside, open_with_saved, set_aside_lead, stored_notebook,
-  text_of, too_late, unexplained_total,
+  cause, cause_figures, cause_names, causes_named, open_a_jar, open_and_set_aside, open_with_saved,
+  set_aside_lead, stored_notebook, text_of, unexplained_total, verdicts,
 }
 import ./rules/causes { Cause, Notebook }
 import ./rules/groups { Group }
 
 with test_tabs
 
+const too_late = "This cause was renamed or removed in another tab."
 const all_of_maven = "/?list=maven&aside=shown"
+
+// Setting aside
+
+test "a Something starts a new cause even if another tab takes its name first" {
+  set_time_limit(120s)
+  tab = open_tab("/?list=jam")
+  is_heard = each(true, false)
+  tab.store(:local, "notebook", text_of(causes_named(["Something from Jam"])), is_heard: is_heard)
+  tab.click("Set aside this list")
+  expect tab.value("Suspected cause") == "Something from Jam 2"
+
+  // An edit that she takes back leaves it the suggestion.
+  if each(false, true) {
+    for text in ["Something", "Something from Jam 2"] { tab.type("Suspected cause", text) }
+  }
+
+  theirs = text_of(causes_named(["Something from Jam", "something from jam 2"]))
+  tab.store(:local, "notebook", theirs, is_heard: is_heard)
+  if is_heard {
+    expect tab.value("Suspected cause") == "Something from Jam 3"
+  }
+
+  tab.click("Set aside")
+  expect cause_names(tab) == ["Something from Jam", "something from jam 2", "Something from Jam 3"]
+}
+
+test "another tab's change leaves a name that she has typed" {
+  tab = open_tab("/?list=jam")
+  tab.click("Set aside this list")
+  tab.type("Suspected cause", "Users")
+  tab.store(:local, "notebook", text_of(causes_named(["Something from Jam"])))
+  expect tab.value("Suspected cause") == "Users"
+}
+
+// Renaming
 
 fn begin_renaming(tab: BrowserTab, name: Str, new_name: Str) {
   tab.click("Rename {name}")
   tab.type("Suspected cause", new_name)
+}
+
+test "renaming a cause that another tab has put back changes no other" {
+  set_time_limit(120s)
+  (first, second) = (open_tab("/"), open_tab("/"))
+  set_aside_lead(first, "Sphinx", "Dates")
+  set_aside_lead(first, "CMake + build path", "Paths")
+  second.click("Rename Dates")
+  first.click("Put back Sphinx from Dates")
+  second.type("Suspected cause", "Manuals")
+  second.click("Rename")
+  for tab in [first, second] { expect cause_names(tab) == ["Paths"] }
+}
+
+test "a rename that comes too late keeps what was typed, and says why" {
+  set_time_limit(120s)
+  (first, second) = (open_tab("/"), open_tab("/"))
+  set_aside_lead(first, "Sphinx", "Dates")
+  second.click("Rename Dates")
+  first.click("Rename Dates")
+  first.type("Suspected cause", "Timestamps")
+  first.click("Rename")
+  second.type("Suspected cause", "Manuals")
+  second.click("Rename")
+  expect second.is_visible(too_late) and second.value("Suspected cause") == "Manuals"
+
+  second.click("Cancel")
+  for tab in [first, second] {
+    expect cause_names(tab) == ["Timestamps"] and unexplained_total(tab) == "684"
+  }
 }
 
 test "a late rename doesn't land on a cause that has taken the old name" {
@@ -37,6 +103,100 @@ test "a late rename doesn't land on a cause that has taken the old name" {
   }
 }
 
+test "a cause that another tab has added a group to can still be renamed" {
+  set_time_limit(120s)
+  first = open_and_set_aside("maven", "Jars")
+  begin_renaming(first, "Jars", "Jar times")
+  second = open_tab("/")
+  set_aside_lead(second, "Sphinx", "Jars")
+  expect not first.is_visible(too_late)
+  first.click("Rename")
+  for tab in [first, second] {
+    expect unexplained_total(tab) == "592" and cause_figures(tab) == ["Jar times", "337 failing"]
+  }
+}
+
+test "whatever another tab did meanwhile, a rename is either saved or refused with a reason" {
+  set_time_limit(240s)
+  tab = open_with_saved("/?list=jam", causes_named(["Dates", "Paths"]))
+  tab.click("Rename Dates")
+  tab.type("Suspected cause", "Manuals")
+
+  // The other tab leaves each cause with one of these names, and a blank one stands for removing
+  // it.
+  (first, second) = (each("Dates", "DATES", "Times", "Manuals", ""), each("Paths", "manuals", ""))
+  theirs = text_of(causes_named([first, second].filter(name => name != "")))
+  tab.store(:local, "notebook", theirs, is_heard: each(true, false))
+  tab.press("enter")
+
+  is_gone = first.lower_ascii() != "dates"
+  if is_gone or second == "manuals" {
+    reason = if is_gone { too_late } else { "Another cause has that name." }
+    expect tab.texts(css("dialog [role=alert]")) == [reason]
+    expect tab.value("Suspected cause") == "Manuals"
+    expect tab.stored(:local, "notebook") == theirs
+      and tab.is_disabled(css(".causes header button"))
+  } else {
+    expect tab.count(css("dialog")) == 0
+    expect tab.stored(:local, "notebook")
+      == text_of(causes_named(["Manuals", second].filter(name => name != "")))
+  }
+}
+
+test "a late rename saves nothing in storage that was cleared" {
+  tab = open_with_saved("/?list=jam", causes_named(["Dates"]))
+  tab.click("Rename Dates")
+  tab.store(:local, "notebook", none, is_heard: false)
+  tab.click("Rename")
+  expect tab.is_visible(too_late) and tab.stored(:local, "notebook") is none
+}
+
+// An open page keeps the causes that it last read, so this one still has its old name.
+test "a rename is saved if the storage was damaged meanwhile" {
+  tab = open_with_saved("/?list=jam", causes_named(["Dates"]))
+  tab.click("Rename Dates")
+  tab.type("Suspected cause", "Manuals")
+  tab.store(:local, "notebook", "not JSON", is_heard: false)
+  tab.click("Rename")
+  expect tab.stored(:local, "notebook") == text_of(causes_named(["Manuals"]))
+  expect tab.stored(:local, "notebook.unread") == "not JSON"
+}
+
+// Taking out and returning
+
+test "a click that comes after another tab's change to the cause changes nothing" {
+  set_time_limit(240s)
+  tab = open_a_jar()
+  is_out = each(false, true)
+  if is_out { tab.click("Not this cause") }
+  var theirs = stored_notebook(tab)
+  match each("removed", "renamed", "regrouped") {
+    "removed" => theirs.causes.clear()
+    "renamed" => theirs.causes[0].name = "Times"
+    else => theirs.causes = [Cause { name: "Jars", color: 0, groups: [Group.having([:jam])] }]
+  }
+
+  // The space would be lost if the page saved it again.
+  text = "{json.encode(theirs)} "
+  tab.store(:local, "notebook", text, is_heard: false)
+  tab.click(if is_out { "Return it" } else { "Not this cause" })
+  expect tab.stored(:local, "notebook") == text and tab.is_disabled(css(".causes header button"))
+  expect tab.count(css("dialog")) == 1 and not verdicts(tab).has("Jars")
+  expect tab.count(css("dialog [role=alert]")) == 0
+}
+
+test "two tabs keep each other's takings out, even one that hasn't been heard of" {
+  set_time_limit(120s)
+  tab = open_a_jar()
+  var theirs = stored_notebook(tab)
+  name = each("java-loamchart", "java-ambertrace")
+  theirs.causes[0].taken_out.push(name)
+  tab.store(:local, "notebook", json.encode(theirs), is_heard: false)
+  tab.click("Not this cause")
+  expect verdicts(tab) == ["Taken out of", "Jars", "Return it"]
+  expect unexplained_total(tab) == if name == "java-loamchart" { "839" } else { "838" }
+}
+
 test "a late taking out doesn't land on a new cause that has the same name and color" {
   set_time_limit(120s)
   tab = open_and_set_aside("maven", "Jars")
@@ -55,19 +215,6 @@ test "a late taking out doesn't land on a new cause that has the same name and c
   expect unexplained_total(tab) == "731"
   expect cause_figures(tab) == ["Jars", "198 failing", "1 taken out"]
   expect tab.count(css("dialog [role=alert]")) == 0
-}
-
-test "a cause that another tab has added a group to can still be renamed" {
-  set_time_limit(120s)
-  first = open_and_set_aside("maven", "Jars")
-  begin_renaming(first, "Jars", "Jar times")
-  second = open_tab("/")
-  set_aside_lead(second, "Sphinx", "Jars")
-  expect not first.is_visible(too_late)
-  first.click("Rename")
-  for tab in [first, second] {
-    expect unexplained_total(tab) == "592" and cause_figures(tab) == ["Jar times", "337 failing"]
-  }
 }
 
 // The claims cover the rules. This covers the views, which have to remember what she was shown.
@@ -106,6 +253,8 @@ test "whatever has its name now, a change lands on the cause that she was shown,
   expect tab.stored(:local, "notebook") == text_of([expected])
 }
 
+// Putting back
+
 test "putting back doesn't erase a taking out that she hasn't been shown" {
   tab = open_with_saved(all_of_maven, [cause("Jars", 0, ["maven"])])
   theirs = text_of([cause("Jars", 0, ["maven"], ["java-ambertrace"])])
@@ -122,6 +271,37 @@ test "putting everything back doesn't erase a group that she hasn't been shown" 
   tab.store(:local, "notebook", theirs, is_heard: false)
   tab.click("Put all back")
   expect tab.stored(:local, "notebook") == theirs
+}
+
+test "the question counts the causes that another tab adds, before it's asked or while it's open" {
+  set_time_limit(120s)
+  tab = open_with_saved("/?list=jam", causes_named(["Dates"]))
+  is_heard = each(true, false)
+  tab.store(:local, "notebook", text_of(causes_named(["Dates", "Paths"])), is_heard: is_heard)
+  tab.click("Put everything back")
+  expect tab.has_text(css("dialog"), "This removes 2 causes.")
+
+  tab.store(
+    :local,
+    "notebook",
+    text_of(causes_named(["Dates", "Paths", "Times"])),
+    is_heard: is_heard,
+  )
+  if not is_heard { tab.click("Put all back") }
+  expect tab.has_text(css("dialog"), "This removes 3 causes.") and tab.is_focused("Cancel")
+  expect tab.count(css(".cause")) == 3
+  tab.click("Put all back")
+  expect tab.stored(:local, "notebook") == text_of([]) and tab.count(css("dialog")) == 0
+}
+
+test "the question goes if another tab puts everything back, and doesn't return by itself" {
+  tab = open_with_saved("/?list=jam", causes_named(["Dates"]))
+  tab.click("Put everything back")
+  expect tab.count(css("dialog")) == 1
+  for names in [List<Str>(), ["Paths"]] {
+    tab.store(:local, "notebook", text_of(causes_named(names)))
+    expect tab.count(css("dialog")) == 0
+  }
 }
 
 // Each group and each taking out, with its cause.

@@ -3,7 +3,7 @@ import test_tabs { BrowserTab, css, open_tab }
 import ./archive/archive
 import ./helpers {
   cause_names, causes_named, open_and_set_aside, open_with_saved, set_aside_lead, set_aside_list,
-  stored_notebook, text_of, too_late, unexplained_total,
+  stored_notebook, text_of, unexplained_total,
 }
 
 with test_tabs
@@ -111,17 +111,6 @@ test "a cause needs a name, and a dialog that's canceled leaves nothing behind" 
   expect tab.value("Suspected cause") == "Random IDs from pdfTeX"
 }
 
-test "two tabs keep each other's causes, and neither can undo the other's" {
-  set_time_limit(120s)
-  (first, second) = (open_tab("/"), open_tab("/"))
-  second.click("Set aside CMake + build path")
-  set_aside_lead(first, "Sphinx", "Dates")
-  expect second.is_visible("684 → 528")
-  second.click("Set aside")
-  expect unexplained_total(first) == "528" and unexplained_total(second) == "528"
-  expect first.is_disabled("Undo")
-}
-
 test "Undo doesn't erase a cause from another tab that this one hasn't heard of" {
   tab = open_tab("/?list=cmake")
   set_aside_lead(tab, "Sphinx", "Dates")
@@ -200,53 +189,6 @@ test "confirming puts back every cause, and one Undo brings them all back" {
   }
 }
 
-test "a saved notebook that was damaged by hand doesn't break the page" {
-  tab = open_tab("/")
-  tab.store(:local, "notebook", "not JSON")
-  expect unexplained_total(tab) == "929"
-
-  twice = `{"conditions": [{"facet": "jam"}, {"facet": "jam"}]}`
-  tab.store(
-    :local,
-    "notebook",
-    `{"causes": [{"name": "Users", "color": 99, "groups": [` + twice + `]}]}`,
-  )
-  expect unexplained_total(tab) == "923"
-  expect tab.texts(css(".cause .group")) == ["Jam + Jam"]
-}
-
-test "saved causes that can't be read are reported, and their text outlasts the next save" {
-  tab = open_tab("/?list=cmake")
-  set_aside_lead(tab, "Sphinx", "Dates")
-  text = tab.stored(:local, "notebook") else panic("not saved")
-  damaged = each(text[..text.size - 1], text.replace("sphinx", "mkdocs"))
-  tab.store(:local, "notebook", damaged)
-  tab.reload()
-  expect tab.has_text(css(".causes"), "Your saved causes couldn’t be read")
-
-  set_aside_lead(tab, "build path", "Paths")
-  expect not tab.has_text(css(".causes"), "couldn’t be read")
-  expect tab.stored(:local, "notebook.unread") == damaged
-}
-
-test "a group can be put back from the second of two saved causes that have one name" {
-  tab = open_tab("/")
-  tab.store(
-    :local,
-    "notebook",
-    """
-      \{"causes": [
-        \{"name": "Dates", "color": 0, "groups": [\{"conditions": [\{"facet": "sphinx"}]}]},
-        \{"name": "dates", "color": 1, "groups": [\{"conditions": [\{"facet": "jam"}]}]}
-      ]}
-      """,
-  )
-  expect tab.texts(css(".cause .group")) == ["Sphinx", "Jam"]
-  tab.click(css("[aria-label^='Put back Jam']"))
-  expect tab.texts(css(".cause .group")) == ["Sphinx"]
-  expect unexplained_total(tab) == "684"
-}
-
 test "Undo goes back one change at a time, and what it restores is saved" {
   tab = open_tab("/")
   set_aside_lead(tab, "Sphinx", "Dates")
@@ -257,165 +199,6 @@ test "Undo goes back one change at a time, and what it restores is saved" {
   expect tab.is_disabled("Undo")
   tab.reload()
   expect unexplained_total(tab) == "929"
-}
-
-test "a notebook that was saved before keeps its names, colors and groups" {
-  tab = open_tab("/")
-  tab.store(
-    :local,
-    "notebook",
-    """
-      \{"causes": [\{"name": "Paths", "color": 2, "groups": [
-        \{"conditions": [\{"facet": "cmake", "is_present": true}, \{"facet": "build_path", "is_present": true}, \{"facet": "sphinx", "is_present": false}]},
-        \{"conditions": [\{"facet": "jam", "is_present": true}]}
-      ]}]}
-      """,
-  )
-  tab.reload()
-  expect tab.texts(css(".cause:has(.cause-2) h3")) == ["Paths"]
-  expect tab.texts(css(".cause .group")) == ["CMake + build path + no Sphinx", "Jam"]
-  expect tab.texts(css(".cause .count")) == ["162 failing"]  // That's 162 - 6, and Jam's 6.
-}
-
-test "a saved group keeps its files, and one with an unknown file isn't read as a wider group" {
-  tab = open_tab("/")
-  group = `{"conditions": [{"facet": "pdftex"}], "files": ["pdf_manual"]}`
-  text = `{"causes": [{"name": "IDs", "color": 0, "groups": [` + group + `]}]}`
-  tab.store(:local, "notebook", text)
-  tab.reload()
-  expect tab.texts(css(".cause .group")) == ["pdfTeX + doc/*/manual.pdf"]
-  expect unexplained_total(tab) == "829"
-
-  tab.store(:local, "notebook", text.replace("pdf_manual", "epub_manual"))
-  tab.reload()
-  expect tab.has_text(css(".causes"), "Your saved causes couldn’t be read")
-}
-
-test "a change that can't be saved is reported, and is saved along with the next" {
-  tab = open_tab("/")
-  tab.set_storage_full(true)
-  set_aside_lead(tab, "Sphinx", "Dates")
-  expect tab.has_text(css("body"), "couldn't be saved")
-  tab.set_storage_full(false)
-  set_aside_lead(tab, "CMake + build path", "Paths")
-  tab.reload()
-  expect cause_names(tab) == ["Dates", "Paths"]
-}
-
-test "a change that couldn't be saved can still be undone" {
-  tab = open_tab("/?list=cmake")
-  set_aside_lead(tab, "Sphinx", "Dates")
-  tab.set_storage_full(true)
-  set_aside_lead(tab, "build path", "Paths")
-  tab.click("Undo")
-  expect cause_names(tab) == ["Dates"] and tab.is_enabled("Undo")
-}
-
-test "renaming a cause that another tab has put back changes no other" {
-  set_time_limit(120s)
-  (first, second) = (open_tab("/"), open_tab("/"))
-  set_aside_lead(first, "Sphinx", "Dates")
-  set_aside_lead(first, "CMake + build path", "Paths")
-  second.click("Rename Dates")
-  first.click("Put back Sphinx from Dates")
-  second.type("Suspected cause", "Manuals")
-  second.click("Rename")
-  for tab in [first, second] { expect cause_names(tab) == ["Paths"] }
-}
-
-test "a rename that comes too late keeps what was typed, and says why" {
-  set_time_limit(120s)
-  (first, second) = (open_tab("/"), open_tab("/"))
-  set_aside_lead(first, "Sphinx", "Dates")
-  second.click("Rename Dates")
-  first.click("Rename Dates")
-  first.type("Suspected cause", "Timestamps")
-  first.click("Rename")
-  second.type("Suspected cause", "Manuals")
-  second.click("Rename")
-  expect second.is_visible(too_late) and second.value("Suspected cause") == "Manuals"
-
-  second.click("Cancel")
-  for tab in [first, second] {
-    expect cause_names(tab) == ["Timestamps"] and unexplained_total(tab) == "684"
-  }
-}
-
-test "whatever another tab did meanwhile, a rename is either saved or refused with a reason" {
-  set_time_limit(240s)
-  tab = open_with_saved("/?list=jam", causes_named(["Dates", "Paths"]))
-  tab.click("Rename Dates")
-  tab.type("Suspected cause", "Manuals")
-
-  // The other tab leaves each cause with one of these names, and a blank one stands for removing
-  // it.
-  (first, second) = (each("Dates", "DATES", "Times", "Manuals", ""), each("Paths", "manuals", ""))
-  theirs = text_of(causes_named([first, second].filter(name => name != "")))
-  tab.store(:local, "notebook", theirs, is_heard: each(true, false))
-  tab.press("enter")
-
-  is_gone = first.lower_ascii() != "dates"
-  if is_gone or second == "manuals" {
-    reason = if is_gone { too_late } else { "Another cause has that name." }
-    expect tab.texts(css("dialog [role=alert]")) == [reason]
-    expect tab.value("Suspected cause") == "Manuals"
-    expect tab.stored(:local, "notebook") == theirs
-      and tab.is_disabled(css(".causes header button"))
-  } else {
-    expect tab.count(css("dialog")) == 0
-    expect tab.stored(:local, "notebook")
-      == text_of(causes_named(["Manuals", second].filter(name => name != "")))
-  }
-}
-
-test "a late rename saves nothing in storage that was cleared" {
-  tab = open_with_saved("/?list=jam", causes_named(["Dates"]))
-  tab.click("Rename Dates")
-  tab.store(:local, "notebook", none, is_heard: false)
-  tab.click("Rename")
-  expect tab.is_visible(too_late) and tab.stored(:local, "notebook") is none
-}
-
-// An open page keeps the causes that it last read, so this one still has its old name.
-test "a rename is saved if the storage was damaged meanwhile" {
-  tab = open_with_saved("/?list=jam", causes_named(["Dates"]))
-  tab.click("Rename Dates")
-  tab.type("Suspected cause", "Manuals")
-  tab.store(:local, "notebook", "not JSON", is_heard: false)
-  tab.click("Rename")
-  expect tab.stored(:local, "notebook") == text_of(causes_named(["Manuals"]))
-  expect tab.stored(:local, "notebook.unread") == "not JSON"
-}
-
-test "the question counts the causes that another tab adds, before it's asked or while it's open" {
-  set_time_limit(120s)
-  tab = open_with_saved("/?list=jam", causes_named(["Dates"]))
-  is_heard = each(true, false)
-  tab.store(:local, "notebook", text_of(causes_named(["Dates", "Paths"])), is_heard: is_heard)
-  tab.click("Put everything back")
-  expect tab.has_text(css("dialog"), "This removes 2 causes.")
-
-  tab.store(
-    :local,
-    "notebook",
-    text_of(causes_named(["Dates", "Paths", "Times"])),
-    is_heard: is_heard,
-  )
-  if not is_heard { tab.click("Put all back") }
-  expect tab.has_text(css("dialog"), "This removes 3 causes.") and tab.is_focused("Cancel")
-  expect tab.count(css(".cause")) == 3
-  tab.click("Put all back")
-  expect tab.stored(:local, "notebook") == text_of([]) and tab.count(css("dialog")) == 0
-}
-
-test "the question goes if another tab puts everything back, and doesn't return by itself" {
-  tab = open_with_saved("/?list=jam", causes_named(["Dates"]))
-  tab.click("Put everything back")
-  expect tab.count(css("dialog")) == 1
-  for names in [List<Str>(), ["Paths"]] {
-    tab.store(:local, "notebook", text_of(causes_named(names)))
-    expect tab.count(css("dialog")) == 0
-  }
 }
 
 // Sets aside Jam + no gzip as suggested, and then opens the dialog for all of Jam.
@@ -440,37 +223,6 @@ test "a second Something is numbered, and starts a cause of its own" {
   expect tab.texts(css(".cause .count")) == ["5 failing", "6 failing"]
   expect tab.has_text(css(".overlap"), "since 5 failures are under more than one cause")
   expect unexplained_total(tab) == "923"
-}
-
-test "a Something starts a new cause even if another tab takes its name first" {
-  set_time_limit(120s)
-  tab = open_tab("/?list=jam")
-  is_heard = each(true, false)
-  tab.store(:local, "notebook", text_of(causes_named(["Something from Jam"])), is_heard: is_heard)
-  tab.click("Set aside this list")
-  expect tab.value("Suspected cause") == "Something from Jam 2"
-
-  // An edit that she takes back leaves it the suggestion.
-  if each(false, true) {
-    for text in ["Something", "Something from Jam 2"] { tab.type("Suspected cause", text) }
-  }
-
-  theirs = text_of(causes_named(["Something from Jam", "something from jam 2"]))
-  tab.store(:local, "notebook", theirs, is_heard: is_heard)
-  if is_heard {
-    expect tab.value("Suspected cause") == "Something from Jam 3"
-  }
-
-  tab.click("Set aside")
-  expect cause_names(tab) == ["Something from Jam", "something from jam 2", "Something from Jam 3"]
-}
-
-test "another tab's change leaves a name that she has typed" {
-  tab = open_tab("/?list=jam")
-  tab.click("Set aside this list")
-  tab.type("Suspected cause", "Users")
-  tab.store(:local, "notebook", text_of(causes_named(["Something from Jam"])))
-  expect tab.value("Suspected cause") == "Users"
 }
 
 test "a name that's typed over the suggestion joins the cause that has it, and says so" {

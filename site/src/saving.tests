@@ -1,4 +1,5 @@
-// What becomes of her work when a save fails, with one tab or several.
+// Reading saved causes, sharing them with other tabs, and what becomes of her work when a save
+// fails.
 import json
 import random { Rng }
 import test_tabs { BrowserTab, css, open_tab, wait }
@@ -10,6 +11,122 @@ import ./rules/causes { Notebook }
 import ./rules/groups { Group }
 
 with test_tabs
+
+// Reading what was saved
+
+test "a notebook that was saved before keeps its names, colors and groups" {
+  tab = open_tab("/")
+  tab.store(
+    :local,
+    "notebook",
+    """
+      \{"causes": [\{"name": "Paths", "color": 2, "groups": [
+        \{"conditions": [\{"facet": "cmake", "is_present": true}, \{"facet": "build_path", "is_present": true}, \{"facet": "sphinx", "is_present": false}]},
+        \{"conditions": [\{"facet": "jam", "is_present": true}]}
+      ]}]}
+      """,
+  )
+  tab.reload()
+  expect tab.texts(css(".cause:has(.cause-2) h3")) == ["Paths"]
+  expect tab.texts(css(".cause .group")) == ["CMake + build path + no Sphinx", "Jam"]
+  expect tab.texts(css(".cause .count")) == ["162 failing"]  // That's 162 - 6, and Jam's 6.
+}
+
+test "a saved group keeps its files, and one with an unknown file isn't read as a wider group" {
+  tab = open_tab("/")
+  group = `{"conditions": [{"facet": "pdftex"}], "files": ["pdf_manual"]}`
+  text = `{"causes": [{"name": "IDs", "color": 0, "groups": [` + group + `]}]}`
+  tab.store(:local, "notebook", text)
+  tab.reload()
+  expect tab.texts(css(".cause .group")) == ["pdfTeX + doc/*/manual.pdf"]
+  expect unexplained_total(tab) == "829"
+
+  tab.store(:local, "notebook", text.replace("pdf_manual", "epub_manual"))
+  tab.reload()
+  expect tab.has_text(css(".causes"), "Your saved causes couldn’t be read")
+}
+
+test "a saved notebook that was damaged by hand doesn't break the page" {
+  tab = open_tab("/")
+  tab.store(:local, "notebook", "not JSON")
+  expect unexplained_total(tab) == "929"
+
+  twice = `{"conditions": [{"facet": "jam"}, {"facet": "jam"}]}`
+  tab.store(
+    :local,
+    "notebook",
+    `{"causes": [{"name": "Users", "color": 99, "groups": [` + twice + `]}]}`,
+  )
+  expect unexplained_total(tab) == "923"
+  expect tab.texts(css(".cause .group")) == ["Jam + Jam"]
+}
+
+test "saved causes that can't be read are reported, and their text outlasts the next save" {
+  tab = open_tab("/?list=cmake")
+  set_aside_lead(tab, "Sphinx", "Dates")
+  text = tab.stored(:local, "notebook") else panic("not saved")
+  damaged = each(text[..text.size - 1], text.replace("sphinx", "mkdocs"))
+  tab.store(:local, "notebook", damaged)
+  tab.reload()
+  expect tab.has_text(css(".causes"), "Your saved causes couldn’t be read")
+
+  set_aside_lead(tab, "build path", "Paths")
+  expect not tab.has_text(css(".causes"), "couldn’t be read")
+  expect tab.stored(:local, "notebook.unread") == damaged
+}
+
+test "a group can be put back from the second of two saved causes that have one name" {
+  tab = open_tab("/")
+  tab.store(
+    :local,
+    "notebook",
+    """
+      \{"causes": [
+        \{"name": "Dates", "color": 0, "groups": [\{"conditions": [\{"facet": "sphinx"}]}]},
+        \{"name": "dates", "color": 1, "groups": [\{"conditions": [\{"facet": "jam"}]}]}
+      ]}
+      """,
+  )
+  expect tab.texts(css(".cause .group")) == ["Sphinx", "Jam"]
+  tab.click(css("[aria-label^='Put back Jam']"))
+  expect tab.texts(css(".cause .group")) == ["Sphinx"]
+  expect unexplained_total(tab) == "684"
+}
+
+// Two tabs
+
+test "two tabs keep each other's causes, and neither can undo the other's" {
+  set_time_limit(120s)
+  (first, second) = (open_tab("/"), open_tab("/"))
+  second.click("Set aside CMake + build path")
+  set_aside_lead(first, "Sphinx", "Dates")
+  expect second.is_visible("684 → 528")
+  second.click("Set aside")
+  expect unexplained_total(first) == "528" and unexplained_total(second) == "528"
+  expect first.is_disabled("Undo")
+}
+
+// Saves that fail
+
+test "a change that can't be saved is reported, and is saved along with the next" {
+  tab = open_tab("/")
+  tab.set_storage_full(true)
+  set_aside_lead(tab, "Sphinx", "Dates")
+  expect tab.has_text(css("body"), "couldn't be saved")
+  tab.set_storage_full(false)
+  set_aside_lead(tab, "CMake + build path", "Paths")
+  tab.reload()
+  expect cause_names(tab) == ["Dates", "Paths"]
+}
+
+test "a change that couldn't be saved can still be undone" {
+  tab = open_tab("/?list=cmake")
+  set_aside_lead(tab, "Sphinx", "Dates")
+  tab.set_storage_full(true)
+  set_aside_lead(tab, "build path", "Paths")
+  tab.click("Undo")
+  expect cause_names(tab) == ["Dates"] and tab.is_enabled("Undo")
+}
 
 fn dismiss(tab: BrowserTab) { tab.click(css("button", text: "Dismiss")) }
 

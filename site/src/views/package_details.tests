@@ -3,8 +3,8 @@ import json
 import test_tabs { BrowserTab, css, open_tab }
 import ../archive/archive
 import ../helpers {
-  cause_figures, file_table_rows, open_and_set_aside, picks, set_aside_list, stored_notebook,
-  unexplained_total,
+  cause_figures, file_table_rows, open_a_jar, open_and_set_aside, picks, set_aside_list,
+  unexplained_total, verdicts,
 }
 import ../rules/causes { Notebook }
 
@@ -17,16 +17,6 @@ fn take_out(tab: BrowserTab, name: Str) {
   tab.click("Not this cause")
   tab.click("Close")
 }
-
-fn open_a_jar() -> BrowserTab {
-  tab = open_and_set_aside("maven", "Jars")
-  tab.click("Shortlist (6)")
-  tab.click("java-ambertrace")
-  tab
-}
-
-// What the details say after the package's size.
-fn verdicts(tab: BrowserTab) -> List<Text> { tab.texts(css("dialog :is(dt, .verdict > *)"))[4..] }
 
 const under_jars: List<Text> = ["Set aside under", "Jars", "Not this cause"]
 const out_of_jars: List<Text> = ["Taken out of", "Jars", "Return it"]
@@ -102,39 +92,6 @@ test "a passing or an untested package has no button" {
     expect verdicts(tab) == ["Set aside under", "Jars"]
     tab.click("Close")
   }
-}
-
-test "a click that comes after another tab's change to the cause changes nothing" {
-  set_time_limit(240s)
-  tab = open_a_jar()
-  is_out = each(false, true)
-  if is_out { tab.click("Not this cause") }
-  var theirs = stored_notebook(tab)
-  match each("removed", "renamed", "regrouped") {
-    "removed" => theirs.causes.clear()
-    "renamed" => theirs.causes[0].name = "Times"
-    else => theirs.causes = [Cause { name: "Jars", color: 0, groups: [Group.having([:jam])] }]
-  }
-
-  // The space would be lost if the page saved it again.
-  text = "{json.encode(theirs)} "
-  tab.store(:local, "notebook", text, is_heard: false)
-  tab.click(if is_out { "Return it" } else { "Not this cause" })
-  expect tab.stored(:local, "notebook") == text and tab.is_disabled(css(".causes header button"))
-  expect tab.count(css("dialog")) == 1 and not verdicts(tab).has("Jars")
-  expect tab.count(css("dialog [role=alert]")) == 0
-}
-
-test "two tabs keep each other's takings out, even one that hasn't been heard of" {
-  set_time_limit(120s)
-  tab = open_a_jar()
-  var theirs = stored_notebook(tab)
-  name = each("java-loamchart", "java-ambertrace")
-  theirs.causes[0].taken_out.push(name)
-  tab.store(:local, "notebook", json.encode(theirs), is_heard: false)
-  tab.click("Not this cause")
-  expect verdicts(tab) == out_of_jars
-  expect unexplained_total(tab) == if name == "java-loamchart" { "839" } else { "838" }
 }
 
 // The panel's "N taken out" for each cause that has one, followed by the names.
