@@ -141,10 +141,3 @@ test "the shortlist is of the whole archive, and leaves the filter as it was" {
   tab.click("Explore")
   expect tab.texts(css(".totals .failing")) == ["6 failing"]
 }
-
-test "a group leaves the list when it's set aside, even if such packages were being shown" {
-  tab = open_tab("/?list=cmake&aside=shown")
-  tab.click("Set aside build path")
-  tab.click("Set aside")
-  expect tab.texts(css(".totals")) == ["525 packages: 32 failing, 440 passing, 53 untested"]
-}

@@ -73,6 +73,20 @@ fn finish_setting_aside(tab: BrowserTab, name: Str, file: Str?) {
 
 pub fn choose_file(tab: BrowserTab, path: Str) { tab.click("Only those that differ in {path}") }
 
+// Opens a pick from the shortlist, and takes it out of its only cause.
+pub fn take_out_a_pick(tab: BrowserTab, name: Str) {
+  tab.click(css("[role=tab]:last-child"))
+  tab.click(css(".errand .name", text: name))
+  tab.click("Not this cause")
+  tab.click("Close")
+}
+
+pub fn return_from_the_panel(tab: BrowserTab, name: Str) {
+  tab.click(css(".taken-out .name", text: name))
+  tab.click("Return it")
+  tab.click("Close")
+}
+
 // Reading the causes panel
 
 pub fn unexplained_total(tab: BrowserTab) -> Text { tab.texts(css(".unexplained strong")).join("") }
@@ -86,6 +100,11 @@ pub fn cause_names(tab: BrowserTab) -> List<Text> { tab.texts(css(".cause h3")) 
 // out".
 pub fn cause_figures(tab: BrowserTab) -> List<Text> {
   tab.texts(css(".cause :is(h3, .count, .would-pass, summary)"))
+}
+
+// The panel's "N taken out" for each cause that has one, followed by the names.
+pub fn taken_out_lists(tab: BrowserTab) -> List<Text> {
+  tab.texts(css(".taken-out :is(summary, .name)"))
 }
 
 // Reading the rest of the page

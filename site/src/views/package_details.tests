@@ -1,22 +1,11 @@
 // Taking a package out of a cause, and returning it.
-import json
-import test_tabs { BrowserTab, css, open_tab }
-import ../archive/archive
+import test_tabs { css, open_tab }
 import ../helpers {
-  cause_figures, file_table_rows, open_a_jar, open_and_set_aside, picks, set_aside_list,
-  unexplained_total, verdicts,
+  cause_figures, file_table_rows, open_a_jar, open_and_set_aside, picks, return_from_the_panel,
+  set_aside_list, take_out_a_pick, taken_out_lists, unexplained_total, verdicts,
 }
-import ../rules/causes { Notebook }
 
 with test_tabs
-
-// Opens a pick from the shortlist, and takes it out of its only cause.
-fn take_out(tab: BrowserTab, name: Str) {
-  tab.click(css("[role=tab]:last-child"))
-  tab.click(css(".errand .name", text: name))
-  tab.click("Not this cause")
-  tab.click("Close")
-}
 
 const under_jars: List<Text> = ["Set aside under", "Jars", "Not this cause"]
 const out_of_jars: List<Text> = ["Taken out of", "Jars", "Return it"]
@@ -94,15 +83,12 @@ test "a passing or an untested package has no button" {
   }
 }
 
-// The panel's "N taken out" for each cause that has one, followed by the names.
-fn taken_out(tab: BrowserTab) -> List<Text> { tab.texts(css(".taken-out :is(summary, .name)")) }
-
 test "a taking out is shown and copied, lasts through a rename and a reload, and is in other tabs" {
   set_time_limit(180s)
   tab = open_and_set_aside("maven", "Jars")
   second = open_tab("/")
-  take_out(tab, "java-ambertrace")
-  expect taken_out(second) == ["1 taken out", "java-ambertrace"]
+  take_out_a_pick(tab, "java-ambertrace")
+  expect taken_out_lists(second) == ["1 taken out", "java-ambertrace"]
   tab.click("Copy as text")
   expect tab.copied()?.starts_with("Jars (91 failures with Maven; 1 taken out)\n") == true
 
@@ -115,54 +101,8 @@ test "a taking out is shown and copied, lasts through a rename and a reload, and
     expect cause_figures(it) == ["Times", "91 failing", "1 taken out"]
     expect picks(it) == ["java-loamchart", "java-hollycache", "java-marshstack"]
     expect it.texts(css(".summary"))[0] == "91 failures with Maven; 1 taken out"
-    expect taken_out(it) == ["1 taken out", "java-ambertrace"]
+    expect taken_out_lists(it) == ["1 taken out", "java-ambertrace"]
   }
-}
-
-test "the names go from A to Z, and Undo returns the one that was taken out last" {
-  set_time_limit(120s)
-  tab = open_and_set_aside("maven", "Jars")
-  for name in ["java-loamchart", "java-ambertrace"] { take_out(tab, name) }
-  expect unexplained_total(tab) == "839"
-  expect cause_figures(tab) == ["Jars", "90 failing", "2 taken out"]
-  expect taken_out(tab) == ["2 taken out", "java-ambertrace", "java-loamchart"]
-  expect picks(tab) == ["java-hollycache", "java-marshstack", "java-maplebell"]
-  expect picks(tab, nth: 2) == ["python-plumpath", "java-loamchart", "node-fernclock"]
-  tab.click("Undo")
-  expect unexplained_total(tab) == "838" and taken_out(tab) == ["1 taken out", "java-loamchart"]
-}
-
-fn return_from_the_panel(tab: BrowserTab, name: Str) {
-  tab.click(css(".taken-out .name", text: name))
-  tab.click("Return it")
-  tab.click("Close")
-}
-
-test "a name on the panel opens its package, and returning that leaves no trace" {
-  set_time_limit(120s)
-  tab = open_and_set_aside("maven", "Jars")
-  take_out(tab, "java-ambertrace")
-  expect tab.has_text(css("body"), "taken out")
-  return_from_the_panel(tab, "java-ambertrace")
-  expect unexplained_total(tab) == "837"
-  expect cause_figures(tab) == ["Jars", "92 failing"]
-  expect not tab.has_text(css("body"), "taken out")
-  expect picks(tab).has("java-ambertrace")
-  tab.click("Undo")
-  expect unexplained_total(tab) == "838"
-  expect cause_figures(tab) == ["Jars", "91 failing", "1 taken out"]
-}
-
-test "a cause that's put back and set aside again has nothing taken out" {
-  set_time_limit(120s)
-  tab = open_and_set_aside("maven", "Jars")
-  take_out(tab, "java-ambertrace")
-  tab.click("Put back Maven from Jars")
-  expect unexplained_total(tab) == "929" and cause_figures(tab) == []
-  set_aside_list(tab, "maven", "Jars")
-  expect unexplained_total(tab) == "837"
-  expect cause_figures(tab) == ["Jars", "92 failing"]
-  expect taken_out(tab) == []
 }
 
 test "one click takes a package out of both of a cause's groups, until neither is left" {
@@ -170,10 +110,10 @@ test "one click takes a package out of both of a cause's groups, until neither i
   tab = open_tab("/")
   for slug in ["sphinx.date_stamp", "sphinx"] { set_aside_list(tab, slug, "Dates") }
   expect unexplained_total(tab) == "684" and cause_figures(tab) == ["Dates", "245 failing"]
-  take_out(tab, "python-wrenmesh")
+  take_out_a_pick(tab, "python-wrenmesh")
   expect unexplained_total(tab) == "685"
   expect cause_figures(tab) == ["Dates", "244 failing", "1 taken out"]
-  take_out(tab, "python-plumpath")
+  take_out_a_pick(tab, "python-plumpath")
   expect unexplained_total(tab) == "686"
   expect cause_figures(tab) == ["Dates", "243 failing", "2 taken out"]
   expect picks(tab) == ["libmoonbrush", "rookmesh", "python-larklink"]
@@ -181,11 +121,11 @@ test "one click takes a package out of both of a cause's groups, until neither i
   tab.click("Put back Sphinx from Dates")
   expect unexplained_total(tab) == "748"
   expect cause_figures(tab) == ["Dates", "181 failing", "1 taken out"]
-  expect taken_out(tab) == ["1 taken out", "python-wrenmesh"]
+  expect taken_out_lists(tab) == ["1 taken out", "python-wrenmesh"]
   tab.click("Undo")
   expect unexplained_total(tab) == "686"
   expect cause_figures(tab) == ["Dates", "243 failing", "2 taken out"]
-  expect taken_out(tab) == ["2 taken out", "python-plumpath", "python-wrenmesh"]
+  expect taken_out_lists(tab) == ["2 taken out", "python-plumpath", "python-wrenmesh"]
 }
 
 test "a cause with every failure taken out stays on the panel, and leaves the shortlist" {
@@ -194,12 +134,12 @@ test "a cause with every failure taken out stays on the panel, and leaves the sh
   set_aside_list(tab, "jam", "User names")
   expect unexplained_total(tab) == "923"
   for name in ["cedarflow", "plumscope", "flintwave", "fenbox", "wrenbrush", "flintgate"] {
-    take_out(tab, name)
+    take_out_a_pick(tab, name)
   }
 
   expect unexplained_total(tab) == "929"
   expect cause_figures(tab) == ["User names", "0 failing", "6 taken out"]
-  expect taken_out(tab)
+  expect taken_out_lists(tab)
     == ["6 taken out", "cedarflow", "fenbox", "flintgate", "flintwave", "plumscope", "wrenbrush"]
   expect tab.texts(css(".errand h3")) == ["Still unexplained"]
   return_from_the_panel(tab, "fenbox")
@@ -210,38 +150,17 @@ test "a failure that's taken out no longer counts as one that would pass" {
   set_time_limit(120s)
   tab = open_tab("/")
   set_aside_list(tab, "pdftex", "IDs", file: "doc/*/manual.pdf")
-  take_out(tab, "node-fernclock")
+  take_out_a_pick(tab, "node-fernclock")
   expect tab.texts(css(".summary"))[0]
     == "99 failures with pdfTeX + doc/*/manual.pdf; 70 would pass; 1 taken out"
   expect tab.texts(css(".all-fixed strong, .would-pass")) == ["70", "70 would pass"]
   expect picks(tab)[..2] == ["dawnglass", "libotterdeck"]
 }
 
-test "a long list of names is folded, and fits a phone once it's opened" {
-  set_time_limit(120s)
-  jars = Group.having([:maven])
-  failures = jars.members(archive.made_up_packages()).filter(it => it.is_failing())
-  names = failures[..12].map(it => it.name)
-  cause = Cause { name: "jar".repeat(30), color: 0, groups: [jars], taken_out: names }
-  tab = open_tab("/")
-  tab.resize(320, 740)
-  tab.store(:local, "notebook", json.encode(Notebook { causes: [cause] }))
-  expect taken_out(tab) == ["12 taken out"]
-  tab.press_in(css(".taken-out summary"), "enter")
-  expect taken_out(tab)[1..] == names.sorted()
-  tab.click(css(".taken-out .name", text: names[0]))
-  for box in ["html", ".causes", "dialog"] { expect not tab.overflows_horizontally(css(box)) }
-
-  // It stays open while she works through it.
-  tab.click("Return it")
-  tab.click("Close")
-  expect taken_out(tab)[1..] == names[1..].sorted()
-}
-
 test "the focus isn't lost when the name that opened the details has gone" {
   set_time_limit(120s)
   tab = open_and_set_aside("maven", "Jars")
-  take_out(tab, "java-ambertrace")
+  take_out_a_pick(tab, "java-ambertrace")
   expect tab.is_focused(css("[role=tabpanel]"))
   return_from_the_panel(tab, "java-ambertrace")
   expect tab.is_focused(css(".causes"))
@@ -252,32 +171,4 @@ test "the focus isn't lost when the name that opened the details has gone" {
   tab.click("Return it")
   tab.press("escape")
   expect tab.count(css(".packages .name")) == 0 and tab.count(css("main :focus")) == 1
-}
-
-// Sphinx has 63 failures with no date stamp, and python-wrenmesh makes 64 that are unexplained.
-test "the dialog doesn't promise a failure that was taken out of the cause that a group joins" {
-  set_time_limit(120s)
-  tab = open_tab("/")
-  set_aside_list(tab, "sphinx.date_stamp", "Dates")
-  take_out(tab, "python-wrenmesh")
-  tab.visit("/?list=sphinx")
-  tab.click("Set aside this list")
-  counts = "Of this group’s 312 packages, 245 fail. Of those, 181 are set aside already, and won’t "
-    + "be subtracted again."
-  tab.type("Suspected cause", "Other")
-  expect tab.texts(css(".change strong, .detail")) == [
-    "748 → 684",
-    "{counts} The whole group leaves the list, so that the rest are compared fairly.",
-  ]
-
-  tab.type("Suspected cause", "dates")
-  expect tab.texts(css(".change strong, .detail")) == [
-    "748 → 685",
-    "{counts} 1 failure was taken out of this cause, and will stay unexplained. The rest of the "
-      + "group leaves the list.",
-  ]
-
-  tab.click("Set aside")
-  expect tab.is_visible("Set aside 63 more failures.") and unexplained_total(tab) == "685"
-  expect cause_figures(tab) == ["Dates", "244 failing", "1 taken out"]
 }

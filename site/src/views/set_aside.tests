@@ -1,8 +1,171 @@
-// Setting aside by file. The rest of the dialog is tested in notes.tests.
+// The dialog that sets a group aside.
 import test_tabs { BrowserTab, css, open_tab }
-import ../helpers { choose_file, file_table_rows, list_totals, unexplained_total }
+import ../helpers {
+  cause_figures, cause_names, causes_named, choose_file, file_table_rows, list_totals,
+  open_and_set_aside, open_with_saved, set_aside_lead, set_aside_list, take_out_a_pick, text_of,
+  unexplained_total,
+}
 
 with test_tabs
+
+// What is set aside
+
+test "setting a group aside lowers the total, shows what's next and outlasts a reload" {
+  tab = open_tab("/")
+  expect unexplained_total(tab) == "929"
+  tab.click("Set aside Sphinx")
+  expect tab.value("Suspected cause") == "Build dates from Sphinx"
+  expect tab.is_visible("929 → 684")
+  tab.press("enter")
+  tab.reload()
+  expect unexplained_total(tab) == "684"
+  expect tab.texts(css(".lead:first-child h3")) == ["CMake + build path"]
+  expect tab.texts(css(".lead:first-child .count")) == ["156", "27", "528", "2,641"]
+}
+
+test "a lead in a narrowed list is set aside along with the filter" {
+  tab = open_tab("/?list=cmake")
+  set_aside_lead(tab, "build path", "Paths")
+  expect tab.is_visible("List CMake + build path")
+  expect unexplained_total(tab) == "767"
+}
+
+test "setting the whole list aside goes back to the archive, and the group can be listed again" {
+  tab = open_and_set_aside("jam", "User names")
+  expect tab.texts(css(".totals .failing")) == ["923 failing"]
+  tab.click("List Jam")
+  expect tab.texts(css(".totals .failing")) == ["6 failing"]
+  tab.click(css(".filter-bar [type=checkbox]"))
+  expect tab.texts(css(".totals .failing")) == ["0 failing"]
+}
+
+test "a group leaves the list when it's set aside, even if such packages were being shown" {
+  tab = open_tab("/?list=cmake&aside=shown")
+  tab.click("Set aside build path")
+  tab.click("Set aside")
+  expect tab.texts(css(".totals")) == ["525 packages: 32 failing, 440 passing, 53 untested"]
+}
+
+// Sphinx has 63 failures with no date stamp, and python-wrenmesh makes 64 that are unexplained.
+test "the dialog doesn't promise a failure that was taken out of the cause that a group joins" {
+  set_time_limit(120s)
+  tab = open_tab("/")
+  set_aside_list(tab, "sphinx.date_stamp", "Dates")
+  take_out_a_pick(tab, "python-wrenmesh")
+  tab.visit("/?list=sphinx")
+  tab.click("Set aside this list")
+  counts = "Of this group’s 312 packages, 245 fail. Of those, 181 are set aside already, and won’t "
+    + "be subtracted again."
+  tab.type("Suspected cause", "Other")
+  expect tab.texts(css(".change strong, .detail")) == [
+    "748 → 684",
+    "{counts} The whole group leaves the list, so that the rest are compared fairly.",
+  ]
+
+  tab.type("Suspected cause", "dates")
+  expect tab.texts(css(".change strong, .detail")) == [
+    "748 → 685",
+    "{counts} 1 failure was taken out of this cause, and will stay unexplained. The rest of the "
+      + "group leaves the list.",
+  ]
+
+  tab.click("Set aside")
+  expect tab.is_visible("Set aside 63 more failures.") and unexplained_total(tab) == "685"
+  expect cause_figures(tab) == ["Dates", "244 failing", "1 taken out"]
+}
+
+// The cause's name
+
+test "a cause needs a name, and a dialog that's canceled leaves nothing behind" {
+  tab = open_tab("/")
+  tab.click("Set aside Sphinx")
+  tab.type("Suspected cause", "  ")
+  expect tab.is_disabled("Set aside")
+  tab.press("enter")
+  tab.press("escape")
+  expect unexplained_total(tab) == "929" and tab.is_disabled("Undo")
+  tab.click("Set aside pdfTeX")
+  expect tab.value("Suspected cause") == "Random IDs from pdfTeX"
+}
+
+test "a group can join an earlier cause" {
+  tab = open_tab("/")
+  set_aside_lead(tab, "Sphinx", "Manuals")
+  tab.click("Set aside pdfTeX")
+  tab.click(css(".earlier button", text: "Manuals"))
+  tab.click("Set aside")
+  expect cause_names(tab) == ["Manuals"]
+  expect tab.texts(css(".cause .group")) == ["Sphinx", "pdfTeX"]
+}
+
+// Sets aside Jam + no gzip as suggested, and then opens the dialog for all of Jam.
+fn open_on_a_second_something() -> BrowserTab {
+  tab = open_tab("/?list=jam.no-gzip")
+  tab.click("Set aside this list")
+  expect tab.value("Suspected cause") == "Something from Jam"
+  tab.click("Set aside")
+  tab.visit("/?list=jam")
+  tab.click("Set aside this list")
+  tab
+}
+
+fn destination(tab: BrowserTab) -> Text { tab.texts(css(".destination")).join("") }
+
+test "a second Something is numbered, and starts a cause of its own" {
+  tab = open_on_a_second_something()
+  expect tab.value("Suspected cause") == "Something from Jam 2"
+  expect destination(tab) == "Starts a new cause"
+  tab.click("Set aside")
+  expect cause_names(tab) == ["Something from Jam", "Something from Jam 2"]
+  expect tab.texts(css(".cause .count")) == ["5 failing", "6 failing"]
+  expect tab.has_text(css(".overlap"), "since 5 failures are under more than one cause")
+  expect unexplained_total(tab) == "923"
+}
+
+test "a name that's typed over the suggestion joins the cause that has it, and says so" {
+  tab = open_on_a_second_something()
+  tab.type("Suspected cause", " something from JAM ")
+  expect destination(tab) == "Joins your cause Something from Jam"
+  tab.click("Set aside")
+  expect cause_names(tab) == ["Something from Jam"]
+  expect tab.texts(css(".cause .group")) == ["Jam + no gzip", "Jam"]
+  expect tab.texts(css(".cause .count")) == ["6 failing"] and unexplained_total(tab) == "923"
+}
+
+test "a suggestion that names a symptom gets no number, and says that it joins its cause" {
+  tab = open_tab("/")
+  tab.click("Set aside Sphinx + date stamp")
+  tab.click("Set aside")
+  tab.visit("/?list=sphinx")
+  tab.click("Set aside this list")
+  expect tab.value("Suspected cause") == "Build dates from Sphinx"
+  expect destination(tab) == "Joins your cause Build dates from Sphinx"
+  tab.click("Set aside")
+  expect cause_names(tab) == ["Build dates from Sphinx"]
+  expect tab.texts(css(".cause .count")) == ["245 failing"] and unexplained_total(tab) == "684"
+}
+
+test "the line under the name follows typing, picking and another tab's changes" {
+  tab = open_with_saved("/?list=jam", causes_named(["Dates", "Paths"]))
+  tab.click("Set aside this list")
+  for (typed, line) in [
+    ("date", "Starts a new cause"),
+    ("dates", "Joins your cause Dates"),
+    ("", ""),
+    ("dates 2", "Starts a new cause"),
+    ("  ", ""),
+  ] {
+    tab.type("Suspected cause", typed)
+    expect destination(tab) == line and tab.value("Suspected cause") == typed
+  }
+
+  tab.click(css(".earlier button", text: "Paths"))
+  expect destination(tab) == "Joins your cause Paths"
+  tab.store(:local, "notebook", text_of(causes_named(["Dates"])))
+  expect destination(tab) == "Starts a new cause"
+}
+
+// Choosing a file
 
 fn promise(tab: BrowserTab) -> Text { tab.texts(css(".change strong")).join("") }
 
