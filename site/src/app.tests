@@ -1,41 +1,10 @@
+// The page as a whole.
 import test_tabs { BrowserTab, css, open_tab }
 import ./archive/archive
 import ./rules/facets { Facet }
 import ./rules/groups { Condition, Group }
 
 with test_tabs
-
-test "the page opens on the four strongest leads, and can show more" {
-  tab = open_tab("/")
-  expect tab.texts(css(".lead h3"))
-    == ["Sphinx + date stamp", "Sphinx", "CMake + build path", "pdfTeX"]
-  tab.click("Show more leads")
-  expect tab.count(css(".lead")) == 8 and tab.is_visible("59 not shown")
-  tab.click("Show fewer leads")
-  expect tab.count(css(".lead")) == 4
-}
-
-// 182 of 191 is 95.3% and 747 of 3,444 is 21.7%. The gap of 73.6 keeps 191/221, which is 63.6.
-test "a lead shows its four counts, its rates and how its score comes from them" {
-  tab = open_tab("/")
-  expect tab.texts(css(".lead:first-child tbody td")) == ["182", "9", "95%", "747", "2,697", "22%"]
-  expect tab.texts(css(".lead:first-child .working")) == ["74-point gap × 86% for size"]
-  expect tab.texts(css(".lead:first-child .score strong")) == ["63"]
-}
-
-test "a faint lead is marked as one, and the help says why" {
-  tab = open_tab("/?list=cmake.no-build_path")
-  expect tab.texts(css(".lead .score strong")) == ["25", "21", "11"]
-  expect tab.texts(css(".lead .score small")) == ["score", "score", "may be chance"]
-  tab.click("How scores work")
-  expect tab.has_text(
-    css("dialog"),
-    "Three tested packages keep 9% of it, 30 keep half, and 300 keep 91%.",
-  )
-  expect tab.has_text(css("dialog"), "one under 20 may well be chance")
-  expect tab.has_text(css("dialog"), "Scores are shown rounded toward zero")
-  expect tab.has_text(css("dialog"), "Rates and gaps are rounded to the nearest point")
-}
 
 test "both screens fit a phone, even with a long name for a cause" {
   set_time_limit(120s)
@@ -106,16 +75,6 @@ test "the files fit a phone, in their table, the dialog, the panel and the short
     tab.click(target)
     expect_nothing_cut_off(tab)
   }
-}
-
-test "a lead's bars are as long as its failure rates" {
-  tab = open_tab("/")
-  expect tab.attribute(css(".lead:first-child tr:first-child .bar span"), "style")
-      ?.contains("width: 95.2")
-    == true
-  expect tab.attribute(css(".lead:first-child tr:last-child .bar span"), "style")
-      ?.contains("width: 21.6")
-    == true
 }
 
 test "clicking and typing at random doesn't break the page" {

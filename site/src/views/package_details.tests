@@ -1,4 +1,4 @@
-// Taking a package out of a cause, and returning it.
+// A package's details, and taking it out of a cause and returning it there.
 import test_tabs { css, open_tab }
 import ../helpers {
   cause_figures, file_table_rows, open_a_jar, open_and_set_aside, picks, return_from_the_panel,
@@ -6,6 +6,26 @@ import ../helpers {
 }
 
 with test_tabs
+
+test "a package shows its facets, its causes and how its builds differ" {
+  set_time_limit(120s)
+  tab = open_tab("/")
+  for lead in ["Sphinx", "CMake + build path"] {
+    tab.click("Set aside {lead}")
+    tab.click("Set aside")
+  }
+
+  tab.click("List Sphinx")
+  tab.click("libmoonbrush")
+  expect tab.texts(css("dialog dd"))[..4]
+    == ["CMake", "Doxygen + Sphinx", "build path + date stamp", "182 lines"]
+  expect tab.texts(css("dialog dd div")) == ["Build dates from Sphinx", "Build paths from CMake"]
+  expect tab.has_text(css("dialog"), "Last updated on") and tab.has_text(css("dialog"), "SONAME")
+  expect tab.has_text(css("dialog"), "doc/libmoonbrush/index.html")
+  expect tab.has_text(css("dialog"), "lib/libmoonbrush.so")
+  tab.click("Close")
+  expect tab.count(css("dialog")) == 0
+}
 
 const under_jars: List<Text> = ["Set aside under", "Jars", "Not this cause"]
 const out_of_jars: List<Text> = ["Taken out of", "Jars", "Return it"]

@@ -31,23 +31,3 @@ test "the table's result filter changes neither the leads nor the totals" {
   expect tab.texts(css(".packages .outcome")) == List.filled(25, "passing")
   expect tab.texts(figures) == before
 }
-
-test "a package shows its facets, its causes and how its builds differ" {
-  set_time_limit(120s)
-  tab = open_tab("/")
-  for lead in ["Sphinx", "CMake + build path"] {
-    tab.click("Set aside {lead}")
-    tab.click("Set aside")
-  }
-
-  tab.click("List Sphinx")
-  tab.click("libmoonbrush")
-  expect tab.texts(css("dialog dd"))[..4]
-    == ["CMake", "Doxygen + Sphinx", "build path + date stamp", "182 lines"]
-  expect tab.texts(css("dialog dd div")) == ["Build dates from Sphinx", "Build paths from CMake"]
-  expect tab.has_text(css("dialog"), "Last updated on") and tab.has_text(css("dialog"), "SONAME")
-  expect tab.has_text(css("dialog"), "doc/libmoonbrush/index.html")
-  expect tab.has_text(css("dialog"), "lib/libmoonbrush.so")
-  tab.click("Close")
-  expect tab.count(css("dialog")) == 0
-}

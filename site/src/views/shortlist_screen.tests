@@ -83,3 +83,11 @@ test "a cause picks as it used to once its file is put back" {
   expect picks(tab) == ["node-fernclock", "dawnglass", "golang-silvertail"]
   expect tab.texts(css(".summary")).first() == "112 failures with pdfTeX"
 }
+
+test "the shortlist is of the whole archive, and leaves the filter as it was" {
+  tab = open_tab("/?list=jam")
+  tab.click("Shortlist (3)")
+  expect tab.texts(css(".errand .name")) == ["python-plumpath", "java-loamchart", "node-fernclock"]
+  tab.click("Explore")
+  expect tab.texts(css(".totals .failing")) == ["6 failing"]
+}
