@@ -2,8 +2,9 @@
 import json
 import test_tabs { BrowserTab, css, open_tab }
 import ./helpers {
-  cause, cause_figures, cause_names, causes_named, open_a_jar, open_and_set_aside, open_with_saved,
-  set_aside_lead, stored_notebook, text_of, unexplained_total, verdicts,
+  cause, cause_figures, cause_names, causes_named, dropped, not_saved, open_a_jar,
+  open_and_set_aside, open_with_saved, set_aside_lead, stored_notebook, text_of, unexplained_total,
+  verdicts, warnings,
 }
 import ./rules/causes { Cause, Notebook }
 import ./rules/groups { Group }
@@ -253,6 +254,21 @@ test "whatever has its name now, a change lands on the cause that she was shown,
   expect tab.stored(:local, "notebook") == text_of([expected])
 }
 
+test "a taking out is late if only the case of the name has changed, and the next click isn't" {
+  set_time_limit(120s)
+  tab = open_a_jar()
+  theirs = text_of([cause("JARS", 0, ["maven"])])
+  tab.store(:local, "notebook", theirs, is_heard: false)
+  tab.click("Not this cause")
+  expect tab.stored(:local, "notebook") == theirs and unexplained_total(tab) == "837"
+  expect verdicts(tab) == ["Set aside under", "JARS", "Not this cause"]
+  expect tab.count(css("dialog [role=alert]")) == 0 and not tab.has_text(css("body"), "nother tab")
+
+  tab.click("Not this cause")
+  expect cause_figures(tab) == ["JARS", "91 failing", "1 taken out"]
+  expect unexplained_total(tab) == "838"
+}
+
 // Putting back
 
 test "putting back doesn't erase a taking out that she hasn't been shown" {
@@ -262,6 +278,31 @@ test "putting back doesn't erase a taking out that she hasn't been shown" {
   tab.focus("Put back Maven from Jars")
   for _ in 0..2 { tab.press("enter") }
   expect tab.stored(:local, "notebook") == theirs
+}
+
+test "putting back isn't late if only the case of the name has changed" {
+  tab = open_and_set_aside("maven", "Jars")
+  tab.store(:local, "notebook", text_of([cause("JARS", 0, ["maven"])]), is_heard: false)
+  tab.click("Put back Maven from Jars")
+  expect cause_names(tab) == [] and unexplained_total(tab) == "929"
+  tab.click("Undo")
+  expect cause_names(tab) == ["JARS"] and unexplained_total(tab) == "837"
+}
+
+test "putting back from a cause whose rename wasn't saved gives way to another tab's rename" {
+  set_time_limit(120s)
+  tab = open_and_set_aside("maven", "Jars")
+  tab.set_storage_full(true)
+  begin_renaming(tab, "Jars", "Jar times")
+  tab.click("Rename")
+  expect warnings(tab) == [not_saved]
+  tab.set_storage_full(false)
+  tab.store(:local, "notebook", text_of([cause("Times", 0, ["maven"])]), is_heard: false)
+
+  tab.click("Put back Maven from Jar times")
+  expect cause_figures(tab) == ["Times", "92 failing"] and unexplained_total(tab) == "837"
+  expect warnings(tab) == [dropped]
+  expect tab.is_visible("Nothing was put back, because another tab has changed this cause.")
 }
 
 test "putting everything back doesn't erase a group that she hasn't been shown" {
@@ -292,6 +333,45 @@ test "the question counts the causes that another tab adds, before it's asked or
   expect tab.count(css(".cause")) == 3
   tab.click("Put all back")
   expect tab.stored(:local, "notebook") == text_of([]) and tab.count(css("dialog")) == 0
+}
+
+test "the question is asked again after a rename that this tab hadn't heard of" {
+  tab = open_and_set_aside("maven", "Jars")
+  tab.click("Put everything back")
+  expect not tab.has_text(css("dialog"), "Another tab has changed")
+  theirs = text_of([cause("Times", 0, ["maven"])])
+  tab.store(:local, "notebook", theirs, is_heard: false)
+  tab.click("Put all back")
+  expect tab.stored(:local, "notebook") == theirs and tab.is_focused("Cancel")
+  expect tab.has_text(css("dialog"), "Another tab has changed your causes. This removes 1 cause.")
+
+  tab.click("Put all back")
+  expect unexplained_total(tab) == "929" and tab.count(css("dialog")) == 0
+  tab.click("Undo")
+  expect cause_names(tab) == ["Times"] and unexplained_total(tab) == "837"
+}
+
+test "the question speaks of another tab just while the causes differ from those at her click" {
+  tab = open_with_saved("/?list=jam", causes_named(["Dates"]))
+  tab.click("Put everything back")
+  is_heard = each(true, false)
+  for name in ["Times", "Dates"] {
+    tab.store(:local, "notebook", text_of(causes_named([name])), is_heard: is_heard)
+    if not is_heard { tab.click("Put all back") }
+    expect tab.count(css("dialog")) == 1 and cause_names(tab) == [name]
+    expect tab.has_text(css("dialog"), "Another tab has changed") == (name == "Times")
+  }
+
+  tab.click("Cancel")
+  expect tab.count(css("dialog")) == 0 and cause_names(tab) == ["Dates"]
+}
+
+test "the question goes if she confirms after another tab has put everything back unheard" {
+  tab = open_with_saved("/?list=jam", causes_named(["Dates"]))
+  tab.click("Put everything back")
+  tab.store(:local, "notebook", text_of([]), is_heard: false)
+  tab.click("Put all back")
+  expect tab.count(css("dialog")) == 0 and cause_names(tab) == [] and tab.is_disabled("Undo")
 }
 
 test "the question goes if another tab puts everything back, and doesn't return by itself" {

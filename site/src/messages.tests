@@ -1,5 +1,5 @@
-// Toasts and warnings have to keep clear of an open dialog.
-import test_tabs { BrowserTab, css, open_blank_tab, wait }
+// The order of toasts and warnings, and that they keep clear of an open dialog.
+import test_tabs { BrowserTab, css, open_blank_tab, open_tab, wait }
 import ./helpers {
   causes_named, dropped, not_saved, set_aside_lead, text_of, unexplained_total, warnings,
 }
@@ -38,6 +38,15 @@ test "on a phone, no message covers the next lead's dialog" {
 
   tab.tap("Set aside")
   expect unexplained_total(tab) == "589" and tab.is_visible("Set aside 158 more failures.")
+}
+
+// The newest toast comes first.
+test "when setting aside can't be saved, the warning is newer than the count" {
+  tab = open_tab("/")
+  tab.set_storage_full(true)
+  set_aside_lead(tab, "Sphinx", "Dates")
+  expect tab.has_text(css(".toast:first-child"), not_saved)
+  expect tab.has_text(css(".toast:last-child"), "Set aside 245 more failures.")
 }
 
 // A dialog scrolls, so any part of its box may hold a field or a button.

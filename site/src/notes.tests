@@ -1,7 +1,9 @@
 // Undo. Each change is tested with the view that makes it.
 import json
-import test_tabs { open_tab }
-import ./helpers { cause_names, set_aside_lead, stored_notebook, unexplained_total }
+import test_tabs { css, open_tab }
+import ./helpers {
+  cause_names, open_and_set_aside, set_aside_lead, stored_notebook, unexplained_total,
+}
 
 with test_tabs
 
@@ -27,4 +29,22 @@ test "Undo goes back one change at a time, and what it restores is saved" {
   expect tab.is_disabled("Undo")
   tab.reload()
   expect unexplained_total(tab) == "929"
+}
+
+test "a change that leaves the causes as they were gives nothing to undo" {
+  set_time_limit(120s)
+  tab = open_and_set_aside("maven", "Jars")
+  tab.reload()
+  tab.click("Rename Jars")
+  tab.type("Suspected cause", " Jars ")
+  tab.click("Rename")
+  expect tab.count(css("dialog")) == 0 and tab.is_disabled("Undo")
+
+  tab.click("List Maven")
+  tab.click("Set aside this list")
+  tab.type("Suspected cause", "jars")
+  expect tab.is_visible("837 → 837") and tab.is_visible("Joins your cause Jars")
+  tab.click("Set aside")
+  expect tab.is_visible("Set aside 0 more failures.") and tab.is_disabled("Undo")
+  expect cause_names(tab) == ["Jars"] and tab.texts(css(".cause .group")) == ["Maven"]
 }

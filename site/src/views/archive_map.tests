@@ -24,3 +24,21 @@ test "a group that's set aside takes its cause's color" {
   expect square_count(tab, ".block-failing .cause-0") == 245
   expect square_count(tab, ".block-failing .listed") == 684
 }
+
+test "the keyboard's focus lights a lead, and the caption says what the map shows" {
+  tab = open_tab("/")
+  expect tab.texts(css("figcaption")) == ["One square per package. Point at a lead."]
+  tab.focus("Narrow to pdfTeX")
+  expect tab.texts(css("figcaption")) == ["Lit: pdfTeX"]
+  expect ["failing", "passing", "untested"].map(it => square_count(tab, ".block-{it} .lit"))
+    == [112, 15, 15]
+  tab.click("Shortlist (3)")
+  expect tab.texts(css("figcaption")) == ["One square per package."]
+}
+
+test "the listed squares outside a lead are dimmed, and those outside the list are set apart" {
+  tab = open_tab("/?list=cmake")
+  tab.hover("Narrow to build path")
+  expect ["lit", "dimmed", "elsewhere"].map(it => square_count(tab, ".block-failing .{it}"))
+    == [162, 32, 735]
+}

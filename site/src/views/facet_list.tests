@@ -1,6 +1,7 @@
 // The sidebar, and that its scores agree with those on the cards.
 import test_tabs { BrowserTab, css, open_tab }
 import ../archive/archive
+import ../helpers { list_totals }
 import ../rules/facets { Facet }
 import ../rules/packages { Package }
 
@@ -85,4 +86,13 @@ test "in every facet's list, each highlight and label agrees with the score that
   expect on_cards.all(it => it >= 10)
   expect tab.texts(css(".lead .score small")).map(it => it == "may be chance")
     == on_cards.map(it => it < 20)
+}
+
+test "a double click narrows to one facet, and a kind that no longer divides the list says so" {
+  set_time_limit(120s)
+  tab = open_tab("/")
+  tab.double_click("Only with Maven")
+  expect tab.address() == "/?list=maven" and list_totals(tab).starts_with("216 packages:")
+  expect tab.texts(css(".kind-tool :is(h2, p)"))
+    == ["Build tools", "None of them divides this list."]
 }

@@ -3,9 +3,9 @@ import json
 import test_tabs { BrowserTab, css, open_tab }
 import ../archive/archive
 import ../helpers {
-  cause_figures, choose_file, file_table_rows, open_and_set_aside, open_with_saved, picks,
-  return_from_the_panel, set_aside_lead, set_aside_list, take_out_a_pick, taken_out_lists,
-  unexplained_total, would_pass_total,
+  cause, cause_figures, cause_names, choose_file, file_table_rows, open_and_set_aside,
+  open_with_saved, picks, return_from_the_panel, set_aside_lead, set_aside_list, take_out_a_pick,
+  taken_out_lists, unexplained_total, would_pass_total,
 }
 
 with test_tabs
@@ -188,6 +188,22 @@ test "a name on the panel opens its package, and returning that leaves no trace"
   expect cause_figures(tab) == ["Jars", "91 failing", "1 taken out"]
 }
 
+test "ten names are shown, and an eleventh folds them" {
+  set_time_limit(120s)
+  ten: List<Text> = [
+    "java-ambermap", "java-ambertrace", "java-ashlatch", "java-aspengauge", "java-blackdial",
+    "java-blackline", "java-blackwheel", "java-bluegate", "java-brambridge", "java-bramkit",
+  ]
+
+  tab = open_with_saved("/", [cause("Jars", 0, ["maven"], ten)])
+  expect taken_out_lists(tab)[1..] == ten and unexplained_total(tab) == "847"
+  expect cause_figures(tab) == ["Jars", "82 failing", "10 taken out"]
+  expect picks(tab).first() == "java-loamchart"
+  take_out_a_pick(tab, "java-loamchart")
+  expect taken_out_lists(tab) == ["11 taken out"] and unexplained_total(tab) == "848"
+  expect cause_figures(tab) == ["Jars", "81 failing", "11 taken out"]
+}
+
 test "a long list of names is folded, and fits a phone once it's opened" {
   set_time_limit(120s)
   jars = Group.having([:maven])
@@ -242,6 +258,14 @@ test "a cause that's put back and set aside again has nothing taken out" {
   expect unexplained_total(tab) == "837"
   expect cause_figures(tab) == ["Jars", "92 failing"]
   expect taken_out_lists(tab) == []
+}
+
+test "a double click on Put back removes one cause" {
+  set_time_limit(120s)
+  tab = open_and_set_aside("maven", "Jars")
+  set_aside_lead(tab, "Sphinx", "Dates")
+  tab.double_click("Put back Maven from Jars")
+  expect cause_names(tab) == ["Dates"] and unexplained_total(tab) == "684"
 }
 
 test "pressing Enter twice on Put back removes one cause" {

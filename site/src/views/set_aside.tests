@@ -92,7 +92,9 @@ test "a group can join an earlier cause" {
   tab = open_tab("/")
   set_aside_lead(tab, "Sphinx", "Manuals")
   tab.click("Set aside pdfTeX")
+  expect tab.count(css(".earlier [aria-pressed=true]")) == 0
   tab.click(css(".earlier button", text: "Manuals"))
+  expect tab.texts(css(".earlier [aria-pressed=true]")) == ["Manuals"]
   tab.click("Set aside")
   expect cause_names(tab) == ["Manuals"]
   expect tab.texts(css(".cause .group")) == ["Sphinx", "pdfTeX"]
