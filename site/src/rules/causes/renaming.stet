@@ -1,0 +1,30 @@
+// Renaming a cause.
+part of causes
+
+// The cause has gone or been renamed, or another has the new name.
+pub data RenameRefused {}
+
+pub fn Notebook.rename(edit self, seen: Cause, new_name: Str) {
+  claim every package: Package {
+    is_set_aside(package, self) == is_set_aside(package, old self)
+  }
+
+  // Only that cause's name changes, and only if no other cause answers to the new one.
+  spec before = old @causes
+  claim if old @position_of(seen.name) is some(named)
+      and looks_like(before[named], seen)
+      and (old @position_of(new_name) else named) == named {
+    succeeds
+      and @causes
+        == before.with_item_at(named, Cause { ..before[named], name: unicode.trim(new_name) })
+  } else {
+    fails and @causes == before
+  }
+
+  claim spares_other_causes(seen, before, @causes)
+  claim if has_distinct_names(old self) { has_distinct_names(self) }
+
+  at = @find_again(seen) else fail RenameRefused {}
+  if @is_name_taken(new_name, seen.name) { fail RenameRefused {} }
+  @causes[at].name = unicode.trim(new_name)
+}
