@@ -15,7 +15,7 @@ pub view RenameDialog() {
 
 view NameForm(seen: Cause) {
   var new_name: Text = seen.name
-  live is_gone = notes.notebook.find_again(seen) is none
+  live is_gone = notes.notebook.find_seen_ignoring_case(seen) is none
   live is_taken = not @is_gone and notes.notebook.is_name_taken(@new_name, seen.name)
   live can_save = not @is_taken and not unicode.trim(@new_name).is_empty()
 

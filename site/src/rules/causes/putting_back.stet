@@ -53,7 +53,7 @@ pub fn Notebook.put_back(edit self, group: Group, name: Str, archive: [Package])
 
 // Whether putting the group back would remove only work that she was shown.
 pub fn Notebook.can_put_back(self, group: Group, seen: Cause, archive: [Package]) -> Bool {
-  at = @find_again(seen) else return false
+  at = @find_seen_ignoring_case(seen) else return false
   cause = @causes[at]
   rest = Cause { ..cause, groups: cause.groups.filter(other => not other.is_same_as(group)) }
   cause.taken_out.all(name => seen.taken_out.has(name) or rest.has_a_group_for(name, archive))

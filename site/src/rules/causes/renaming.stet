@@ -21,10 +21,10 @@ pub fn Notebook.rename(edit self, seen: Cause, new_name: Str) {
     fails and @causes == before
   }
 
-  claim spares_other_causes(seen, before, @causes)
+  claim changes_only_the_seen_cause(seen, before, @causes)
   claim if has_distinct_names(old self) { has_distinct_names(self) }
 
-  at = @find_again(seen) else fail RenameRefused {}
+  at = @find_seen_ignoring_case(seen) else fail RenameRefused {}
   if @is_name_taken(new_name, seen.name) { fail RenameRefused {} }
   @causes[at].name = unicode.trim(new_name)
 }

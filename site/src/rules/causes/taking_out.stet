@@ -5,7 +5,7 @@ part of causes
 pub data NothingToChange {}
 
 // Each cause has the same packages under it as before, apart from this one.
-spec fn spares_the_others(package: Package, before: [Cause], after: [Cause]) -> Bool {
+spec fn moves_only_this_package(package: Package, before: [Cause], after: [Cause]) -> Bool {
   after.size == before.size and every at in 0..before.size {
     every other: Package {
       other.name == package.name or is_under(other, after[at]) == is_under(other, before[at])
@@ -15,7 +15,7 @@ spec fn spares_the_others(package: Package, before: [Cause], after: [Cause]) -> 
 
 pub fn Notebook.take_out(edit self, package: Package, seen: Cause) {
   spec before = old @causes
-  claim if old @position_of_seen(seen) is some(at)
+  claim if old @find_seen_exactly(seen) is some(at)
       and package.outcome == :failing
       and is_under(package, before[at]) {
     taken_out = before[at].taken_out + [package.name]
@@ -26,18 +26,18 @@ pub fn Notebook.take_out(edit self, package: Package, seen: Cause) {
     fails and @causes == before
   }
 
-  claim spares_the_others(package, before, @causes)
-  claim spares_other_causes(seen, before, @causes)
+  claim moves_only_this_package(package, before, @causes)
+  claim changes_only_the_seen_cause(seen, before, @causes)
   claim if has_distinct_names(old self) { has_distinct_names(self) }
 
-  at = @position_of_seen(seen) else fail NothingToChange {}
+  at = @find_seen_exactly(seen) else fail NothingToChange {}
   if not package.is_failing() or not @causes[at].covers(package) { fail NothingToChange {} }
   @causes[at].taken_out.push(package.name)
 }
 
 pub fn Notebook.return_package(edit self, package: Package, seen: Cause) {
   spec before = old @causes
-  claim if old @position_of_seen(seen) is some(at) and is_taken_out(package, before[at]) {
+  claim if old @find_seen_exactly(seen) is some(at) and is_taken_out(package, before[at]) {
     taken_out = before[at].taken_out.filter(name => name != package.name)
     succeeds
       and @causes == before.with_item_at(at, Cause { ..before[at], taken_out })
@@ -46,11 +46,11 @@ pub fn Notebook.return_package(edit self, package: Package, seen: Cause) {
     fails and @causes == before
   }
 
-  claim spares_the_others(package, before, @causes)
-  claim spares_other_causes(seen, before, @causes)
+  claim moves_only_this_package(package, before, @causes)
+  claim changes_only_the_seen_cause(seen, before, @causes)
   claim if has_distinct_names(old self) { has_distinct_names(self) }
 
-  at = @position_of_seen(seen) else fail NothingToChange {}
+  at = @find_seen_exactly(seen) else fail NothingToChange {}
   if not @causes[at].leaves_out(package) { fail NothingToChange {} }
   @causes[at].taken_out.retain(name => name != package.name)
 }
