@@ -31,13 +31,8 @@ pub live can_undo = @history.can_undo()
 
 pub fn set_aside(group: Group, name: Str) { change(it => it.set_aside(group, name)) }
 
-// Returns false, and saves nothing, if that would remove work of another tab's that she hasn't
-// seen.
-pub fn put_back(group: Group, cause: Cause, archive: [Package]) -> Bool {
-  catch_up()
-  if not @notebook.can_put_back(group, cause, archive) { return false }
-  change(it => it.put_back(group, cause.name, archive))
-  true
+pub fn put_back(group: Group, cause: Cause, archive: [Package]) {
+  change(it => it.put_back(group, cause, archive))
 }
 
 pub fn rename(cause: Cause, new_name: Str) { change(it => it.rename(cause, new_name)) }

@@ -16,6 +16,10 @@ pub Cause is Json
 pub data Notebook { causes: List<Cause> = [] }
 pub Notebook is Json
 
+// A change to an existing cause is given that cause as she was shown it. If the change no longer
+// fits, it fails with this, and leaves the notebook as it was.
+pub data Refused {}
+
 // The claims use these, and not the methods below, so a slip in a method can't change them.
 pub spec fn is_taken_out(package: Package, cause: Cause) -> Bool {
   package.outcome == :failing and any name in cause.taken_out { name == package.name }

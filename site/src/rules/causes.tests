@@ -15,8 +15,9 @@ test "putting a group back takes it from just one cause, and frees an empty caus
   var notebook = Notebook {}
   notebook.set_aside(sphinx, "Dates")
   notebook.set_aside(sphinx, "Paths")
-  notebook.put_back(sphinx, "Dates", [])
-  notebook.put_back(sphinx, "Dates", [])
+  dates = copy notebook.causes[0]
+  notebook.put_back(sphinx, dates, [])
+  expect notebook.put_back(sphinx, dates, []) fails Refused {}
   notebook.set_aside(gzip, "Times")
   expect notebook.causes == [
     Cause { name: "Paths", color: 1, groups: [sphinx] },
@@ -30,8 +31,8 @@ test "a cause can be renamed, but not to another's name" {
   notebook.set_aside(gzip, "Times")
   (dates, times) = (copy notebook.causes[0], copy notebook.causes[1])
   notebook.rename(dates, "Dates ")
-  expect notebook.rename(times, "DATES") fails RenameRefused {}
-  expect notebook.rename(Cause { ..times, name: "Paths" }, "Order") fails RenameRefused {}
+  expect notebook.rename(times, "DATES") fails Refused {}
+  expect notebook.rename(Cause { ..times, name: "Paths" }, "Order") fails Refused {}
   expect notebook.causes.map(cause => cause.name) == ["Dates", "Times"]
 }
 
@@ -39,11 +40,12 @@ test "putting back one group leaves its cause's others, even a wider or a narrow
   both = Group.having([:sphinx, :gzip])
   var notebook = Notebook {}
   for group in [sphinx, both, gzip] { notebook.set_aside(group, "Dates") }
-  notebook.put_back(Group.having([:gzip, :sphinx]), "dates", [])
+  dates = copy notebook.causes[0]
+  notebook.put_back(Group.having([:gzip, :sphinx]), Cause { ..dates, name: "dates" }, [])
   expect notebook.causes == [Cause { name: "Dates", color: 0, groups: [sphinx, gzip] }]
 
   notebook.set_aside(both, "Dates")
-  notebook.put_back(sphinx, "Dates", [])
+  notebook.put_back(sphinx, dates, [])
   expect notebook.causes == [Cause { name: "Dates", color: 0, groups: [gzip, both] }]
 }
 
@@ -92,10 +94,10 @@ test "only a failure that's under the cause can be taken out, and only such a on
     sample("unknown", :untested, [:sphinx]),
     sample("elsewhere", :failing, [:gzip]),
   ] {
-    expect notebook.take_out(package, dates) fails NothingToChange {}
+    expect notebook.take_out(package, dates) fails Refused {}
   }
 
-  expect notebook.return_package(zipped, dates) fails NothingToChange {}
+  expect notebook.return_package(zipped, dates) fails Refused {}
   expect notebook.causes == [Cause { ..dates, taken_out: ["page"] }]
 }
 
@@ -104,8 +106,9 @@ test "a cause that has taken another's name isn't mistaken for it" {
   dates = copy notebook.causes[0]
   notebook.rename(dates, "Times")
   notebook.rename(copy notebook.causes[1], "Dates")
-  expect notebook.rename(dates, "Order") fails RenameRefused {}
-  expect notebook.take_out(page, dates) fails NothingToChange {}
+  expect notebook.rename(dates, "Order") fails Refused {}
+  expect notebook.take_out(page, dates) fails Refused {}
+  expect notebook.put_back(sphinx, dates, []) fails Refused {}
 }
 
 test "saved causes that share a name stay apart if they've taken out different packages" {
@@ -122,8 +125,19 @@ test "a taking out is forgotten just when the cause has no group left that the p
     for package in [page, zipped] { notebook.take_out(package, cause) }
   }
 
-  notebook.put_back(sphinx, "Dates", [page, zipped])
+  notebook.put_back(sphinx, copy notebook.causes[0], [page, zipped])
   expect notebook.causes.map(cause => cause.taken_out) == [["zipped"], ["page", "zipped"]]
   notebook.set_aside(sphinx, "Dates")
   expect notebook.cause_count(page) == 1 and notebook.cause_count(zipped) == 0
+}
+
+test "putting back is refused if it would forget a taking out that she wasn't shown" {
+  var notebook = with_sphinx_under(["Dates"])
+  notebook.set_aside(gzip, "Dates")
+  seen = copy notebook.causes[0]
+  notebook.take_out(page, seen)
+  expect notebook.put_back(sphinx, seen, [page]) fails Refused {}
+  expect notebook.causes == [Cause { ..seen, taken_out: ["page"] }]
+  notebook.put_back(gzip, seen, [page])
+  expect notebook.causes == [Cause { ..seen, groups: [sphinx], taken_out: ["page"] }]
 }

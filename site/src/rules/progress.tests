@@ -16,7 +16,7 @@ test "a failure under two causes is subtracted once, and stays explained while o
   expect progress(packages, notebook)
     == Progress { failing: 133, explained: 33, unexplained: 100, shared: 3 }
 
-  notebook.put_back(sphinx, "Dates", packages)
+  notebook.put_back(sphinx, copy notebook.causes[0], packages)
   expect progress(packages, notebook).unexplained == 110
 }
 

@@ -4,7 +4,7 @@ import extra/viewers/diffs
 import widgets/dialog { Dialog }
 import ../browsing
 import ../notes
-import ../rules/causes { Cause, NothingToChange }
+import ../rules/causes { Cause, Refused }
 import ../rules/facets { Kind }
 import ../rules/groups { Group }
 import ../rules/packages { Difference, Outcome, Package }
@@ -100,7 +100,7 @@ view CauseRow(package: Package, cause: Cause, edit shown: Map<Text, Cause>) {
       } else {
         notes.take_out(package, seen)
       }
-    } catch NothingToChange(_) {
+    } catch Refused(_) {
       @was_late = true
     }
 

@@ -4,7 +4,7 @@ import widgets/dialog
 import widgets/toasts
 import ../browsing
 import ../notes
-import ../rules/causes { Cause, Notebook }
+import ../rules/causes { Cause, Notebook, Refused }
 import ../rules/fixes { would_pass_count }
 import ../rules/groups { Group }
 import ../rules/progress { failing_under, taken_out_of }
@@ -144,7 +144,7 @@ view TakenOut(cause: Cause) {
 
 view GroupEntry(group: Group, cause: Cause) {
   fn put_it_back() {
-    if not notes.put_back(group, cause, browsing.all_packages) {
+    notes.put_back(group, cause, browsing.all_packages) catch Refused(_) {
       toasts.show("Nothing was put back, because another tab has changed this cause.")
       Window.focus("causes")
     }

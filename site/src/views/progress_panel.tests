@@ -292,7 +292,7 @@ test "whichever group goes, and however, the focus is left in the panel where a 
   (slug, name) = entries[each(0..4)]
   group = Group.from_slug(slug)
   tab.focus("Put back {group.label()} from {name}")
-  notebook.put_back(group, name, [])
+  notebook.put_back(group, notebook.cause_named(name) else panic("no such cause"), [])
   match each("key", "click", "another tab") {
     "key" => tab.press("space")
     "click" => tab.click("Put back {group.label()} from {name}")

@@ -1,7 +1,7 @@
 import unicode
 import widgets/dialog { Dialog }
 import ../notes
-import ../rules/causes { Cause, RenameRefused }
+import ../rules/causes { Cause, Refused }
 
 var renaming: Cause? = none
 
@@ -23,7 +23,7 @@ view NameForm(seen: Cause) {
     if not @can_save { return }
 
     // A refusal brings the notebook up to date, so the form then shows the reason.
-    notes.rename(seen, @new_name) catch RenameRefused(_) { return }
+    notes.rename(seen, @new_name) catch Refused(_) { return }
     @renaming = none
   }
 

@@ -13,25 +13,62 @@ fn Cause.has_a_group_for(self, name: Str, archive: [Package]) -> Bool {
   archive.any(package => package.name == name and @groups.any(group => group.has(package)))
 }
 
-// A cause goes when its last group does, and a taking out when the package's last group does.
-pub fn Notebook.put_back(edit self, group: Group, name: Str, archive: [Package]) {
+fn Cause.without_group(self, group: Group, archive: [Package]) -> Cause {
+  claim result.name == @name and result.color == @color
+  claim result.groups == @groups.filter(other => not are_alike(other, group))
+  claim result.taken_out == @taken_out.filter(it => is_in_a_group(it, result.groups, archive))
+
+  // No package comes under it, and only those in the group leave it.
+  claim every package: Package {
+    if archive.has(package) or not is_taken_out(package, self) {
+      if is_in(package, group) {
+        is_under(package, self) or not is_under(package, result)
+      } else {
+        is_under(package, result) == is_under(package, self)
+      }
+    }
+  }
+
+  var rest = self
+  rest.groups.retain(other => not other.is_same_as(group))
+  rest.taken_out = @taken_out.filter(it => rest.has_a_group_for(it, archive))
+  rest
+}
+
+// A cause goes when its last group does, and a taking out when the package's last group does. It's
+// refused if the cause isn't the one that she was shown, or if it would forget a taking out that
+// she wasn't shown.
+pub fn Notebook.put_back(edit self, group: Group, seen: Cause, archive: [Package]) {
   spec before = old @causes
-  claim if old @position_of(name) is some(named) {
-    kept = before[named].groups.filter(other => not are_alike(other, group))
-    if kept.is_empty() {
-      @causes == before.without(named)
+  claim if old @position_of(seen.name) is some(named) and looks_like(before[named], seen) {
+    cause = before[named]
+    kept = cause.groups.filter(other => not are_alike(other, group))
+    taken_out = cause.taken_out.filter(it => is_in_a_group(it, kept, archive))
+    if any name in cause.taken_out { not seen.taken_out.has(name) and not taken_out.has(name) } {
+      fails and @causes == before
+    } else if kept.is_empty() {
+      succeeds and @causes == before.without(named)
     } else {
-      taken_out = before[named].taken_out.filter(it => is_in_a_group(it, kept, archive))
-      @causes == before.with_item_at(named, Cause { ..before[named], groups: kept, taken_out })
+      succeeds and @causes == before.with_item_at(named, Cause { ..cause, groups: kept, taken_out })
     }
   } else {
-    @causes == before
+    fails and @causes == before
+  }
+
+  // It removes only work that she was shown.
+  claim if succeeds {
+    old @position_of(seen.name) is some(named)
+      and looks_like(before[named], seen)
+      and every name in before[named].taken_out {
+        seen.taken_out.has(name)
+          or (@causes.size == before.size and @causes[named].taken_out.has(name))
+      }
   }
 
   // Nothing comes back into the list unless it's in this group, and nothing leaves the list. A
   // taking out is only remembered for a package that's in the archive.
   claim every package: Package {
-    if archive.has(package) or not is_kept_out(package, old self, name) {
+    if archive.has(package) or not is_kept_out(package, old self, seen.name) {
       if is_in(package, group) {
         causes_over(package, old self) - 1
           <= causes_over(package, self)
@@ -44,41 +81,11 @@ pub fn Notebook.put_back(edit self, group: Group, name: Str, archive: [Package])
 
   claim if has_distinct_names(old self) { has_distinct_names(self) }
 
-  at = @position_of(name) else return
-  edit cause = @causes[at]
-  cause.groups.retain(other => not other.is_same_as(group))
-  cause.taken_out = cause.taken_out.filter(it => cause.has_a_group_for(it, archive))
-  if cause.groups.is_empty() { _ = @causes.remove(at) }
-}
-
-// Whether putting the group back would remove only work that she was shown.
-pub fn Notebook.can_put_back(self, group: Group, seen: Cause, archive: [Package]) -> Bool {
-  at = @find_seen_ignoring_case(seen) else return false
-  cause = @causes[at]
-  rest = Cause { ..cause, groups: cause.groups.filter(other => not other.is_same_as(group)) }
-  cause.taken_out.all(name => seen.taken_out.has(name) or rest.has_a_group_for(name, archive))
-}
-
-// A claim can't call a method that edits, so it calls this.
-fn after_putting_back(notebook: Notebook, group: Group, name: Str, archive: [Package]) -> Notebook {
-  var after = notebook
-  after.put_back(group, name, archive)
-  after
-}
-
-pub proof fn putting_back_keeps_unseen_takings_out(
-  notebook: Notebook,
-  group: Group,
-  seen: Cause,
-  archive: [Package],
-) {
-  claim if notebook.can_put_back(group, seen, archive) {
-    after = after_putting_back(notebook, group, seen.name, archive)
-    notebook.position_of(seen.name) is some(at)
-      and looks_like(notebook.causes[at], seen)
-      and every name in notebook.causes[at].taken_out {
-        seen.taken_out.has(name)
-          or (after.causes.size == notebook.causes.size and after.causes[at].taken_out.has(name))
-      }
+  at = @find_seen_ignoring_case(seen) else fail Refused {}
+  rest = @causes[at].without_group(group, archive)
+  if not @causes[at].taken_out.all(name => seen.taken_out.has(name) or rest.taken_out.has(name)) {
+    fail Refused {}
   }
+
+  if rest.groups.is_empty() { _ = @causes.remove(at) } else { @causes[at] = rest }
 }

@@ -1,9 +1,7 @@
 // Renaming a cause.
 part of causes
 
-// The cause has gone or been renamed, or another has the new name.
-pub data RenameRefused {}
-
+// It's refused if the cause isn't the one that she was shown, or if another has the new name.
 pub fn Notebook.rename(edit self, seen: Cause, new_name: Str) {
   claim every package: Package {
     is_set_aside(package, self) == is_set_aside(package, old self)
@@ -24,7 +22,7 @@ pub fn Notebook.rename(edit self, seen: Cause, new_name: Str) {
   claim changes_only_the_seen_cause(seen, before, @causes)
   claim if has_distinct_names(old self) { has_distinct_names(self) }
 
-  at = @find_seen_ignoring_case(seen) else fail RenameRefused {}
-  if @is_name_taken(new_name, seen.name) { fail RenameRefused {} }
+  at = @find_seen_ignoring_case(seen) else fail Refused {}
+  if @is_name_taken(new_name, seen.name) { fail Refused {} }
   @causes[at].name = unicode.trim(new_name)
 }

@@ -1,9 +1,6 @@
 // Taking a failure out of a cause, and returning it.
 part of causes
 
-// The cause has gone or been renamed, or there's nothing to take out of it or to return.
-pub data NothingToChange {}
-
 // Each cause has the same packages under it as before, apart from this one.
 spec fn moves_only_this_package(package: Package, before: [Cause], after: [Cause]) -> Bool {
   after.size == before.size and every at in 0..before.size {
@@ -13,6 +10,7 @@ spec fn moves_only_this_package(package: Package, before: [Cause], after: [Cause
   }
 }
 
+// It's refused unless the package is a failure that's under the cause that she was shown.
 pub fn Notebook.take_out(edit self, package: Package, seen: Cause) {
   spec before = old @causes
   claim if old @find_seen_exactly(seen) is some(at)
@@ -30,11 +28,12 @@ pub fn Notebook.take_out(edit self, package: Package, seen: Cause) {
   claim changes_only_the_seen_cause(seen, before, @causes)
   claim if has_distinct_names(old self) { has_distinct_names(self) }
 
-  at = @find_seen_exactly(seen) else fail NothingToChange {}
-  if not package.is_failing() or not @causes[at].covers(package) { fail NothingToChange {} }
+  at = @find_seen_exactly(seen) else fail Refused {}
+  if not package.is_failing() or not @causes[at].covers(package) { fail Refused {} }
   @causes[at].taken_out.push(package.name)
 }
 
+// It's refused unless the package is taken out of the cause that she was shown.
 pub fn Notebook.return_package(edit self, package: Package, seen: Cause) {
   spec before = old @causes
   claim if old @find_seen_exactly(seen) is some(at) and is_taken_out(package, before[at]) {
@@ -50,21 +49,21 @@ pub fn Notebook.return_package(edit self, package: Package, seen: Cause) {
   claim changes_only_the_seen_cause(seen, before, @causes)
   claim if has_distinct_names(old self) { has_distinct_names(self) }
 
-  at = @find_seen_exactly(seen) else fail NothingToChange {}
-  if not @causes[at].leaves_out(package) { fail NothingToChange {} }
+  at = @find_seen_exactly(seen) else fail Refused {}
+  if not @causes[at].leaves_out(package) { fail Refused {} }
   @causes[at].taken_out.retain(name => name != package.name)
 }
 
 // A claim can't call a method that edits, so it calls these.
 fn after_taking_out(notebook: Notebook, package: Package, seen: Cause) -> Notebook? {
   var after = notebook
-  after.take_out(package, seen) catch NothingToChange(_) { return none }
+  after.take_out(package, seen) catch Refused(_) { return none }
   after
 }
 
 fn after_returning(notebook: Notebook, package: Package, seen: Cause) -> Notebook? {
   var after = notebook
-  after.return_package(package, seen) catch NothingToChange(_) { return none }
+  after.return_package(package, seen) catch Refused(_) { return none }
   after
 }
 
