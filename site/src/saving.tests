@@ -7,7 +7,6 @@ import ./helpers {
   cause_figures, cause_names, dropped, not_saved, open_and_set_aside, set_aside_lead,
   stored_notebook, unexplained_total, warnings,
 }
-import ./rules/causes { Notebook }
 import ./rules/groups { Group }
 
 with test_tabs
