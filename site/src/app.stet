@@ -16,7 +16,7 @@ import ./views/set_aside { SetAsideDialog }
 import ./views/shortlist_screen { Shortlist }
 
 // Undo doesn't outlast a reload, so one stray click could otherwise lose weeks of work.
-claim before notes.put_everything_back() { dialog.confirm returned true }
+claim before notes.put_everything_back(_) { dialog.confirm returned true }
 
 view Page() {
   <div class="page">

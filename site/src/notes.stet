@@ -21,7 +21,7 @@ pub fn put_back(group: Group, seen: Cause, archive: [Package]) {
   change(it => it.put_back(group, seen, archive))
 }
 
-pub fn put_everything_back() { change(it => it.causes.clear()) }
+pub fn put_everything_back(seen: Notebook) { change(it => it.put_everything_back(seen)) }
 
 pub fn rename(seen: Cause, new_name: Str) { change(it => it.rename(seen, new_name)) }
 

@@ -65,42 +65,43 @@ view Causes() {
 }
 
 view PutEverythingBack() {
-  // While she's being asked, this is the notebook as it was when she clicked.
-  var at_click: Notebook? = none
+  var is_asking = false
+  var notebook_at_click = Notebook {}
 
-  // If another tab changes what would go, she's asked again.
-  task ask {
-    run while @at_click is not none
-    restart on notes.notebook
-
-    asked_about = copy notes.notebook
-    news = if @at_click == asked_about { "" } else { "Another tab has changed your causes. " }
-    is_confirmed = await dialog.confirm(
-      "Put everything back?",
-      detail: "{news}This removes {asked_about.causes.size.with_noun("cause", "causes")}. "
-        + "You can undo it until you reload or close this tab, or change your causes in another.",
-      accept: "Put all back",
-      is_destructive: true,
-    )
-
-    if is_confirmed {
-      notes.catch_up()
-      if notes.notebook != asked_about { return }
-      notes.put_everything_back()
-    }
-
-    @at_click = none
+  fn begin_asking() {
+    notes.catch_up()
+    @notebook_at_click = notes.notebook
+    @is_asking = true
   }
 
-  <button
-    class="link reset"
-    on.click={
-      notes.catch_up()
-      @at_click = notes.notebook
+  // She's asked again if another tab changes the causes. A change that this tab hears of restarts
+  // the task, and one that it hasn't heard of gets her yes refused.
+  task ask {
+    run while @is_asking
+    restart on notes.notebook
+
+    while @is_asking {
+      seen = copy notes.notebook
+      if await confirm_removing(seen, has_changed: seen != @notebook_at_click) {
+        notes.put_everything_back(seen) catch Refused(_) { continue }
+      }
+
+      @is_asking = false
     }
-  >
-    "Put everything back"
-  </button>
+  }
+
+  <button class="link reset" on.click={begin_asking()}>"Put everything back"</button>
+}
+
+fn confirm_removing(seen: Notebook, has_changed: Bool) -> Bool {
+  news = if has_changed { "Another tab has changed your causes. " } else { "" }
+  await dialog.confirm(
+    "Put everything back?",
+    detail: "{news}This removes {seen.causes.size.with_noun("cause", "causes")}. "
+      + "You can undo it until you reload or close this tab, or change your causes in another.",
+    accept: "Put all back",
+    is_destructive: true,
+  )
 }
 
 view CauseEntry(cause: Cause) {

@@ -1,4 +1,4 @@
-// Putting one of a cause's groups back in the list.
+// Putting back one of a cause's groups, or everything.
 part of causes
 
 spec fn is_in_a_group(name: Str, groups: [Group], archive: [Package]) -> Bool {
@@ -88,4 +88,12 @@ pub fn Notebook.put_back(edit self, group: Group, seen: Cause, archive: [Package
   }
 
   if rest.groups.is_empty() { _ = @causes.remove(at) } else { @causes[at] = rest }
+}
+
+// It's refused if the causes differ in any way from those that she was shown.
+pub fn Notebook.put_everything_back(edit self, seen: Notebook) {
+  claim if old self == seen { succeeds and @causes.is_empty() } else { fails and self == old self }
+
+  if self != seen { fail Refused {} }
+  @causes.clear()
 }
