@@ -55,12 +55,7 @@ pub view PackageDialog() {
 }
 
 view Facts(package: Package) {
-  // A row looks much the same once another tab has given its name to a different cause. So this has
-  // the cause that each name stood for when she first saw it here.
-  var shown = Map<Text, Cause>()
-
-  under = notes.notebook.causes.filter(cause => cause.covers(package))
-  out_of = notes.notebook.causes.filter(cause => cause.leaves_out(package))
+  live verdicts = verdicts_on(package)
 
   <dl tabindex="-1">
     for kind in Kind.all {
@@ -72,39 +67,58 @@ view Facts(package: Package) {
     }
     <dt>"Size"</dt>
     <dd>"{package.lines.with_commas()} lines"</dd>
-    if not under.is_empty() { <dt>"Set aside under"</dt> }
-    for cause in under key cause.name {
-      <CauseRow package={package} cause={cause} shown={edit @shown}/>
+    if not @verdicts.under.is_empty() { <dt>"Set aside under"</dt> }
+    for cause in @verdicts.under key cause.name {
+      <CauseRow package={package} cause={cause} verdicts={@verdicts}/>
     }
-    if not out_of.is_empty() { <dt>"Taken out of"</dt> }
-    for cause in out_of key cause.name {
-      <CauseRow package={package} cause={cause} shown={edit @shown}/>
+    if not @verdicts.out_of.is_empty() { <dt>"Taken out of"</dt> }
+    for cause in @verdicts.out_of key cause.name {
+      <CauseRow package={package} cause={cause} verdicts={@verdicts}/>
     }
   </dl>
 }
 
-view CauseRow(package: Package, cause: Cause, edit shown: Map<Text, Cause>) {
-  var was_late = false
-  is_out = cause.leaves_out(package)
+// The causes that a package is under or taken out of, and the way to move it between the two.
+helper verdicts_on(package: Package) {
+  pub live under = notes.notebook.causes.filter(cause => cause.covers(package))
+  pub live out_of = notes.notebook.causes.filter(cause => cause.leaves_out(package))
 
-  task remember {
-    if not @shown.has(cause.name) { @shown[cause.name] = cause }
+  // A row looks much the same once another tab has given its name to a different cause. So this has
+  // the cause that each name stood for when she first saw it here, or at her last click on it.
+  var seen_by_name = Map<Text, Cause>()
+
+  task remember_new_names {
+    restart on @under, @out_of
+
+    for cause in @under + @out_of {
+      if not @seen_by_name.has(cause.name) { @seen_by_name[cause.name] = cause }
+    }
   }
 
-  // The row moves to the other heading, and the focus goes with it.
-  fn reverse_it() {
-    seen = copy (@shown.get(cause.name) else cause)
-    {
-      if cause.leaves_out(package) {
-        notes.return_package(package, seen)
-      } else {
-        notes.take_out(package, seen)
-      }
-    } catch Refused(_) {
-      @was_late = true
-    }
+  fn see_afresh(name: Str) {
+    if notes.notebook.cause_named(name) is some(now) { @seen_by_name[name] = now }
+  }
 
-    if notes.notebook.cause_named(cause.name) is some(now) { @shown[cause.name] = now }
+  // Takes the package out or returns it, or else fails with `Refused`. Either way, her next click
+  // is for the cause that has the name by then.
+  pub fn reverse_verdict(cause: Cause) {
+    on_exit(() => see_afresh(cause.name))
+    seen = copy (@seen_by_name.get(cause.name) else cause)
+    if cause.leaves_out(package) {
+      notes.return_package(package, seen)
+    } else {
+      notes.take_out(package, seen)
+    }
+  }
+}
+
+view CauseRow(package: Package, cause: Cause, verdicts: verdicts_on) {
+  // Most refusals move or remove the row, and this goes with it. So she's told only if it stays.
+  var was_refused = false
+
+  // The row moves to the other heading, and the focus goes with it.
+  fn press() {
+    verdicts.reverse_verdict(cause) catch Refused(_) { @was_refused = true }
     Window.focus("verdict-{cause.color}")
   }
 
@@ -116,12 +130,12 @@ view CauseRow(package: Package, cause: Cause, edit shown: Map<Text, Cause>) {
         class="small"
         id="verdict-{cause.color}"
         aria-describedby="suspect-{cause.color}"
-        on.click={if event.click_count <= 1 { reverse_it() }}
+        on.click={if event.click_count <= 1 { press() }}
       >
-        if is_out { "Return it" } else { "Not this cause" }
+        if cause.leaves_out(package) { "Return it" } else { "Not this cause" }
       </button>
     }
-    if @was_late {
+    if @was_refused {
       <p class="danger" role="alert">
         "Nothing changed, because another tab has given this name to a different cause."
       </p>
