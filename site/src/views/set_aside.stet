@@ -36,17 +36,20 @@ view CauseForm(offered: Group) {
   live suggestion = suggested_name(@group, browsing.all_packages, notes.notebook)
   live name = @own_name else @suggestion
   live is_unnamed = unicode.trim(@name).is_empty()
-  live joined_at = notes.notebook.position_of(@name)
   live joined = notes.notebook.cause_named(@name)
   live expected = forecast(browsing.all_packages, notes.notebook, @group, @joined)
 
   fn save() {
     if @is_unnamed { return }
     notes.catch_up()
+
+    // This comes before the change, which leaves nothing more to forecast. If the save then fails,
+    // its warning is also the last thing that she's told.
     toasts.show(
       "Set aside {@expected.fall.with_noun("more failure", "more failures")}.",
       kind: :success,
     )
+
     notes.set_aside(@group, @name)
     browsing.move_on_from(@group)
     @pending = none
@@ -67,8 +70,8 @@ view CauseForm(offered: Group) {
       />
     </label>
     <p class="destination muted" id="destination" role="status">
-      if @joined_at is some(at) {
-        "Joins your cause " <strong>{notes.notebook.causes[at].name}</strong>
+      if @joined is some(cause) {
+        "Joins your cause " <strong>{cause.name}</strong>
       } else if not @is_unnamed {
         "Starts a new cause"
       }
@@ -79,7 +82,7 @@ view CauseForm(offered: Group) {
           <button
             type="button"
             class="small"
-            aria-pressed={@joined_at == at}
+            aria-pressed={@joined?.name == cause.name}
             on.click={@own_name = cause.name}
           >
             <Swatch color={cause.color}/>{cause.name}
