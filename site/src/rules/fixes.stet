@@ -13,7 +13,7 @@ spec fn is_accounted_for(file: File, package: Package, causes: [Cause]) -> Bool 
   }
 }
 
-// If nothing is known to differ in a failure, then no fix is known to mend it.
+// If nothing is known to differ in a failure, then no fix is known to make it pass.
 pub spec fn would_pass(package: Package, causes: [Cause]) -> Bool {
   package.outcome == :failing
     and package.differences.size > 0
@@ -28,7 +28,7 @@ pub spec fn name_a_file(causes: [Cause]) -> Bool {
   }
 }
 
-pub fn is_mended_by(package: Package, causes: [Cause]) -> Bool {
+pub fn would_pass_with(package: Package, causes: [Cause]) -> Bool {
   claim result == would_pass(package, causes)
   claim if result { name_a_file(causes) }
 
@@ -50,7 +50,7 @@ pub fn would_pass_count(packages: [Package], causes: [Cause]) -> Size? {
   }
 
   if causes.all(cause => cause.groups.all(group => group.files.is_empty())) { return none }
-  packages.count(package => is_mended_by(package, causes))
+  packages.count(package => would_pass_with(package, causes))
 }
 
 // No fix is credited with a package that isn't its own, or that differs in a file it doesn't name.
@@ -62,8 +62,8 @@ pub proof fn no_false_promise(package: Package, cause: Cause) {
   }
 }
 
-// The panel's figures can't contradict each other: one fix mends no more than all of them do, and
-// they mend nothing that's unexplained.
+// The panel's figures can't contradict each other: no more would pass with one fix than with all
+// of them, and nothing that's unexplained would pass.
 pub proof fn figures_agree(packages: [Package], notebook: Notebook, cause: Cause) {
   require notebook.causes.has(cause)
 

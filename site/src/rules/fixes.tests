@@ -15,18 +15,19 @@ fn few_packages() -> List<Package> {
   ] + batch([:sphinx, :pdftex], failing: 1, passing: 1, untested: 1)
 }
 
-fn mended(causes: [Cause]) -> List<Text> {
-  names(few_packages().filter(it => is_mended_by(it, causes)))
+fn names_that_would_pass(causes: [Cause]) -> List<Text> {
+  names(few_packages().filter(it => would_pass_with(it, causes)))
 }
 
 test "a failure that needs two fixes would pass only with both, and only if it's in both groups" {
-  expect mended([cause_of([pages])]) == ["page"]
-  expect mended([cause_of([pages]), cause_of([manuals])]) == ["page", "both", "manual"]
-  expect mended([cause_of([pages, manuals])]) == ["page", "both", "manual"]
+  expect names_that_would_pass([cause_of([pages])]) == ["page"]
+  expect names_that_would_pass([cause_of([pages]), cause_of([manuals])])
+    == ["page", "both", "manual"]
+  expect names_that_would_pass([cause_of([pages, manuals])]) == ["page", "both", "manual"]
 }
 
 test "a group with two files accounts for neither in a failure that differs in just one" {
-  expect mended([cause_of([pages.with_file(:pdf_manual)])]) == ["both", "no pdfTeX"]
+  expect names_that_would_pass([cause_of([pages.with_file(:pdf_manual)])]) == ["both", "no pdfTeX"]
 }
 
 test "a failure counts once, however many groups account for it" {
@@ -42,6 +43,7 @@ test "there's a figure just when a file is named, even if it's zero" {
 
 test "a cause accounts for nothing in a failure that's taken out of it, though another may" {
   without_both = Cause { ..cause_of([pages]), taken_out: ["both"] }
-  expect mended([without_both, cause_of([manuals])]) == ["page", "manual"]
-  expect mended([without_both, cause_of([pages, manuals])]) == ["page", "both", "manual"]
+  expect names_that_would_pass([without_both, cause_of([manuals])]) == ["page", "manual"]
+  expect names_that_would_pass([without_both, cause_of([pages, manuals])])
+    == ["page", "both", "manual"]
 }

@@ -1,16 +1,16 @@
 // Picks a few small packages to investigate for each cause, and for what's still unexplained.
 import ./causes { Cause, Notebook, causes_over, is_set_aside, is_taken_out, is_under }
-import ./fixes { is_mended_by, name_a_file, would_pass, would_pass_count }
+import ./fixes { would_pass_with, name_a_file, would_pass, would_pass_count }
 import ./packages { Package }
 
 const pick_count = 3
 
-// The errand for the unexplained failures has no cause. `mended` is how many would pass, if its
-// cause names a file.
+// The errand for the unexplained failures has no cause. There's a figure for how many
+// `would_pass` only if its cause names a file.
 pub data Errand {
   cause: Cause?,
   failing: Size,
-  mended: Size?,
+  would_pass: Size?,
   taken_out: Size,
   picks: List<Package>,
 }
@@ -36,9 +36,15 @@ spec fn are_the_smallest(picks: [Package], candidates: [Package]) -> Bool {
 // Of a cause's failures, those that it alone would make pass, if there are any. Otherwise it's
 // those that have no other cause, if any do.
 spec fn best_tests(failures: [Package], cause: Cause, notebook: Notebook) -> [Package] {
-  mended = failures.filter(it => would_pass(it, [cause]))
+  that_would_pass = failures.filter(it => would_pass(it, [cause]))
   unshared = failures.filter(it => causes_over(it, notebook) == 1)
-  if not mended.is_empty() { mended } else if not unshared.is_empty() { unshared } else { failures }
+  if not that_would_pass.is_empty() {
+    that_would_pass
+  } else if not unshared.is_empty() {
+    unshared
+  } else {
+    failures
+  }
 }
 
 // It counts all of its cause's failures, those that would pass and those that were taken out, and
@@ -52,12 +58,15 @@ spec fn is_right(errand: Errand, packages: [Package], notebook: Notebook) -> Boo
       are_the_smallest(errand.picks, best_tests(failures, cause, notebook))
         and errand.taken_out == packages.count(it => is_taken_out(it, cause))
         and if name_a_file([cause]) {
-          errand.mended is some(count) and count == packages.count(it => would_pass(it, [cause]))
+          errand.would_pass is some(count)
+            and count == packages.count(it => would_pass(it, [cause]))
         } else {
-          errand.mended is none
+          errand.would_pass is none
         }
     } else {
-      are_the_smallest(errand.picks, failures) and errand.mended is none and errand.taken_out == 0
+      are_the_smallest(errand.picks, failures)
+        and errand.would_pass is none
+        and errand.taken_out == 0
     }
 }
 
@@ -84,10 +93,10 @@ fn picks_for(cause: Cause, failures: [Package], notebook: Notebook) -> List<Pack
   claim are_the_smallest(result, best_tests(failures, cause, notebook))
 
   causes = [cause]
-  mended = failures.filter(it => is_mended_by(it, causes))
-  prove identical(mended, failures.filter(it => would_pass(it, [cause])))
-  proof filter_all(mended, it => it.outcome == :failing)
-  if not mended.is_empty() { return smallest_failures(mended) }
+  that_would_pass = failures.filter(it => would_pass_with(it, causes))
+  prove identical(that_would_pass, failures.filter(it => would_pass(it, [cause])))
+  proof filter_all(that_would_pass, it => it.outcome == :failing)
+  if not that_would_pass.is_empty() { return smallest_failures(that_would_pass) }
 
   unshared = failures.filter(it => notebook.cause_count(it) == 1)
   prove identical(unshared, failures.filter(it => causes_over(it, notebook) == 1))
@@ -98,10 +107,13 @@ fn errand_for(cause: Cause, packages: [Package], notebook: Notebook) -> Errand {
   claim result.cause == cause and is_right(result, packages, notebook)
 
   covered = packages.filter(it => it.is_failing() and cause.covers(it))
-  mended = would_pass_count(packages, [cause])
-  taken_out = packages.count(it => cause.leaves_out(it))
-  picks = picks_for(cause, covered, notebook)
-  Errand { cause, failing: covered.size, mended, taken_out, picks }
+  Errand {
+    cause,
+    failing: covered.size,
+    would_pass: would_pass_count(packages, [cause]),
+    taken_out: packages.count(it => cause.leaves_out(it)),
+    picks: picks_for(cause, covered, notebook),
+  }
 }
 
 fn errand_for_the_rest(packages: [Package], notebook: Notebook) -> Errand {
@@ -111,7 +123,7 @@ fn errand_for_the_rest(packages: [Package], notebook: Notebook) -> Errand {
   Errand {
     cause: none,
     failing: left.size,
-    mended: none,
+    would_pass: none,
     taken_out: 0,
     picks: smallest_failures(left),
   }

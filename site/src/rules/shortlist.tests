@@ -54,5 +54,5 @@ test "a cause's picks are those that it alone would make pass, even if they're s
   errands = shortlist(packages, notebook)
   expect errands.map(it => "{it.title()}: {names(it.picks).join(", ")}")
     == ["Dates: shared, large", "Times: unshared", "Other: needs both, shared"]
-  expect errands.map(it => it.mended) == [2, 0, none]
+  expect errands.map(it => it.would_pass) == [2, 0, none]
 }

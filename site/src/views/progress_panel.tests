@@ -74,7 +74,7 @@ test "a failure that needs two fixes counts for neither cause, but does for them
   expect unexplained_total(tab) == "687" and would_pass_total(tab) == "211"
 }
 
-test "a failure that either of two causes would mend counts for each, and once in all" {
+test "a failure that would pass with either of two causes counts for each, and once in all" {
   tab = open_tab("/")
   set_aside_list(tab, "sphinx", "Dates", file: "doc/*/index.html")
   set_aside_list(tab, "sphinx.date_stamp", "Stamps", file: "doc/*/index.html")

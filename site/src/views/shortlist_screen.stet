@@ -11,7 +11,7 @@ fn summary(errand: Errand) -> Text {
   failures = errand.failing.with_noun("failure", "failures")
   cause = errand.cause else return "{failures} with no suspected cause"
   var described = "{failures} with {cause.groups.map(group => group.label()).join(", or ")}"
-  if errand.mended is some(mended) { described.add("; {mended.with_commas()} would pass") }
+  if errand.would_pass is some(count) { described.add("; {count.with_commas()} would pass") }
   if errand.taken_out > 0 {
     described.add("; {errand.taken_out.with_commas()} taken out")
   }
