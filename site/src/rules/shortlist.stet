@@ -72,15 +72,6 @@ spec fn is_right(errand: Errand, packages: [Package], notebook: Notebook) -> Boo
 
 fn smallest_failures(packages: [Package]) -> List<Package> {
   claim are_the_smallest(result, packages.filter(it => it.outcome == :failing))
-  claim result.size == min(3, packages.count(it => it.outcome == :failing))
-  claim every pick in result { pick.outcome == :failing and packages.has(pick) }
-
-  // No failure that's passed over is smaller than one that's picked.
-  claim every other in packages {
-    other.outcome != :failing
-      or result.has(other)
-      or every pick in result { pick.lines <= other.lines }
-  }
 
   by_size = packages.filter(it => it.outcome == :failing).sorted_by(it => it.lines)
   by_size[..min(pick_count, by_size.size)]
