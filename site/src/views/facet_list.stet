@@ -6,6 +6,7 @@ import ../rules/facets { Kind }
 import ../rules/groups { Condition }
 import ../rules/leads { Lead }
 import ../rules/ranking { least_promoted_score, ranked_facets }
+import ./clicks { is_first_click }
 import ./tags { KindIcon }
 import ./wording { score_points }
 
@@ -45,7 +46,7 @@ view FacetsOfKind(kind: Kind) {
 view FacetRow(lead: Lead) {
   // The rows move after a click, so the second click of a double one would land on another facet.
   fn narrow(click: PointerEvent, condition: Condition) {
-    if click.click_count <= 1 { browsing.narrow([condition]) }
+    if is_first_click(click) { browsing.narrow([condition]) }
   }
 
   facet = lead.facets.first() else return

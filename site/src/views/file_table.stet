@@ -7,6 +7,7 @@ import ../rules/differences { what_differs }
 import ../rules/files { File }
 import ../rules/groups { Group }
 import ../rules/packages { Package }
+import ./clicks { is_first_click }
 import ./tags { FileTag }
 
 data Row { file: File, failing: Int, alone: Int }
@@ -40,7 +41,7 @@ view NarrowButton(file: File) {
     class="plain row-link choice"
     aria-label="Narrow to {file.path}"
     aria-disabled={is_applied}
-    on.click={if event.click_count <= 1 { browsing.narrow_to_file(file) }}
+    on.click={if is_first_click(event) { browsing.narrow_to_file(file) }}
   >
     <FileTag file={file}/>
     if is_applied { <span class="badge">"in the filter"</span> }
@@ -77,7 +78,7 @@ view ChooseButton(file: File, edit chosen: File?) {
     aria-label="Only those that differ in {file.path}"
     aria-pressed={@chosen == file}
     on.click={
-      if event.click_count <= 1 {
+      if is_first_click(event) {
         @chosen = if @chosen == file { none } else { file }
       }
     }

@@ -7,6 +7,7 @@ import ../rules/leads { Lead }
 import ../rules/ranking { least_firm_score }
 import ../rules/scores
 import ./archive_map { light_up }
+import ./clicks { is_first_click }
 import ./help { Help }
 import ./set_aside
 import ./tags { GroupTags }
@@ -95,7 +96,7 @@ view LeadButtons(group: Group, is_best: Bool) {
     <button
       class="small"
       aria-label="Narrow to {group.label()}"
-      on.click={if event.click_count <= 1 { browsing.narrow(group.conditions) }}
+      on.click={if is_first_click(event) { browsing.narrow(group.conditions) }}
     >
       <Icon name={icons.funnel}/>"Narrow"
     </button>

@@ -8,6 +8,7 @@ import ../rules/causes { Cause, Refused }
 import ../rules/facets { Kind }
 import ../rules/groups { Group }
 import ../rules/packages { Difference, Outcome, Package }
+import ./clicks { is_first_click }
 import ./tags { GroupTags, OutcomeBadge, Swatch }
 
 var opened: Package? = none
@@ -130,7 +131,7 @@ view CauseRow(package: Package, cause: Cause, verdicts: verdicts_on) {
         class="small"
         id="verdict-{cause.color}"
         aria-describedby="suspect-{cause.color}"
-        on.click={if event.click_count <= 1 { press() }}
+        on.click={if is_first_click(event) { press() }}
       >
         if cause.leaves_out(package) { "Return it" } else { "Not this cause" }
       </button>

@@ -9,6 +9,7 @@ import ../rules/fixes { would_pass_count }
 import ../rules/groups { Group }
 import ../rules/progress { failing_under, taken_out_of }
 import ./archive_map { ArchiveMap }
+import ./clicks { is_first_click }
 import ./package_details { PackageButton }
 import ./rename_dialog { ask_to_rename }
 import ./tags { GroupTags, Swatch }
@@ -156,13 +157,14 @@ view GroupEntry(group: Group, cause: Cause) {
       <GroupTags group={group}/>
     </button>
     // The key removes this button with its group, so the focus falls to the panel. Otherwise it
-    // would stay here for the next group to move up.
+    // would stay here for the next group to move up. That group's button also moves under the
+    // pointer, where the second click of a double one would put it back too.
     <button
       key="{group.slug()} {cause.name}"
       class="ghost icon small"
       aria-label="Put back {group.label()} from {cause.name}"
       data-tip="Put back"
-      on.click={if event.click_count <= 1 { put_it_back() }}
+      on.click={if is_first_click(event) { put_it_back() }}
     >
       <Icon name={icons.x}/>
     </button>
