@@ -31,14 +31,6 @@ fn paths(shades: [Shade]) -> Map<Shade, Text> {
   found
 }
 
-table class_of(shade: Shade) -> Literal {
-  :set_aside(_) => "set-aside"
-  :listed       => "listed"
-  :lit          => "lit"
-  :dimmed       => "dimmed"
-  :elsewhere    => "elsewhere"
-}
-
 pub view ArchiveMap() {
   <figure>
     for outcome in Outcome.all { <Block outcome={outcome}/> }
@@ -61,10 +53,12 @@ view Block(outcome: Outcome) {
     <p>"{@packages.size.with_commas()} {outcome.name}"</p>
     <svg viewBox="0 0 {columns * pitch} {height}" aria-hidden="true">
       for shade, path in paths(squares(@packages, @lens)) {
-        if shade is :set_aside(color) {
-          <path class="set-aside cause-{color % color_count}" d={path}/>
-        } else {
-          <path class={class_of(shade)} d={path}/>
+        match shade {
+          :set_aside(color) => <path class="set-aside cause-{color % color_count}" d={path}/>
+          :listed => <path class="listed" d={path}/>
+          :lit => <path class="lit" d={path}/>
+          :dimmed => <path class="dimmed" d={path}/>
+          :elsewhere => <path class="elsewhere" d={path}/>
         }
       }
     </svg>
