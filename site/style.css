@@ -69,8 +69,12 @@ dialog:modal .toast:not([data-kind=warning]) { display: none }
   :root { --strip: 0rem; --strip-for-one: 7rem; --strip-for-two: 12rem }
   :root:has(.toast[data-kind=warning]) { --strip: var(--strip-for-one) }
   :root:has(.toast[data-kind=warning] ~ [data-kind=warning]) { --strip: var(--strip-for-two) }
+
+  /* The browser's own limit for a modal dialog is 100% - 2em - 6px. This only takes the strip off
+     that, so a dialog is as tall as ever when there's no warning. */
   dialog:modal { bottom: var(--strip); max-height: calc(100% - 2em - 6px - var(--strip)) }
 
+  /* The list sets a max-height in its style attribute, which only !important can override. */
   dialog:modal .toasts {
     width: min(46rem, 100vw - 2rem);
     max-height: var(--strip) !important;
