@@ -1,6 +1,6 @@
 // What the page's tests share. A helper that only one file needs stays in that file.
 import json
-import test_tabs { BrowserTab, css, open_blank_tab, open_tab }
+import test_tabs { BrowserTab, css, open_blank_tab }
 import ./rules/causes { Cause, Notebook }
 import ./rules/groups { Group }
 

@@ -6,7 +6,7 @@ import ./helpers {
   open_and_set_aside, open_with_saved, set_aside_lead, stored_notebook, text_of, unexplained_total,
   verdicts, warnings,
 }
-import ./rules/causes { Cause, Notebook }
+import ./rules/causes { Cause }
 import ./rules/groups { Group }
 
 with test_tabs
