@@ -1,10 +1,37 @@
 // The page as a whole.
 import test_tabs { BrowserTab, css, open_tab }
 import ./archive/archive
+import ./helpers { choose_file, picks, would_pass_total }
 import ./rules/facets { Facet }
 import ./rules/groups { Condition, Group }
 
 with test_tabs
+
+test "the example in README.md runs as shown" {
+  tab = open_tab("/")
+  expect tab.texts(css(".unexplained")) == ["929 of 929 failures unexplained"]
+  expect tab.texts(css(".lead:first-child :is(h3, .score strong, .count)"))
+    == ["Sphinx + date stamp", "63", "182", "9", "747", "2,697"]
+  tab.click("Set aside Sphinx + date stamp")
+  expect tab.value("Suspected cause") == "Build dates from Sphinx" and tab.is_visible("929 → 747")
+  tab.click("Set aside")
+
+  expect tab.texts(css(".lead:first-child h3")) == ["CMake + build path"]
+  tab.click("Set aside CMake + build path")
+  choose_file(tab, "lib/*.so")
+  expect tab.is_visible("747 → 591")
+  expect tab.has_text(css(".detail"), "has 160 failures. Of those, 4 are set aside already")
+  tab.click("Set aside")
+  expect would_pass_total(tab) == "139"
+
+  tab.click("Shortlist (9)")
+  expect tab.texts(css(".errand h3"))
+    == ["Build dates from Sphinx", "Build paths from CMake", "Still unexplained"]
+  expect tab.texts(css(".errand .summary")).map(it => it.cut(' ').0.to_int()) == [182, 160, 591]
+  expect picks(tab, nth: 1) == ["python-wrenmesh", "rookmesh", "python-mintcraft"]
+  expect picks(tab, nth: 2) == ["libcopperlink", "libcoppercast", "librowanframe"]
+  expect picks(tab, nth: 3) == ["python-plumpath", "java-loamchart", "node-fernclock"]
+}
 
 test "both screens fit a phone, even with a long name for a cause" {
   set_time_limit(120s)
